@@ -1,0 +1,37 @@
+// A water budget: places, and the volumes that pass between them.
+
+pub type Volume = Int where it >= 0
+
+// What a place is. Water may rise only at some kinds of place, and may end only at others.
+pub table Kind | may_supply: Bool | may_keep: Bool {
+  source       | true             | false
+  river        | false            | false
+  town         | false            | true
+  farm         | false            | true
+  wetland      | false            | true
+  evaporation  | false            | true
+  outlet       | false            | true
+}
+
+pub data Place { name: Text, kind: Kind }
+
+// `from` and `to` are positions in the budget's places.
+pub data Flow { from: Size, to: Size, volume: Volume }
+
+pub data Budget {
+  title: Text = "",
+  unit: Text = "",
+  places: List<Place> = [],
+  flows: List<Flow> = [],
+}
+
+// Returns a number with the budget's unit after it, if it has one.
+pub fn Budget.with_unit(self, number: Str) -> Text {
+  if @unit.is_empty() { number } else { "{number} {@unit}" }
+}
+
+pub fn Budget.amount(self, volume: Volume) -> Text { @with_unit(volume.with_commas()) }
+
+pub fn Budget.describe(self, flow: Flow) -> Text {
+  "{@places[flow.from].name} -> {@places[flow.to].name}: {@amount(flow.volume)}"
+}

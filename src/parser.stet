@@ -1,0 +1,138 @@
+// Reads a budget from text. Its lines may come in any order, and each is one of these:
+//
+//   # A comment
+//   title: Wirra River
+//   unit: GL
+//   town: Millbrook
+//   Upper Wirra -> Millbrook: 120
+import unicode
+import ./budget { Budget, Flow, Kind, Place, Volume }
+
+pub type Problem =
+  | not_utf8
+  | control_character
+  | unknown_line
+  | unknown_word(Text)
+  | repeated(Text)
+  | bad_name
+  | unknown_place(Text)
+  | flows_to_itself
+  | bad_volume
+  | too_much_water
+
+pub type Mistake = on_line(Int, Problem) | no_flows
+
+fn Problem.message(self) -> Text {
+  match self {
+    :not_utf8 => "the text isn't UTF-8"
+    :control_character => "the line has a control character"
+    :unknown_line => "expected \"KIND: NAME\" or \"FROM -> TO: VOLUME\""
+    :unknown_word(word) => {
+      kinds = Kind.all.map(kind => kind.name).join(", ")
+      "\"{word}\" isn't title, unit or a kind of place ({kinds})"
+    }
+    :repeated(name) => "\"{name}\" is given twice"
+    :bad_name => "a place needs a name, with no \":\" or \"->\" in it"
+    :unknown_place(name) => "no place is named \"{name}\""
+    :flows_to_itself => "a place can't flow to itself"
+    :bad_volume => "a volume is a whole number, written in digits alone"
+    :too_much_water => "the volumes add up to more than {Int.max_value().with_commas()}"
+  }
+}
+
+pub fn Mistake.message(self) -> Text {
+  match self {
+    :on_line(number, problem) => "line {number}: {problem.message()}"
+    :no_flows => "the budget has no flows to draw"
+  }
+}
+
+pub fn parse(input: [u8]) -> Budget {
+  var reader = Reader {}, flow_lines = List<(Int, Text)>()
+  text = input.strip_prefix("\u{feff}") else input
+  for index, bytes in text.split('\n').list() {
+    {
+      line = tidy(bytes)
+      if line.is_empty() or line.starts_with("#") { continue }
+      if is_flow(line) { flow_lines.push((index + 1, line)) } else { reader.declare(line) }
+    } catch problem {
+      fail Mistake.on_line(index + 1, problem)
+    }
+  }
+
+  // Flows are read last, since they may name a place that's declared below them.
+  for (number, line) in flow_lines {
+    reader.add_flow(line) catch problem { fail Mistake.on_line(number, problem) }
+  }
+
+  if flow_lines.is_empty() { fail Mistake.no_flows }
+  reader.budget
+}
+
+// Returns a line's words, with one space between each two.
+fn tidy(bytes: [u8]) -> Text {
+  text = bytes.utf8() else fail Problem.not_utf8
+  line = unicode.words(text).join(" ")
+  if line.char_list().any(char => char.is_unsafe_to_print()) { fail Problem.control_character }
+  line
+}
+
+fn is_flow(line: Str) -> Bool { line.cut(':').0.contains("->") }
+
+type Reader {
+  budget: Budget = Budget {},
+  place_by_name: Map<Text, Size> = Map(),
+  flow_by_ends: Map<(Size, Size), Size> = Map(),
+  total: Volume = 0,
+}
+
+fn Reader.declare(edit self, line: Str) {
+  (head, some(rest)) = line.cut(':') else fail Problem.unknown_line
+  word = head.trim().lower_ascii()
+  match word {
+    "title" => set_once(edit @budget.title, word, rest.trim())
+    "unit" => set_once(edit @budget.unit, word, rest.trim())
+    else => {
+      kind = Kind.from_name(word) else fail Problem.unknown_word(head.trim())
+      @add_place(rest.trim(), kind)
+    }
+  }
+}
+
+fn set_once(edit setting: Text, word: Str, value: Str) {
+  if not setting.is_empty() { fail Problem.repeated(word) }
+  setting = value
+}
+
+fn Reader.add_place(edit self, name: Str, kind: Kind) {
+  if name.is_empty() or name.contains(":") or name.contains("->") { fail Problem.bad_name }
+  key = unicode.name_key(name)
+  if @place_by_name.has(key) { fail Problem.repeated(name) }
+  @place_by_name[key] = @budget.places.size
+  @budget.places.push(Place { name, kind })
+}
+
+fn Reader.find_place(self, name: Str) -> Size {
+  @place_by_name.get(unicode.name_key(name)) else fail Problem.unknown_place(name)
+}
+
+fn Reader.add_flow(edit self, line: Str) {
+  (ends, some(digits)) = line.cut(':') else fail Problem.unknown_line
+  (giver, some(receiver)) = ends.cut_text("->") else fail Problem.unknown_line
+  from = @find_place(giver.trim())
+  to = @find_place(receiver.trim())
+  if from == to { fail Problem.flows_to_itself }
+
+  // Once the grand total fits, so does every sum of flows that the picture needs.
+  volume = parse_volume(digits.trim())
+  @total = @total.checked_add(volume) else fail Problem.too_much_water
+
+  at = @flow_by_ends.get_or_insert((from, to), @budget.flows.size)
+  if at == @budget.flows.size { @budget.flows.push(Flow { from, to, volume: 0 }) }
+  @budget.flows[at].volume += volume
+}
+
+fn parse_volume(digits: Str) -> Volume {
+  if digits.is_empty() or not digits.bytes.all(byte => byte.is_digit()) { fail Problem.bad_volume }
+  digits.to_int() else fail Problem.too_much_water
+}

@@ -1,0 +1,60 @@
+const two_places = "source: A\ntown: B\n"
+
+test "a budget, with a byte-order mark, CR LF, comments and a place declared late" {
+  text = "\u{feff}Title: Hills -> sea: 2026\r\n\r\n# Dry\r\nunit: GL\r\nsource: Río  Alto\r\n"
+    + "\tRÍO ALTO->mill :  12\r\ntown: Mill"
+  expect parse(text) == Budget {
+    title: "Hills -> sea: 2026",
+    unit: "GL",
+    places: [Place { name: "Río Alto", kind: :source }, Place { name: "Mill", kind: :town }],
+    flows: [Flow { from: 0, to: 1, volume: 12 }],
+  }
+}
+
+test "flows with the same ends and direction are added up" {
+  expect parse(two_places + "A -> B: 5\nB -> A: 0\nA -> B: 7").flows
+    == [Flow { from: 0, to: 1, volume: 12 }, Flow { from: 1, to: 0, volume: 0 }]
+}
+
+test "each mistake is refused with its line" {
+  cases: List<(Text, Problem)> = [
+    ("A B 5", :unknown_line),
+    ("A -> B 5", :unknown_line),
+    ("city: C", :unknown_word("city")),
+    ("farm: a", :repeated("a")),
+    ("farm:", :bad_name),
+    ("farm: C: D", :bad_name),
+    ("farm: C -> D", :bad_name),
+    ("farm: C\u{1b}[2J", :control_character),
+    ("A -> C: 5", :unknown_place("C")),
+    ("A -> B -> A: 5", :unknown_place("B -> A")),
+    ("A -> a: 5", :flows_to_itself),
+    ("A -> B:", :bad_volume),
+    ("A -> B: -5", :bad_volume),
+    ("A -> B: 1.5", :bad_volume),
+    ("A -> B: 1,500", :bad_volume),
+    ("A -> B: 9223372036854775808", :too_much_water),
+  ]
+  for (line, problem) in cases { expect mistake_in(two_places + line) == :on_line(3, problem) }
+
+  expect mistake_in([0xff]) == :on_line(1, :not_utf8)
+  expect mistake_in("unit: GL\nunit: ML") == :on_line(2, :repeated("unit"))
+  expect mistake_in(two_places + "A -> B: 9223372036854775807\nB -> A: 1")
+    == :on_line(4, :too_much_water)
+  expect mistake_in(each("", two_places)) == :no_flows
+}
+
+fn mistake_in(input: [u8]) -> Mistake? {
+  _ = parse(input) catch mistake { return mistake }
+  none
+}
+
+test "a damaged budget is refused, or has flows between its own places" (at: u8, byte: u8?) {
+  var input = copy "title: T\n# c\n{two_places}A -> B: 5\nB -> A: 2\n".bytes
+  index = Int(at) % input.size
+  if byte is some(changed) { input[index] = changed } else { input.truncate(index) }
+  parsed = parse(input) catch _ { return }
+  expect parsed.flows.all(
+    flow => flow.from != flow.to and max(flow.from, flow.to) < parsed.places.size
+  )
+}
