@@ -1,0 +1,65 @@
+// Finds the water that a budget doesn't account for.
+import ./budget { Budget, Flow, Kind, Volume }
+
+// All the water at one place. `gain` and `loss` are the unaccounted volumes that enter and leave.
+pub data Account { inflow: Volume, outflow: Volume, gain: Volume, loss: Volume }
+
+pub fn Account.throughput(self) -> Volume { max(@inflow, @outflow) }
+
+// A place has to balance, unless it's a source that only gives or a user that only takes.
+pub fn is_junction(kind: Kind, inflow: Volume, outflow: Volume) -> Bool {
+  not (kind.may_supply and inflow == 0) and not (kind.may_keep and outflow == 0)
+}
+
+fn settle(kind: Kind, inflow: Volume, outflow: Volume) -> Account {
+  claim result.inflow == inflow and result.outflow == outflow
+  claim if is_junction(kind, inflow, outflow) {
+    inflow + result.gain == outflow + result.loss
+  } else {
+    result.gain == 0 and result.loss == 0
+  }
+
+  // Water never comes or goes unremarked in a river, or in any place that it passes through.
+  claim if kind == :river or (inflow > 0 and outflow > 0) {
+    inflow + result.gain == outflow + result.loss
+  }
+
+  // No more water is called unaccounted than the books are out by.
+  claim result.gain + result.loss <= (inflow - outflow).abs()
+
+  surplus = if is_junction(kind, inflow, outflow) { inflow - outflow } else { 0 }
+  Account { inflow, outflow, gain: max(-surplus, 0), loss: max(surplus, 0) }
+}
+
+// Returns the account of each place.
+pub fn accounts(budget: Budget) -> List<Account> {
+  claim result.size == budget.places.size
+  claim every place, account in result {
+    account.inflow == received(budget.flows, place)
+      and account.outflow == given(budget.flows, place)
+      and account == settle(budget.places[place].kind, account.inflow, account.outflow)
+  }
+
+  var inflows = List<Volume>.filled(budget.places.size, 0)
+  var outflows = List<Volume>.filled(budget.places.size, 0)
+  for at, flow in budget.flows {
+    invariant every place, inflow in inflows { inflow == received(budget.flows[..at], place) }
+    invariant every place, outflow in outflows { outflow == given(budget.flows[..at], place) }
+
+    inflows[flow.to] += flow.volume
+    outflows[flow.from] += flow.volume
+  }
+
+  List.filled_by(
+    budget.places.size,
+    at => settle(budget.places[at].kind, inflows[at], outflows[at]),
+  )
+}
+
+spec fn received(flows: [Flow], place: Int) -> Int {
+  flows.sum(flow => if flow.to == place { flow.volume } else { 0 })
+}
+
+spec fn given(flows: [Flow], place: Int) -> Int {
+  flows.sum(flow => if flow.from == place { flow.volume } else { 0 })
+}
