@@ -2,7 +2,10 @@
 import cli
 import io
 import system
+import ./balance
 import ./parser
+import ./report
+import ./scale as scales
 
 // Draws a water budget as splitting and merging ribbons.
 data Options {
@@ -13,7 +16,9 @@ Options is cli.Cli { budget as "BUDGET" }
 
 fn run(options: Options) {
   budget = parser.parse(io.read(options.budget.path()))
-  for flow in budget.flows { Console.print(budget.describe(flow)) }
+  accounts = balance.accounts(budget)
+  largest = accounts.map(account => account.throughput()).max() else panic("a budget has places")
+  io.write_stdout(report.text(budget, accounts, scales.choose(largest)))
 }
 
 fn report_error(exit_code: u8, message: Str) -> u8 {

@@ -10,7 +10,7 @@ fn with_tool(scene: fn()) {
 
 test "each exit code" with scenarios {
   with_tool(() => {
-    expect run_command("creek") == CommandResult { stdout: "Spring -> Mill: 1,200 ML\n" }
+    expect run_command("creek") == CommandResult { stdout: "Scale: 1 pixel = 3 ML\n" }
     expect run_command("typo")
       == CommandResult { exit_code: 1, stderr: "ribbons: line 2: no place is named \"Mil\"\n" }
     expect run_command("x")

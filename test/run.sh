@@ -19,7 +19,7 @@ expect_text() {
 }
 
 printf 'source: A\ntown: B\nA -> B: 5\n' > in
-echo 'A -> B: 5' > expected
+echo 'Scale: 1 pixel = 0.02' > expected
 expect_exit 0 "$PROGRAM" in
 diff expected out
 

@@ -1,0 +1,41 @@
+// What a reader is told in words: the scale, the unaccounted water and what's too thin to draw.
+import ./balance { Account }
+import ./budget { Budget, Volume }
+import ./scale { Scale, is_too_thin }
+
+pub const thin_heading = "Too thin for this scale, and drawn dashed:"
+
+pub fn text(budget: Budget, accounts: [Account], scale: Scale) -> Text {
+  "Scale: {scale_statement(budget, scale)}\n"
+    + section("Unaccounted water:", stubs(budget, accounts).map(((_, line)) => line))
+    + section(thin_heading, too_thin(budget, accounts, scale))
+}
+
+fn section(heading: Str, lines: [Text]) -> Text {
+  if lines.is_empty() { "" } else { "{heading}\n  {lines.join("\n  ")}\n" }
+}
+
+fn scale_statement(budget: Budget, scale: Scale) -> Text {
+  "1 pixel = {budget.with_unit(scale.text().without_trailing_zeros().with_commas())}"
+}
+
+// Describes each flow and stub that's too thin for the scale.
+pub fn too_thin(budget: Budget, accounts: [Account], scale: Scale) -> List<Text> {
+  flows = budget.flows.map(flow => (flow.volume, budget.describe(flow)))
+  (flows + stubs(budget, accounts))
+    .filter(((volume, _)) => is_too_thin(scale, volume))
+    .map(((_, line)) => line)
+}
+
+// Returns each stub's volume and description.
+fn stubs(budget: Budget, accounts: [Account]) -> List<(Volume, Text)> {
+  var found = List<(Volume, Text)>()
+  for at, account in accounts {
+    for (volume, way) in [(account.gain, "gain"), (account.loss, "loss")] {
+      if volume == 0 { continue }
+      found.push((volume, "{way} at {budget.places[at].name}: {budget.amount(volume)}"))
+    }
+  }
+
+  found
+}

@@ -1,0 +1,75 @@
+// The one scale that turns every volume into a thickness.
+import ./budget { Volume }
+
+// Thicknesses and vertical positions are measured in subpixels, this many to a pixel.
+pub const subpixels = 256
+
+// The scale that's chosen by default draws the largest place at most this many pixels thick.
+const default_thickness = 400
+
+// The volume that one pixel of thickness stands for.
+pub type Scale = Decimal(2) where it > 0, "must be above 0"
+
+// Returns the finest scale with one significant digit at which `largest` fits.
+pub fn choose(largest: Volume) -> Scale {
+  hundredths = max(largest.ceil_div(default_thickness / 100), 1)
+  Scale.units(hundredths.round_up(leading_power_of_ten(hundredths)))
+}
+
+fn leading_power_of_ten(number: Int) -> Int {
+  var power = 1
+  while power <= number / 10 { power *= 10 }
+  power
+}
+
+// Returns a volume's thickness in subpixels, rounded down.
+pub fn thickness(scale: Scale, volume: Volume) -> Int {
+  claim result == exact_thickness(scale, volume)
+
+  Int(i128(volume) * 100 * subpixels / scale.units)
+}
+
+spec fn exact_thickness(scale: Scale, volume: Int) -> Int { volume * 100 * subpixels / scale.units }
+
+pub fn is_too_thin(scale: Scale, volume: Volume) -> Bool {
+  // It's too thin exactly when it's less than the volume that one pixel stands for.
+  claim result == (volume * 100 < scale.units)
+
+  thickness(scale, volume) < subpixels
+}
+
+// Returns the edges of ribbons that lie one below another. Ribbon i lies between edges i and i + 1,
+// so neighbors share an edge. The running total is what's rounded, since the errors of rounding
+// each ribbon would add up differently on the two sides of a junction.
+pub fn stack(scale: Scale, volumes: [Volume]) -> List<Int> {
+  claim result.size == volumes.size + 1
+  claim every at, edge in result { edge == exact_thickness(scale, volumes[..at].sum()) }
+
+  var edges: List<Int> = [0], total: Volume = 0
+  for done, volume in volumes {
+    invariant total == volumes[..done].sum() and edges.size == done + 1
+    invariant every at, edge in edges { edge == exact_thickness(scale, volumes[..at].sum()) }
+
+    total += volume
+    edges.push(thickness(scale, total))
+  }
+
+  edges
+}
+
+// However the same water is divided on the two sides of a junction, they're equally thick.
+pub proof fn sides_match(scale: Scale, entering: List<Volume>, leaving: List<Volume>) {
+  require entering.sum() == leaving.sum()
+  claim stack(scale, entering)[0] == stack(scale, leaving)[0]
+  claim stack(scale, entering)[entering.size] == stack(scale, leaving)[leaving.size]
+}
+
+// Wherever a ribbon is in its stack, it's within a subpixel of its own volume's thickness.
+pub proof fn keeps_to_scale(scale: Scale, volumes: List<Volume>, at: Size) {
+  require at < volumes.size
+  claim 0
+    <= stack(scale, volumes)[at + 1]
+      - stack(scale, volumes)[at]
+      - exact_thickness(scale, volumes[at])
+    <= 1
+}
