@@ -1,0 +1,169 @@
+// Orders each column's nodes, and each node's ribbons, to reduce crossings.
+//
+// Finding the fewest is NP-hard, so this is the usual search. It sweeps back and forth, sorting
+// each column by where its nodes' neighbors are, and then swaps adjacent nodes where that helps.
+import random
+import ./network { Network }
+
+// A search can get stuck, so it starts again from shuffled orders. The seed is fixed, so that a
+// budget always gives the same picture.
+const starts = 16
+const seed = 1
+const sweeps_per_start = 8
+const swap_passes = 4
+
+type Side = upstream | downstream
+
+pub fn reduce_crossings(edit network: Network) {
+  var order = Order.of(network), rng = random.new(seed)
+  var fewest = order.crossings()
+  for sweep in 0..starts * sweeps_per_start {
+    if fewest == 0 { break }
+    if sweep > 0 and sweep % sweeps_per_start == 0 { order.shuffle(edit rng) }
+    order.sweep(if sweep % 2 == 0 { :upstream } else { :downstream })
+    crossings = order.crossings()
+    if crossings < fewest {
+      fewest = crossings
+      network.columns = order.columns
+    }
+  }
+
+  sort_links(edit network)
+}
+
+// Ribbons that share a node don't cross if they're stacked in the order of their far ends.
+fn sort_links(edit network: Network) {
+  ranks = Order.of(network).ranks
+  for edit node in network.nodes {
+    node.entering.sort_by(link => ranks[network.links[link].from])
+    node.leaving.sort_by(link => ranks[network.links[link].to])
+  }
+}
+
+// An order that's being tried. `ranks` has each node's position in its column.
+type Order {
+  columns: List<List<Size>>,
+  ranks: List<Int>,
+  feeders: List<List<Size>>,
+  receivers: List<List<Size>>,
+}
+
+fn Order.of(network: Network) -> Order {
+  var order = Order {
+    columns: network.columns,
+    ranks: List.filled(network.nodes.size, 0),
+    feeders: network.nodes.map(node => node.entering.map(link => network.links[link].from)),
+    receivers: network.nodes.map(node => node.leaving.map(link => network.links[link].to)),
+  }
+
+  for column in 0..order.columns.size { order.update_ranks(column) }
+  order
+}
+
+fn Order.neighbors(self, node: Size, side: Side) -> [Size] {
+  match side {
+    :upstream => @feeders[node]
+    :downstream => @receivers[node]
+  }
+}
+
+fn Order.update_ranks(edit self, column: Size) {
+  for rank, node in @columns[column] { @ranks[node] = rank }
+}
+
+fn Order.shuffle(edit self, edit rng: random.Rng) {
+  for column in 0..@columns.size {
+    rng.shuffle(edit @columns[column])
+    @update_ranks(column)
+  }
+}
+
+// Sorts each column by its neighbors on one side, beginning at that side of the picture.
+fn Order.sweep(edit self, side: Side) {
+  count = @columns.size
+  for step in 1..count {
+    @sort_column(if side == :upstream { step } else { count - 1 - step }, side)
+  }
+
+  for _ in 0..swap_passes {
+    var swaps = 0
+    for column in 0..count { swaps += @swap_adjacent(column) }
+    if swaps == 0 { break }
+  }
+}
+
+// Sorts by the mean rank of each node's neighbors. A node with none on that side stays where it is.
+fn Order.sort_column(edit self, column: Size, side: Side) {
+  var slots = List<Int>(), movers = List<(F64, Size)>()
+  for rank, node in @columns[column] {
+    others = @neighbors(node, side)
+    if others.is_empty() { continue }
+    slots.push(rank)
+    movers.push((F64(others.sum(other => @ranks[other])) / F64(others.size), node))
+  }
+
+  movers.sort_by(((mean, _)) => mean)
+  for at, slot in slots { @columns[column][slot] = movers[at].1 }
+  @update_ranks(column)
+}
+
+// Swaps adjacent nodes wherever that removes crossings, and returns how many swaps it made.
+fn Order.swap_adjacent(edit self, column: Size) -> Int {
+  var swaps = 0
+  for rank in 1..@columns[column].size {
+    (upper, lower) = (@columns[column][rank - 1], @columns[column][rank])
+    if @swap_saving(upper, lower, :upstream) + @swap_saving(upper, lower, :downstream) > 0 {
+      @columns[column].swap(rank - 1, rank)
+      swaps += 1
+    }
+  }
+
+  @update_ranks(column)
+  swaps
+}
+
+fn Order.swap_saving(self, upper: Size, lower: Size, side: Side) -> Int {
+  var saving = 0
+  for first in @neighbors(upper, side) {
+    for second in @neighbors(lower, side) { saving += (@ranks[first] - @ranks[second]).sign() }
+  }
+
+  saving
+}
+
+// Going down a column, a link crosses each one from an earlier node that ends below its own end.
+fn Order.crossings(self) -> Int {
+  var total = 0
+  for column in 1..@columns.size {
+    var ends = RankCounts.new(@columns[column].size)
+    for node in @columns[column - 1] {
+      for receiver in @receivers[node] { total += ends.count_after(@ranks[receiver]) }
+      for receiver in @receivers[node] { ends.add(@ranks[receiver]) }
+    }
+  }
+
+  total
+}
+
+// A Fenwick tree, which counts the ranks after a given one in logarithmic time.
+type RankCounts { tree: List<Int> }
+
+fn RankCounts.new(size: Size) -> RankCounts { RankCounts { tree: List.filled(size, 0) } }
+
+fn RankCounts.add(edit self, rank: Int) {
+  var at = rank
+  while at > 0 {
+    @tree[at] += 1
+    at -= at & -at
+  }
+}
+
+fn RankCounts.count_after(self, rank: Int) -> Int {
+  var at = rank + 1, count = 0
+  while at < @tree.size {
+    count += @tree[at]
+    at += at & -at
+  }
+
+  count
+}
