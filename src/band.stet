@@ -1,0 +1,57 @@
+// A few whole rows of the picture. Drawing uses the picture's coordinates, and a band keeps the
+// part that falls on it.
+
+pub data Color { red: u8, green: u8, blue: u8 }
+
+pub fn rgb(hex: Int) -> Color {
+  Color { red: u8(hex >> 16), green: u8.wrap(hex >> 8), blue: u8.wrap(hex) }
+}
+
+pub type Band {
+  pub readonly width: Int,
+  pub readonly top: Int,
+  pub readonly bottom: Int,
+  pixels: List<u8>,
+}
+
+// Returns a white band.
+pub fn Band.new(width: Int, top: Int, height: Int) -> Band {
+  Band { width, top, bottom: top + height, pixels: List.filled(3 * width * height, u8(255)) }
+}
+
+pub fn Band.into_pixels(take self) -> List<u8> { take @pixels }
+
+fn Band.offset(self, x: Int, y: Int) -> Int {
+  require 0 <= x < @width
+
+  3 * ((y - @top) * @width + x)
+}
+
+pub fn Band.get(self, x: Int, y: Int) -> Color {
+  at = @offset(x, y)
+  Color { red: @pixels[at], green: @pixels[at + 1], blue: @pixels[at + 2] }
+}
+
+pub fn Band.set(edit self, x: Int, y: Int, color: Color) {
+  at = @offset(x, y)
+  @pixels[at..at + 3].copy_from([color.red, color.green, color.blue])
+}
+
+// Lays a color over a pixel. An opacity of 255 hides what was there.
+pub fn Band.blend(edit self, x: Int, y: Int, color: Color, opacity: u8) {
+  under = @get(x, y)
+  @set(x, y, Color {
+    red: mix(under.red, color.red, opacity),
+    green: mix(under.green, color.green, opacity),
+    blue: mix(under.blue, color.blue, opacity),
+  })
+}
+
+fn mix(under: u8, over: u8, opacity: u8) -> u8 {
+  u8((Int(under) * (255 - opacity) + Int(over) * opacity + 127) / 255)
+}
+
+// Returns the opacity of a pixel whose center is `distance` from the middle of a line.
+pub fn line_opacity(line_width: F64, distance: F64) -> u8 {
+  u8((255.0 * (line_width / 2.0 + 0.5 - distance)).to_int_clamped(0, 255))
+}
