@@ -1,0 +1,110 @@
+// Steps the edges of curved ribbons from column to column, and fills the runs between them.
+import ./band { Band, Color }
+import ./coverage { Column, slices }
+import ./scale { subpixels }
+
+// How far an edge has moved from its starting height, out of `complete`.
+pub type Progress = Int where 0 <= it <= complete
+const complete = 1 << 20
+
+// Ribbons are sorted into tiles this wide, so that a column looks only at those that are near it.
+const tile_width = 16
+
+// The columns in which ribbons curve, with the progress at the center of each slice. Ribbons are
+// level on either side of it.
+pub type Bend { left: Int, steps: List<Progress> }
+
+// The curve is 3t² - 2t³, at t = k / n for each odd k. Multiplied by n³ that's a whole number, so
+// it can be stepped by forward differences with no drift.
+pub fn Bend.new(left: Int, width: Size) -> Bend {
+  n = 2 * slices * width
+  var value = 3 * n - 2, first = 24 * n - 52, second = 24 * n - 144
+  var steps = List<Progress>()
+  for _ in 0..slices * width {
+    steps.push(value * complete / (n * n * n))
+    value += first
+    first += second
+    second -= 96
+  }
+
+  Bend { left, steps }
+}
+
+pub fn Bend.progress(self, x: Int, slice: Int = 0) -> Progress {
+  step = (x - @left) * slices + slice
+  if step < 0 { 0 } else if step < @steps.size { @steps[step] } else { complete }
+}
+
+// An edge's height before and after the bend, in subpixels.
+pub data Edge { start: Int, end: Int }
+
+// This depends on nothing but the edge, so two ribbons that share one agree about it everywhere.
+pub fn Edge.at(self, progress: Progress) -> Int {
+  @start + ((@end - @start) * progress).floor_div(complete)
+}
+
+// A ribbon is never thinner than its thinner end, or thicker than its thicker end. The same goes
+// for the space between two ribbons, so if they touch at both ends, they touch all the way.
+pub proof fn spacing_is_kept(upper: Edge, lower: Edge, progress: Progress) {
+  require 0 <= upper.start <= lower.start < 1 << 40, 0 <= upper.end <= lower.end < 1 << 40
+  claim lower.at(progress) - upper.at(progress)
+    >= min(lower.start - upper.start, lower.end - upper.end)
+  claim lower.at(progress) - upper.at(progress)
+    <= max(lower.start - upper.start, lower.end - upper.end)
+}
+
+// It covers the columns from `left` up to `right`.
+pub data Ribbon { left: Int, right: Int, bend: Frozen<Bend>, top: Edge, bottom: Edge, color: Color }
+
+// Returns the highest and lowest heights that it can have between two columns.
+pub fn Ribbon.extent(self, left: Int, right: Int) -> (Int, Int) {
+  (first, last) = (@bend.progress(left), @bend.progress(right))
+  (min(@top.at(first), @top.at(last)), max(@bottom.at(first), @bottom.at(last)))
+}
+
+fn Ribbon.touches(self, band: Band, left: Int, right: Int) -> Bool {
+  (top, bottom) = @extent(left, right)
+  top < band.bottom * subpixels and bottom > band.top * subpixels
+}
+
+fn Ribbon.add_runs(self, edit column: Column, x: Int) {
+  first = @bend.progress(x)
+  if first == @bend.progress(x, slices - 1) {
+    column.add_run(@top.at(first), @bottom.at(first), @color, slices)
+    return
+  }
+
+  for slice in 0..slices {
+    progress = @bend.progress(x, slice)
+    column.add_run(@top.at(progress), @bottom.at(progress), @color, 1)
+  }
+}
+
+// Ribbons that touch have to be filled in one call, or there would be a seam between them.
+pub fn fill(edit band: Band, ribbons: [Ribbon]) {
+  var column = Column.new(band)
+  for tile, members in sort_into_tiles(band, ribbons) {
+    if members.is_empty() { continue }
+    for x in tile * tile_width..min((tile + 1) * tile_width, band.width) {
+      for member in members {
+        ribbon = ribbons[member]
+        if ribbon.left <= x < ribbon.right { ribbon.add_runs(edit column, x) }
+      }
+
+      column.flush(edit band, x)
+    }
+  }
+}
+
+// Returns, for each tile of the band, the positions of the ribbons that may touch it.
+fn sort_into_tiles(band: Band, ribbons: [Ribbon]) -> List<List<Int>> {
+  var tiles = List.filled(band.width.ceil_div(tile_width), List<Int>())
+  for at, ribbon in ribbons {
+    if not ribbon.touches(band, ribbon.left, ribbon.right) { continue }
+    for tile in ribbon.left / tile_width..ribbon.right.ceil_div(tile_width) {
+      if ribbon.touches(band, tile * tile_width, (tile + 1) * tile_width) { tiles[tile].push(at) }
+    }
+  }
+
+  tiles
+}
