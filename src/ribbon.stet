@@ -56,6 +56,17 @@ pub proof fn spacing_is_kept(upper: Edge, lower: Edge, progress: Progress) {
 // It covers the columns from `left` up to `right`.
 pub data Ribbon { left: Int, right: Int, bend: Frozen<Bend>, top: Edge, bottom: Edge, color: Color }
 
+pub fn Ribbon.level(left: Int, right: Int, top: Int, bottom: Int, color: Color) -> Ribbon {
+  Ribbon {
+    left,
+    right,
+    bend: Frozen.of(Bend.new(left, 0)),
+    top: Edge { start: top, end: top },
+    bottom: Edge { start: bottom, end: bottom },
+    color,
+  }
+}
+
 // Returns the highest and lowest heights that it can have between two columns.
 pub fn Ribbon.extent(self, left: Int, right: Int) -> (Int, Int) {
   (first, last) = (@bend.progress(left), @bend.progress(right))
