@@ -37,14 +37,17 @@ pub fn Band.set(edit self, x: Int, y: Int, color: Color) {
   @pixels[at..at + 3].copy_from([color.red, color.green, color.blue])
 }
 
-// Lays a color over a pixel. An opacity of 255 hides what was there.
 pub fn Band.blend(edit self, x: Int, y: Int, color: Color, opacity: u8) {
-  under = @get(x, y)
-  @set(x, y, Color {
-    red: mix(under.red, color.red, opacity),
-    green: mix(under.green, color.green, opacity),
-    blue: mix(under.blue, color.blue, opacity),
-  })
+  @set(x, y, @get(x, y).under(color, opacity))
+}
+
+// Returns how a color looks under another. An opacity of 255 hides it.
+pub fn Color.under(self, over: Color, opacity: u8) -> Color {
+  Color {
+    red: mix(@red, over.red, opacity),
+    green: mix(@green, over.green, opacity),
+    blue: mix(@blue, over.blue, opacity),
+  }
 }
 
 fn mix(under: u8, over: u8, opacity: u8) -> u8 {

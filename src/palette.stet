@@ -1,0 +1,33 @@
+// The colors of places and flows.
+import ./band { Color, rgb }
+import ./budget { Budget, Kind }
+
+pub const stub_color: Color = rgb(0xfbdcd8)
+
+// `fill` is for ribbons, and `dark` is for bars and dashes.
+pub data Paint { fill: Color, dark: Color }
+
+table colors(kind: Kind) -> (Int, Int) {
+  :source           => (0x9fd6e8, 0x24788f)
+  :river or :outlet => (0x6aaee0, 0x1b4f86)
+  :town             => (0xf09c78, 0xa8481f)
+  :farm             => (0xecc966, 0x8f6c0c)
+  :wetland          => (0x84c694, 0x27703f)
+  :evaporation      => (0xc4b8dc, 0x65539a)
+}
+
+pub fn of_kind(kind: Kind) -> Paint {
+  (fill, dark) = colors(kind)
+  Paint { fill: rgb(fill), dark: rgb(dark) }
+}
+
+// A flow is colored for the user that it goes to, or else for the place that it comes from. Apart
+// from the river itself, flows take turns at three tints, so that most neighbors can be told apart.
+pub fn of_flow(budget: Budget, flow: Size) -> Paint {
+  giver = budget.places[budget.flows[flow].from].kind
+  receiver = budget.places[budget.flows[flow].to].kind
+  kind = if receiver.may_keep and receiver != :outlet { receiver } else { giver }
+  paint = of_kind(kind)
+  if kind == :river { return paint }
+  Paint { ..paint, fill: paint.fill.under(rgb(0xffffff), u8(flow % 3 * 28)) }
+}
