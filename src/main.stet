@@ -1,24 +1,45 @@
-// ribbons BUDGET
+// ribbons BUDGET PICTURE
+//
+// Draws a water budget as a PNG file, and prints what a reader should know about it.
 import cli
 import io
 import system
 import ./balance
+import ./page
 import ./parser
+import ./png
 import ./report
 import ./scale as scales
 
 // Draws a water budget as splitting and merging ribbons.
 data Options {
-  budget: cli.File,  // a text file of places, and the volumes that pass between them
+  // a text file with lines such as "town: Millbrook" and "Weir -> Millbrook: 120"
+  budget: cli.File,
+  picture: cli.File,  // the PNG file to write
 }
 
-Options is cli.Cli { budget as "BUDGET" }
+Options is cli.Cli { budget as "BUDGET", picture as "PICTURE" }
+
+table Misuse | message: Str {
+  same_file  | "the picture would overwrite the budget"
+}
 
 fn run(options: Options) {
+  // Nothing is written unless the budget was read without a mistake, from a different file.
+  claim before io.save_with(_, _, _) { parser.parse returned _ and io.is_same_file returned false }
+
+  if io.is_same_file(options.budget.path(), options.picture.path()) { fail Misuse.same_file }
   budget = parser.parse(io.read(options.budget.path()))
   accounts = balance.accounts(budget)
   largest = accounts.map(account => account.throughput()).max() else panic("a budget has places")
-  io.write_stdout(report.text(budget, accounts, scales.choose(largest)))
+  scale = scales.choose(largest)
+
+  scene = page.compose(budget, accounts, scale)
+  io.save_with(options.picture.path(), add => {
+    png.write(scene.width, scene.height, (top, rows) => scene.paint(top, rows).into_pixels(), add)
+  })
+
+  io.write_stdout(report.text(budget, accounts, scale))
 }
 
 fn report_error(exit_code: u8, message: Str) -> u8 {
@@ -30,6 +51,7 @@ fn main() -> u8 {
   run(options) catch failure {
     return match failure {
       parser.Mistake(mistake) => report_error(1, mistake.message())
+      Misuse(misuse) => report_error(2, misuse.message)
       io.Error(error) => report_error(2, "{error}")
     }
   }

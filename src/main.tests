@@ -1,19 +1,29 @@
 // These tests run the real main on a simulated machine.
-import server/scenarios { CommandResult, run_command }
+import server/scenarios { CommandResult, read_file, read_file_bytes, run_command }
 
 const creek = "unit: ML\nsource: Spring\ntown: Mill\nSpring -> Mill: 1200\n"
 
-fn with_tool(scene: fn()) {
+fn with_tool(commands: fn()) {
   files: [(Str, [u8])] = [("creek", creek), ("typo", "source: Spring\nSpring -> Mil: 1\n")]
-  scenarios.run(main, autostart: false, files: files, scene)
+  scenarios.run(main, autostart: false, files: files, commands)
 }
 
-test "each exit code" with scenarios {
+fn refusal(exit_code: Int, message: Str) -> CommandResult {
+  CommandResult { exit_code, stderr: "ribbons: {message}\n" }
+}
+
+test "a budget becomes a picture and a report" with scenarios {
   with_tool(() => {
-    expect run_command("creek") == CommandResult { stdout: "Scale: 1 pixel = 3 ML\n" }
-    expect run_command("typo")
-      == CommandResult { exit_code: 1, stderr: "ribbons: line 2: no place is named \"Mil\"\n" }
-    expect run_command("x")
-      == CommandResult { exit_code: 2, stderr: "ribbons: \"x\": no such file or folder\n" }
+    expect run_command("creek out.png") == CommandResult { stdout: "Scale: 1 pixel = 3 ML\n" }
+    expect read_file_bytes("out.png") is some(picture) and picture[1..4] == "PNG".bytes
+  })
+}
+
+test "a run that's refused harms no file" with scenarios {
+  with_tool(() => {
+    expect run_command("typo creek") == refusal(1, "line 2: no place is named \"Mil\"")
+    expect run_command("x creek") == refusal(2, "\"x\": no such file or folder")
+    expect run_command("creek ./creek") == refusal(2, "the picture would overwrite the budget")
+    expect read_file("creek") == creek
   })
 }

@@ -8,12 +8,12 @@ pub const stub_color: Color = rgb(0xfbdcd8)
 pub data Paint { fill: Color, dark: Color }
 
 table colors(kind: Kind) -> (Int, Int) {
-  :source           => (0x9fd6e8, 0x24788f)
+  :source           => (0x8fd3e2, 0x24788f)
   :river or :outlet => (0x6aaee0, 0x1b4f86)
   :town             => (0xf09c78, 0xa8481f)
   :farm             => (0xecc966, 0x8f6c0c)
   :wetland          => (0x84c694, 0x27703f)
-  :evaporation      => (0xc4b8dc, 0x65539a)
+  :evaporation      => (0xb8a9d8, 0x65539a)
 }
 
 pub fn of_kind(kind: Kind) -> Paint {
@@ -29,5 +29,5 @@ pub fn of_flow(budget: Budget, flow: Size) -> Paint {
   kind = if receiver.may_keep and receiver != :outlet { receiver } else { giver }
   paint = of_kind(kind)
   if kind == :river { return paint }
-  Paint { ..paint, fill: paint.fill.under(rgb(0xffffff), u8(flow % 3 * 28)) }
+  Paint { ..paint, fill: paint.fill.under(rgb(0xffffff), u8(flow % 3 * 36)) }
 }

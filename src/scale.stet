@@ -16,6 +16,14 @@ pub fn choose(largest: Volume) -> Scale {
   Scale.units(hundredths.round_up(leading_power_of_ten(hundredths)))
 }
 
+// Returns the largest volume with one significant digit that fits in so many pixels, or else 1.
+pub fn round_volume(scale: Scale, pixels: Int) -> Volume {
+  require 0 <= pixels <= 100
+
+  most = max(Int(i128(scale.units) * pixels / 100), 1)
+  most - most % leading_power_of_ten(most)
+}
+
 fn leading_power_of_ten(number: Int) -> Int {
   var power = 1
   while power <= number / 10 { power *= 10 }

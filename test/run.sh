@@ -20,10 +20,11 @@ expect_text() {
 
 printf 'source: A\ntown: B\nA -> B: 5\n' > in
 echo 'Scale: 1 pixel = 0.02' > expected
-expect_exit 0 "$PROGRAM" in
+expect_exit 0 "$PROGRAM" in picture.png
+test -s picture.png
 diff expected out
 
-expect_exit 2 "$PROGRAM" missing
+expect_exit 2 "$PROGRAM" missing picture.png
 expect_text err 'no such file or folder'
 
 expect_exit 0 "$PROGRAM" --help

@@ -1,0 +1,111 @@
+// Puts the title above the diagram, and below it the scale, the key and the list of thin ribbons.
+import ./balance { Account }
+import ./band { rgb }
+import ./budget { Budget, Kind }
+import ./diagram
+import ./label { Caption, Label, Line }
+import ./palette
+import ./report
+import ./ribbon { Ribbon }
+import ./scale { Scale, round_volume, subpixels, thickness }
+import ./scene { Scene, hatch_color }
+
+// These are in pixels.
+const margin = 36
+const swatch_width = 36
+const swatch_height = 16
+const swatch_gap = 8
+const row_height = 28
+const title_width = 1200
+const thickest_scale_bar = 80
+
+pub fn compose(budget: Budget, accounts: [Account], scale: Scale) -> Scene {
+  title = if budget.title.is_empty() {
+    Label {}
+  } else {
+    Label {}.with_text(budget.title, :title, title_width)
+  }
+
+  var scene = diagram.draw(budget, accounts, scale, margin, margin + title.height())
+  scene.captions.append(title.place(margin, margin / 2, :left))
+  scene.width = max(scene.width, margin + title.width())
+
+  var panel = Panel.new(margin, scene.height + margin)
+  add_scale(edit scene, edit panel, budget, scale)
+  panel = panel.next()
+  add_key(edit scene, edit panel, budget, accounts)
+  panel = panel.next()
+  add_thin_list(edit scene, edit panel, report.too_thin(budget, accounts, scale))
+
+  scene.width += margin
+  scene.height += margin
+  scene
+}
+
+fn add_scale(edit scene: Scene, edit panel: Panel, budget: Budget, scale: Scale) {
+  volume = round_volume(scale, thickest_scale_bar)
+  panel.add_heading(edit scene, "Scale")
+  sample = panel.add_row(edit scene, budget.amount(volume), thickness(scale, volume))
+  scene.ribbons.push(Ribbon { ..sample, color: palette.of_kind(:river).fill })
+}
+
+fn add_key(edit scene: Scene, edit panel: Panel, budget: Budget, accounts: [Account]) {
+  panel.add_heading(edit scene, "Key")
+
+  // An outlet has the river's own color.
+  kinds =
+    Kind.all.filter(kind => kind != :outlet and budget.places.any(place => place.kind == kind))
+  for at, kind in kinds {
+    if at > 0 and at % 3 == 0 { panel = panel.continued() }
+    swatch = panel.add_row(edit scene, kind.name, swatch_height * subpixels)
+    scene.ribbons.push(Ribbon { ..swatch, color: palette.of_kind(kind).fill })
+  }
+
+  if accounts.any(account => account.gain > 0 or account.loss > 0) {
+    swatch = panel.add_row(edit scene, "unaccounted", swatch_height * subpixels)
+    scene.ribbons.push(Ribbon { ..swatch, color: palette.stub_color })
+    scene.hatches.push(Ribbon { ..swatch, color: hatch_color })
+  }
+}
+
+fn add_thin_list(edit scene: Scene, edit panel: Panel, descriptions: [Text]) {
+  if descriptions.is_empty() { return }
+  panel.add_heading(edit scene, report.thin_heading)
+  for description in descriptions {
+    swatch = panel.add_row(edit scene, description, 0)
+    scene.dashes.push(swatch)
+  }
+}
+
+// A column of rows below the diagram. It and the scene grow as rows are added.
+type Panel { left: Int, top: Int, right: Int, bottom: Int }
+
+fn Panel.new(left: Int, top: Int) -> Panel { Panel { left, top, right: left, bottom: top } }
+
+fn Panel.next(self) -> Panel { Panel.new(@right + 2 * margin, @top) }
+
+// Returns another column under the same heading.
+fn Panel.continued(self) -> Panel {
+  Panel { ..Panel.new(@right + margin / 2, @top), bottom: @top + row_height }
+}
+
+fn Panel.add_heading(edit self, edit scene: Scene, text: Str) {
+  @add_line(edit scene, Line(text, :name), @left, row_height)
+}
+
+// Adds a line of text, and returns the swatch that belongs beside it.
+fn Panel.add_row(edit self, edit scene: Scene, text: Str, swatch_thickness: Int) -> Ribbon {
+  line = Line(text, :detail)
+  height = max(row_height, swatch_thickness / subpixels + swatch_gap)
+  top = (@bottom + (height - swatch_thickness / subpixels) / 2) * subpixels
+  @add_line(edit scene, line, @left + swatch_width + swatch_gap, height)
+  Ribbon.level(@left, @left + swatch_width, top, top + swatch_thickness, rgb(line.style.color))
+}
+
+fn Panel.add_line(edit self, edit scene: Scene, line: Line, left: Int, height: Int) {
+  scene.captions.push(Caption { line, left, top: @bottom + (height - line.style.height) / 2 })
+  @right = max(@right, left + line.width)
+  @bottom += height
+  scene.width = max(scene.width, @right)
+  scene.height = max(scene.height, @bottom)
+}
