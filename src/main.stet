@@ -1,4 +1,4 @@
-// ribbons BUDGET PICTURE
+// ribbons BUDGET PICTURE [--scale VOLUME]
 //
 // Draws a water budget as a PNG file, and prints what a reader should know about it.
 import cli
@@ -9,19 +9,22 @@ import ./page
 import ./parser
 import ./png
 import ./report
-import ./scale as scales
+import ./scale as scales { Scale }
 
 // Draws a water budget as splitting and merging ribbons.
 data Options {
-  // a text file with lines such as "town: Millbrook" and "Weir -> Millbrook: 120"
-  budget: cli.File,
+  budget: cli.File,   // a text file, with lines such as "town: Mill" and "Weir -> Mill: 120"
   picture: cli.File,  // the PNG file to write
+  scale: Scale?,      // the volume that one pixel of thickness stands for, such as 5 or 0.25
 }
 
-Options is cli.Cli { budget as "BUDGET", picture as "PICTURE" }
+Options is cli.Cli {
+  budget as "BUDGET", picture as "PICTURE", scale as "--scale VOLUME"
+}
 
-table Misuse | message: Str {
-  same_file  | "the picture would overwrite the budget"
+table Misuse     | message: Str {
+  same_file      | "the picture would overwrite the budget"
+  scale_too_fine | "at that scale, a place would be over a million pixels thick"
 }
 
 fn run(options: Options) {
@@ -32,7 +35,8 @@ fn run(options: Options) {
   budget = parser.parse(io.read(options.budget.path()))
   accounts = balance.accounts(budget)
   largest = accounts.map(account => account.throughput()).max() else panic("a budget has places")
-  scale = scales.choose(largest)
+  scale = options.scale else scales.choose(largest)
+  if not scales.can_show(scale, largest) { fail Misuse.scale_too_fine }
 
   scene = page.compose(budget, accounts, scale)
   io.save_with(options.picture.path(), add => {

@@ -1,5 +1,5 @@
 // These tests run the real main on a simulated machine.
-import server/scenarios { CommandResult, read_file, read_file_bytes, run_command }
+import server/scenarios { CommandResult, read_file, read_file_bytes, run_command, write_file }
 
 const creek = "unit: ML\nsource: Spring\ntown: Mill\nSpring -> Mill: 1200\n"
 
@@ -16,6 +16,31 @@ test "a budget becomes a picture and a report" with scenarios {
   with_tool(() => {
     expect run_command("creek out.png") == CommandResult { stdout: "Scale: 1 pixel = 3 ML\n" }
     expect read_file_bytes("out.png") is some(picture) and picture[1..4] == "PNG".bytes
+  })
+}
+
+test "a chosen scale decides what's too thin" with scenarios {
+  with_tool(() => {
+    expect run_command("creek out.png --scale 1200").stdout == "Scale: 1 pixel = 1,200 ML\n"
+    expect run_command("creek out.png --scale 1200.01").stdout == """
+      Scale: 1 pixel = 1,200.01 ML
+      Too thin for this scale, and drawn dashed:
+        Spring -> Mill: 1,200 ML
+
+      """
+  })
+}
+
+test "a scale that can't be drawn is refused" with scenarios {
+  with_tool(() => {
+    write_file("flood", creek + "Spring -> Mill: 8801")
+    expect run_command("flood out.png --scale 0.01")
+      == refusal(2, "at that scale, a place would be over a million pixels thick")
+    for wrong in ["0", "-1", "0.001", "x"] {
+      expect run_command("creek out.png --scale={wrong}").exit_code == 2
+    }
+
+    expect read_file_bytes("out.png") is none
   })
 }
 

@@ -7,6 +7,9 @@ pub const subpixels = 256
 // The scale that's chosen by default draws the largest place at most this many pixels thick.
 const default_thickness = 400
 
+// Common PNG readers refuse a picture that's taller than this.
+const greatest_thickness = 1_000_000
+
 // The volume that one pixel of thickness stands for.
 pub type Scale = Decimal(2) where it > 0, "must be above 0"
 
@@ -14,6 +17,10 @@ pub type Scale = Decimal(2) where it > 0, "must be above 0"
 pub fn choose(largest: Volume) -> Scale {
   hundredths = max(largest.ceil_div(default_thickness / 100), 1)
   Scale.units(hundredths.round_up(leading_power_of_ten(hundredths)))
+}
+
+pub fn can_show(scale: Scale, volume: Volume) -> Bool {
+  i128(volume) * 100 <= i128(scale.units) * greatest_thickness
 }
 
 // Returns the largest volume with one significant digit that fits in so many pixels, or else 1.
