@@ -5,6 +5,8 @@ import cli
 import io
 import system
 import ./balance
+import ./budget { Budget }
+import ./font
 import ./page
 import ./parser
 import ./png
@@ -43,7 +45,16 @@ fn run(options: Options) {
     png.write(scene.width, scene.height, (top, rows) => scene.paint(top, rows).into_pixels(), add)
   })
 
+  warn_of_missing_glyphs(budget)
   io.write_stdout(report.text(budget, accounts, scale))
+}
+
+fn warn_of_missing_glyphs(budget: Budget) {
+  for text in [budget.title, budget.unit] + budget.places.map(place => place.name) {
+    if not font.can_draw(text) {
+      io.print_error("ribbons: the font lacks characters in \"{text}\", so they're drawn as boxes")
+    }
+  }
 }
 
 fn report_error(exit_code: u8, message: Str) -> u8 {

@@ -52,3 +52,13 @@ test "a run that's refused harms no file" with scenarios {
     expect read_file("creek") == creek
   })
 }
+
+test "a name that the font can't spell gets a warning" with scenarios {
+  with_tool(() => {
+    write_file("far", creek + "wetland: 洞庭湖")
+    expect run_command("far out.png") == CommandResult {
+      stdout: "Scale: 1 pixel = 3 ML\n",
+      stderr: "ribbons: the font lacks characters in \"洞庭湖\", so they're drawn as boxes\n",
+    }
+  })
+}
