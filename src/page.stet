@@ -10,12 +10,15 @@ import ./ribbon { Ribbon }
 import ./scale { Scale, round_volume, subpixels, thickness }
 import ./scene { Scene, hatch_color }
 
+const key_rows = 3
+
 // These are in pixels.
 const margin = 36
 const swatch_width = 36
 const swatch_height = 16
 const swatch_gap = 8
 const row_height = 28
+const column_gap = 18
 const title_width = 1200
 const thickest_scale_bar = 80
 
@@ -56,7 +59,7 @@ fn add_key(edit scene: Scene, edit panel: Panel, budget: Budget, accounts: [Acco
   kinds =
     Kind.all.filter(kind => kind != :outlet and budget.places.any(place => place.kind == kind))
   for at, kind in kinds {
-    if at > 0 and at % 3 == 0 { panel = panel.continued() }
+    if at > 0 and at % key_rows == 0 { panel = panel.continued() }
     swatch = panel.add_row(edit scene, kind.name, swatch_height * subpixels)
     scene.ribbons.push(Ribbon { ..swatch, color: palette.of_kind(kind).fill })
   }
@@ -71,7 +74,14 @@ fn add_key(edit scene: Scene, edit panel: Panel, budget: Budget, accounts: [Acco
 fn add_thin_list(edit scene: Scene, edit panel: Panel, descriptions: [Text]) {
   if descriptions.is_empty() { return }
   panel.add_heading(edit scene, report.thin_heading)
-  for description in descriptions {
+
+  // A long list is spread across the width that the diagram already has.
+  widest = Label { lines: descriptions.map(text => Line(text, :detail)) }.width()
+  pitch = max(swatch_width + swatch_gap + widest, panel.right - panel.left) + column_gap
+  columns = max((scene.width - panel.left) / pitch, 1)
+  rows = max(descriptions.size.ceil_div(columns), key_rows)
+  for at, description in descriptions {
+    if at > 0 and at % rows == 0 { panel = panel.continued() }
     swatch = panel.add_row(edit scene, description, 0)
     scene.dashes.push(swatch)
   }
@@ -86,7 +96,7 @@ fn Panel.next(self) -> Panel { Panel.new(@right + 2 * margin, @top) }
 
 // Returns another column under the same heading.
 fn Panel.continued(self) -> Panel {
-  Panel { ..Panel.new(@right + margin / 2, @top), bottom: @top + row_height }
+  Panel { ..Panel.new(@right + column_gap, @top), bottom: @top + row_height }
 }
 
 fn Panel.add_heading(edit self, edit scene: Scene, text: Str) {

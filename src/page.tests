@@ -31,3 +31,16 @@ test "everything is on the page" (sample: Sample) {
     expect 0 < left < drawn.width - line.width and 0 < top < drawn.height - line.style.height
   }
 }
+
+test "a long river's thin flows are all listed, in several columns" {
+  var text = "river: 0\n"
+  for at in 0..20 {
+    text.add("river: {at + 1}\nfarm: F{at}\n{at} -> {at + 1}: {900 - at}\n{at} -> F{at}: 1\n")
+  }
+
+  given = parser.parse(text)
+  listed = compose(given, balance.accounts(given), 3).captions
+    .filter(caption => caption.line.text.contains("->"))
+  expect listed.map(caption => caption.line.text) == List.filled_by(20, at => "{at} -> F{at}: 1")
+  expect listed[3].top == listed[0].top and listed[3].left > listed[0].left + listed[0].line.width
+}
