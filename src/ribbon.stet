@@ -73,9 +73,30 @@ pub fn Ribbon.extent(self, left: Int, right: Int) -> (Int, Int) {
   (min(@top.at(first), @top.at(last)), max(@bottom.at(first), @bottom.at(last)))
 }
 
-fn Ribbon.touches(self, band: Band, left: Int, right: Int) -> Bool {
+// Returns the range of columns in which it may come between two rows, which is empty if it doesn't.
+// An edge only ever moves one way, so each end of the range can be found by bisection.
+pub fn Ribbon.columns_in_rows(self, first_row: Int, end_row: Int) -> (Int, Int) {
+  if not @touches(first_row, end_row, @left, @right) { return (0, 0) }
+  (
+    first_where(@left, @right, x => @touches(first_row, end_row, @left, x + 1)),
+    first_where(@left, @right, x => not @touches(first_row, end_row, x, @right)),
+  )
+}
+
+fn Ribbon.touches(self, first_row: Int, end_row: Int, left: Int, right: Int) -> Bool {
   (top, bottom) = @extent(left, right)
-  top < band.bottom * subpixels and bottom > band.top * subpixels
+  top < end_row * subpixels and bottom > first_row * subpixels
+}
+
+// Returns the first number that passes a test which all later ones pass too, or else `end`.
+fn first_where(start: Int, end: Int, passes: fn(Int) -> Bool) -> Int {
+  var low = start, high = end
+  while low < high {
+    middle = (low + high) / 2
+    if passes(middle) { high = middle } else { low = middle + 1 }
+  }
+
+  low
 }
 
 fn Ribbon.add_runs(self, edit column: Column, x: Int) {
@@ -111,10 +132,8 @@ pub fn fill(edit band: Band, ribbons: [Ribbon]) {
 fn sort_into_tiles(band: Band, ribbons: [Ribbon]) -> List<List<Int>> {
   var tiles = List.filled(band.width.ceil_div(tile_width), List<Int>())
   for at, ribbon in ribbons {
-    if not ribbon.touches(band, ribbon.left, ribbon.right) { continue }
-    for tile in ribbon.left / tile_width..ribbon.right.ceil_div(tile_width) {
-      if ribbon.touches(band, tile * tile_width, (tile + 1) * tile_width) { tiles[tile].push(at) }
-    }
+    (left, right) = ribbon.columns_in_rows(band.top, band.bottom)
+    for tile in left / tile_width..right.ceil_div(tile_width) { tiles[tile].push(at) }
   }
 
   tiles

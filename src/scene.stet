@@ -12,6 +12,7 @@ const hatch_pattern = [110, 255, 110, 0, 0, 0, 0]
 const dash_width = 1.8
 const dash_length = 7.0
 const dash_period = 12.0
+const dash_reach = 2  // No dash tints a pixel that's further than this from its ribbon.
 
 // Each list is painted over those before it. `hatches` and `dashes` only mark a ribbon, and leave
 // its own color showing in their gaps.
@@ -47,31 +48,37 @@ fn draw_hatching(edit band: Band, stub: Ribbon) {
   }
 }
 
-// Draws a dashed line along a ribbon's middle. Dashes are measured along the curve, and their width
-// across it, so that they look the same on a slope.
+// Draws a dashed line along a ribbon's middle.
 fn draw_dashes(edit band: Band, course: Ribbon) {
-  (highest, lowest) = course.extent(course.left, course.right)
-  (first, end) = (max(highest / subpixels - 2, band.top), min(lowest / subpixels + 3, band.bottom))
-  if first >= end { return }
+  (left, right) = course.columns_in_rows(band.top - dash_reach, band.bottom + dash_reach)
+  if left >= right { return }
+  for x in max(left - dash_reach, course.left)..min(right + dash_reach, course.right) {
+    draw_dash_column(edit band, course, x)
+  }
+}
 
-  var traveled = 0.0, y = middle(course, course.left)
-  for x in course.left..course.right {
-    slope = middle(course, x + 1) - y
-    length = (1.0 + slope * slope).sqrt()
-    center = y + slope / 2.0
-    reach = dash_width * length
-    for row in (center - reach).to_int_clamped(first, end)..(center + reach + 1.0).to_int_clamped(
-      first, end,
-    ) {
-      across = (F64(row) + 0.5 - center) / length
-      phase = (traveled + length / 2.0 + across * slope) / dash_period
-      along = (phase - phase.floor() - 0.5) * dash_period
-      opacity = min(line_opacity(dash_width, across.abs()), line_opacity(dash_length, along.abs()))
-      band.blend(x, row, course.color, opacity)
-    }
+// A dash's width is measured across the curve, so that it's as bold on a slope. Its length is
+// measured as the run plus the rise, which a column can work out without those before it.
+fn draw_dash_column(edit band: Band, course: Ribbon, x: Int) {
+  y = middle(course, x)
+  slope = middle(course, x + 1) - y
+  length = (1.0 + slope * slope).sqrt()
+  center = y + slope / 2.0
+  traveled = F64(x - course.left) + 0.5 + (center - middle(course, course.left)).abs()
+  travel_per_row = slope * (1.0 + slope.abs()) / (length * length)
 
-    traveled += length
-    y += slope
+  half_run = (dash_width + 1.0) / 2.0 * length
+  first = (center - half_run).to_int_clamped(band.top, band.bottom)
+  end = (center + half_run + 1.0).to_int_clamped(band.top, band.bottom)
+
+  // On a sharp bend, the run would follow the tangent beyond where the curve goes.
+  (highest, lowest) = course.extent(x - 1, x + 2)
+  for row in max(first, highest / subpixels - 1)..min(end, lowest / subpixels + 2) {
+    below = F64(row) + 0.5 - center
+    phase = (traveled + below * travel_per_row) / dash_period
+    along = (phase - phase.floor() - 0.5).abs() * dash_period
+    opacity = min(line_opacity(dash_width, below.abs() / length), line_opacity(dash_length, along))
+    if opacity > 0 { band.blend(x, row, course.color, opacity) }
   }
 }
 

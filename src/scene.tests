@@ -28,7 +28,7 @@ test "a row is the same whichever band it's painted in" {
   curve = Ribbon {
     left: 1,
     right: 59,
-    bend: Frozen.of(Bend.new(20, 20)),
+    bend: Frozen.of(Bend.new(20, each(2, 20))),
     top: Edge { start: 900, end: 13_000 },
     bottom: Edge { start: 1000, end: 13_100 },
     color: rgb(0x204060),
