@@ -1,0 +1,110 @@
+#!/usr/bin/env python3
+"""Runs the built program, decodes its pictures with Python's zlib, and measures them."""
+import itertools
+import os
+import struct
+import subprocess
+import zlib
+
+WHITE = bytes.fromhex("ffffff")
+RIVER = bytes.fromhex("6aaee0")
+RIVER_BAR = bytes.fromhex("1b4f86")
+HATCH = bytes.fromhex("b02a30")
+STUB = bytes.fromhex("fbdcd8")
+BAR_WIDTH = 8
+
+
+def draw(lines, *options):
+    """Returns the report, and the picture's rows as they're filtered."""
+    with open("budget.txt", "w") as file:
+        file.write("\n".join(lines))
+    command = [os.environ["PROGRAM"], "budget.txt", "picture.png", *options]
+    report = subprocess.check_output(command, text=True)
+    with open("picture.png", "rb") as file:
+        assert file.read(8) == b"\x89PNG\r\n\x1a\n"
+        chunks = []
+        while size := file.read(4):
+            chunks.append(file.read(4 + int.from_bytes(size, "big")))
+            assert zlib.crc32(chunks[-1]) == int.from_bytes(file.read(4), "big")
+
+    assert chunks[0][:4] == b"IHDR" and chunks[-1] == b"IEND"
+    width, height = struct.unpack(">II", chunks[0][4:12])
+    data = zlib.decompress(b"".join(chunk[4:] for chunk in chunks[1:-1]))
+    stride = 3 * width + 1
+    assert len(data) == stride * height
+    return report, [data[at:at + stride] for at in range(0, len(data), stride)]
+
+
+def unfilter(row):
+    assert row[0] == 1
+    channels = [itertools.accumulate(row[at::3], lambda a, b: (a + b) % 256) for at in (1, 2, 3)]
+    return [bytes(pixel) for pixel in zip(*channels)]
+
+
+def run_through(pixels, x, y):
+    """Returns the top row and the colors of the unbroken run of ink through a pixel."""
+    while pixels[y - 1][x] != WHITE:
+        y -= 1
+    return y, list(itertools.takewhile(lambda color: color != WHITE, (row[x] for row in pixels[y:])))
+
+
+def junction(inflows, outflows):
+    """Draws one reach at 7 to a pixel, and returns the runs on the two sides of its bar."""
+    lines = ["river: Reach"]
+    for at, volume in enumerate(inflows):
+        lines += [f"source: S{at}", f"river: R{at}", f"S{at} -> R{at}: {volume}"]
+        lines += [f"R{at} -> Reach: {volume}"]
+    for at, volume in enumerate(outflows):
+        lines += [f"outlet: O{at}", f"Reach -> O{at}: {volume}"]
+    pixels = [unfilter(row) for row in draw(lines, "--scale", "7")[1]]
+
+    bar_rows = [(y, x) for y, row in enumerate(pixels) for x, color in enumerate(row)
+                if color == RIVER_BAR and row[x - 1] != RIVER_BAR and pixels[y - 1][x] != RIVER_BAR]
+    y, x = max(bar_rows, key=lambda at: run_through(pixels, at[1], at[0])[1].count(RIVER_BAR))
+    return run_through(pixels, x - 1, y), run_through(pixels, x + BAR_WIDTH, y)
+
+
+def test_sides_are_equal_to_scale_and_seamless():
+    # The flow of 3 is too thin, and the column beside the bar is in a gap between its dashes.
+    entering, leaving = junction([400, 333, 267], [101, 3, 250, 646])
+    assert entering == leaving
+    colors = leaving[1]
+    assert set(colors[1:-1]) == {RIVER}
+    thickness = sum((255 - color[0]) / (255 - RIVER[0]) for color in colors)
+    assert abs(thickness - 1000 / 7) < 0.02
+
+
+def test_a_hatched_stub_makes_up_the_difference():
+    (left_top, left), (right_top, right) = junction([600, 400], [720])
+    assert (left_top, len(left)) == (right_top, len(right))
+    assert set(right[1:102]) == {RIVER}
+    assert HATCH in right[104:] and STUB in right[104:] and RIVER not in right[104:]
+
+
+def test_the_largest_and_smallest_volumes():
+    for volume in (0, 1, 2**63 - 1):
+        report, _ = draw(["source: A", "river: B", f"A -> B: {volume}"])
+        assert report.endswith(f"B: {volume:,}\n")
+
+
+def test_a_long_river():
+    lines = ["source: R0", "evaporation: Sky"]
+    for at in range(200):
+        lines += [f"river: R{at + 1}", f"farm: F{at}", f"R{at} -> R{at + 1}: {10_000 - 40 * at}"]
+        lines += [f"R{at} -> F{at}: 30", f"R{at} -> Sky: 10"]
+    report, _ = draw(lines)
+    assert report.count("-> Sky: 10\n") == 200
+
+
+def test_a_canal_with_a_thousand_farms():
+    lines = ["source: Canal"]
+    for at in range(1000):
+        lines += [f"farm: F{at}", f"Canal -> F{at}: {at}"]
+    report, rows = draw(lines)
+    assert report.count("Canal ->") == 1000
+    assert draw(lines)[1] == rows
+
+
+for name, test in list(globals().items()):
+    if name.startswith("test_"):
+        test()
