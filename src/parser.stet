@@ -32,7 +32,7 @@ fn Problem.message(self) -> Text {
       "\"{word}\" isn't title, unit or a kind of place ({kinds})"
     }
     :repeated(name) => "\"{name}\" is given twice"
-    :bad_name => "a place needs a name, with no \":\" or \"->\" in it"
+    :bad_name => "a place needs a name, with no \":\" or \"->\" in it and no \"#\" at its start"
     :unknown_place(name) => "no place is named \"{name}\""
     :flows_to_itself => "a place can't flow to itself"
     :bad_volume => "a volume is a whole number, written in digits alone"
@@ -105,11 +105,16 @@ fn set_once(edit setting: Text, word: Str, value: Str) {
 }
 
 fn Reader.add_place(edit self, name: Str, kind: Kind) {
-  if name.is_empty() or name.contains(":") or name.contains("->") { fail Problem.bad_name }
+  if not is_usable_name(name) { fail Problem.bad_name }
   key = unicode.name_key(name)
   if @place_by_name.has(key) { fail Problem.repeated(name) }
   @place_by_name[key] = @budget.places.size
   @budget.places.push(Place { name, kind })
+}
+
+// A flow from a name that began with "#" would be skipped as a comment, and its water lost.
+fn is_usable_name(name: Str) -> Bool {
+  not (name.is_empty() or name.starts_with("#") or name.contains(":") or name.contains("->"))
 }
 
 fn Reader.find_place(self, name: Str) -> Size {

@@ -23,6 +23,7 @@ test "each mistake is refused with its line" {
     ("city: C", :unknown_word("city")),
     ("farm: a", :repeated("a")),
     ("farm:", :bad_name),
+    ("river: #2 Canal", :bad_name),
     ("farm: C: D", :bad_name),
     ("farm: C -> D", :bad_name),
     ("farm: C\u{1b}[2J", :control_character),
