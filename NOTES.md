@@ -18,3 +18,20 @@
 7. A budget with a mistake in it is refused with the line's number, and no file is harmed.
 
 ## Other rules
+- A budget's lines may come in any order. A comment is a whole line that starts with `#`.
+- Names match whatever their case and spacing, and can't hold `:`, `->` or start with `#`.
+- A volume is digits alone, since "1,500" means different things in different countries. All the
+  volumes together have to fit in 63 bits.
+- Lines with the same giver and receiver are added into one ribbon. A place can't flow to itself.
+- A budget with no flows is refused.
+- A flow of 0 is dashed and listed, and a place with no flows is still labeled, so that a wetland that
+  got nothing can be seen.
+- A stub that's under a pixel thick is dashed and listed, like a ribbon.
+- A place's label gives the larger of its inflow and its outflow. Its bar is at least 4 pixels tall.
+- Thickness is measured vertically, so a steep ribbon looks narrower than a level one.
+- A ribbon has the color of the town, farm, wetland or evaporation that it goes to, or else of the
+  place that it comes from. Where ribbons cross, their colors are mixed and darkened.
+- `--scale` has at most two decimal places. It's refused if a place would be over a million pixels
+  thick, which common PNG readers can't open.
+- The font has ASCII and the common Latin accents. Any other character is drawn as a box, with a warning.
+- The picture is always a PNG, whatever its name, and the same budget always gives the same one.
