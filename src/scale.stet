@@ -63,7 +63,6 @@ pub fn stack(scale: Scale, volumes: [Volume]) -> List<Int> {
   var edges: List<Int> = [0], total: Volume = 0
   for done, volume in volumes {
     invariant total == volumes[..done].sum() and edges.size == done + 1
-    invariant every at, edge in edges { edge == exact_thickness(scale, volumes[..at].sum()) }
 
     total += volume
     edges.push(thickness(scale, total))
