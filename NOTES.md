@@ -19,7 +19,7 @@
 
 ## Other rules
 - A budget's lines may come in any order. A comment is a whole line that starts with `#`.
-- Names match whatever their case and spacing, and can't hold `:`, `->` or start with `#`.
+- Names match whatever their case and spacing, and can't contain `:` or `->`, or start with `#`.
 - A volume is digits alone, since "1,500" means different things in different countries. All the
   volumes together have to fit in 63 bits.
 - Lines with the same giver and receiver are added into one ribbon. A place can't flow to itself.
