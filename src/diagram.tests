@@ -1,10 +1,7 @@
 // These tests measure the finished scene, as a reader would, and compare it with the budget.
 import ./balance
 import ./label { Caption }
-import ./samples { Sample }
-
-// At the coarser scales most of a sample's flows are too thin, and at the finer ones few are.
-type PerPixel = Int where 1 <= it <= 3000
+import ./samples { PerPixel, Sample }
 
 fn scene_of(given: Budget, per_pixel: PerPixel) -> Scene {
   draw(given, balance.accounts(given), Scale.units(100 * per_pixel), 10, 10)

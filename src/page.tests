@@ -1,6 +1,7 @@
 import ./balance
+import ./band { Color }
 import ./parser
-import ./samples { Sample }
+import ./samples { PerPixel, Sample }
 
 test "the page has the title, a scale bar that's to scale, a key and the thin flows" {
   given = parser.parse("title: Dry\nunit: ML\nsource: A\ntown: B\nfarm: C\nA -> B: 900\nA -> C: 2")
@@ -43,4 +44,30 @@ test "a long river's thin flows are all listed, in several columns" {
     .filter(caption => caption.line.text.contains("->"))
   expect listed.map(caption => caption.line.text) == List.filled_by(20, at => "{at} -> F{at}: 1")
   expect listed[3].top == listed[0].top and listed[3].left > listed[0].left + listed[0].line.width
+}
+
+// Paints the rows that a caption lies in, and returns the pixels of its box.
+fn pixels_of(drawn: Scene, caption: Caption) -> List<Color> {
+  (width, height) = (caption.line.width, caption.line.style.height)
+  rows = drawn.paint(caption.top, height)
+  List.filled_by(
+    width * height,
+    at => rows.get(caption.left + at % width, caption.top + at / width),
+  )
+}
+
+// Unlike the diagram's test of boxes, this sees the title, the key, the list and the dashes' width.
+test "each line of words is painted, with nothing under it or over it" (
+  sample: Sample,
+  per_pixel: PerPixel,
+  title_words: u8,
+) {
+  set_time_limit(120s)
+  given = Budget { ..sample.to_budget(), title: "Dry year ".repeat(title_words % 20).trim() }
+  drawn = compose(given, balance.accounts(given), Scale.units(100 * per_pixel))
+  for caption in drawn.captions {
+    alone = pixels_of(Scene { width: drawn.width, captions: [caption] }, caption)
+    expect alone.any(pixel => pixel.green < 128)
+    expect pixels_of(drawn, caption) == alone
+  }
 }

@@ -11,6 +11,9 @@ pub data SampleFlow { from: PlaceNumber, stride: Stride, volume: u16 }
 // With so few places, a sample often has loops, long flows, repeats and places with no water.
 pub data Sample { kinds: [Kind; place_count], first: SampleFlow, rest: List<SampleFlow> }
 
+// At the coarser scales most of a sample's flows are too thin, and at the finer ones few are.
+pub type PerPixel = Int where 1 <= it <= 3000
+
 pub fn Sample.to_budget(self) -> Budget {
   var text = ""
   for at, kind in @kinds { text.add("{kind.name}: {name_of(at)}\n") }

@@ -49,3 +49,30 @@ test "a row is the same whichever band it's painted in" {
     for x in 0..60 { expect row.get(x, y) == whole.get(x, y) }
   }
 }
+
+test "a caption is painted where it's placed, in its style's color" {
+  drawing = Scene { width: 26, captions: [Caption { line: Line("FL", :name), left: 1, top: 2 }] }
+  rows = drawing.paint(6, 16)
+  expect rows.get(3, 12) == rgb(0x14283c)
+  expect List.filled_by(16, y => {
+    List.filled_by(22, x => if rows.get(x, y + 6).green < 128 { "#" } else { "." }).join("")
+  })
+    == [
+      "......................",
+      "...########..#........",
+      "...#.........#........",
+      "...#.........#........",
+      "...#.........#........",
+      "...#.........#........",
+      "...#.........#........",
+      "...#######...#........",
+      "...#.........#........",
+      "...#.........#........",
+      "...#.........#........",
+      "...#.........#........",
+      "...#.........#........",
+      "...#.........#........",
+      "...#.........########.",
+      "......................",
+    ]
+}

@@ -11,6 +11,7 @@ RIVER = bytes.fromhex("6aaee0")
 RIVER_BAR = bytes.fromhex("1b4f86")
 HATCH = bytes.fromhex("b02a30")
 STUB = bytes.fromhex("fbdcd8")
+NAME = bytes.fromhex("14283c")
 BAR_WIDTH = 8
 
 
@@ -79,6 +80,27 @@ def test_a_hatched_stub_makes_up_the_difference():
     assert (left_top, len(left)) == (right_top, len(right))
     assert set(right[1:102]) == {RIVER}
     assert HATCH in right[104:] and STUB in right[104:] and RIVER not in right[104:]
+
+
+def count_stems(pixels, columns, rows):
+    """Counts the letters "l" in part of a picture. Each has one column of solid ink."""
+    return sum(sum(pixels[y][x] == NAME for y in rows) == 14 for x in columns)
+
+
+def test_each_bar_has_its_own_name_beside_it():
+    # A name is a tally of the place's thickness, in units of 60 pixels.
+    lines = ["river: llllll"]
+    for tally in (2, 1, 3):
+        lines += [f"outlet: {'l' * tally}", f"llllll -> {'l' * tally}: {60 * tally}"]
+    pixels = [unfilter(row) for row in draw(lines, "--scale", "1")[1]]
+
+    x = max(x for row in pixels for x, color in enumerate(row) if color == RIVER_BAR)
+    tallies = []
+    for is_bar, group in itertools.groupby(range(len(pixels)), lambda y: pixels[y][x] == RIVER_BAR):
+        if is_bar:
+            rows = list(group)
+            tallies.append((round(len(rows) / 60), count_stems(pixels, range(x, x + 30), rows)))
+    assert sorted(tallies) == [(1, 1), (2, 2), (3, 3)]
 
 
 def test_the_largest_and_smallest_volumes():
