@@ -1,5 +1,6 @@
 // These tests measure the finished scene, as a reader would, and compare it with the budget.
 import ./balance
+import ./budget { Flow }
 import ./label { Caption }
 import ./samples { PerPixel, Sample }
 
@@ -97,10 +98,8 @@ test "a long ribbon carries on from column to column with no step" (
   drawn = scene_of(sample.to_budget(), per_pixel)
   for piece in drawn.ribbons {
     if piece.color == palette.stub_color { continue }
-    expect drawn.bars.any(bar => entering_at([piece], bar).size == 1) or drawn.ribbons.any(next => {
-      (next.left, next.top.start, next.bottom.start, next.color)
-        == (piece.right, piece.top.end, piece.bottom.end, piece.color)
-    })
+    expect drawn.bars.any(bar => entering_at([piece], bar).size == 1)
+      or drawn.ribbons.any(next => carries_on(piece, next) and next.color == piece.color)
   }
 }
 
@@ -127,4 +126,141 @@ test "every place is labeled, and no label covers anything" (sample: Sample, per
     expect boxes.count(other => overlaps(box, other)) == 1
     expect not water.any(other => overlaps(box, other))
   }
+}
+
+// The lines of one label, and the box around them in pixels.
+data Sign { words: Text, left: Int, right: Int, top: Int, bottom: Int }
+
+fn signs_of(drawn: Scene) -> List<Sign> {
+  var signs = List<Sign>()
+  for Caption { line, left, top } in drawn.captions {
+    (right, bottom) = (left + line.width, top + line.style.height)
+    if edit signs.last() is some(sign)
+        and sign.bottom == top
+        and left < sign.right
+        and sign.left < right {
+      sign.words.add(" {line.text}")
+      (sign.left, sign.right, sign.bottom) = (min(sign.left, left), max(sign.right, right), bottom)
+    } else {
+      signs.push(Sign { words: line.text, left, right, top, bottom })
+    }
+  }
+
+  signs
+}
+
+fn Sign.is_at(self, bar: Ribbon) -> Bool {
+  max(@left - bar.right, bar.left - @right) <= 5
+    and max(@top * 256 - bar.bottom.start, bar.top.start - @bottom * 256) <= 5 * 256
+}
+
+fn bars_labeled(drawn: Scene, words: Str) -> List<Ribbon> {
+  signs = signs_of(drawn).filter(sign => sign.words == words)
+  drawn.bars.filter(bar => signs.any(sign => sign.is_at(bar)))
+}
+
+// Finds a place's bar by its label, which gives its name and the larger of its two totals.
+fn bar_of(drawn: Scene, given: Budget, place: Int) -> Ribbon {
+  (left, right) = expected_sides(given, place)
+  amount = max(left.flows.sum(), right.flows.sum()).with_commas()
+  bars = bars_labeled(drawn, "{given.places[place].name} {amount}")
+  expect bars.size == 1
+  bars[0]
+}
+
+test "each bar has its own label, and so has each stub" (sample: Sample, per_pixel: PerPixel) {
+  given = sample.to_budget()
+  drawn = scene_of(given, per_pixel)
+  for place in 0..given.places.size {
+    (bar, (left, right)) = (bar_of(drawn, given, place), expected_sides(given, place))
+    expect bar == drawn.bars[place] and bar.bottom.start - bar.top.start >= 4 * 256 - 1
+    expect signs_of(drawn).filter(sign => sign.is_at(bar))[1..].map(sign => sign.words)
+      == left.stub.map(volume => "unaccounted gain {volume.with_commas()}")
+        + right.stub.map(volume => "unaccounted loss {volume.with_commas()}")
+  }
+}
+
+// Says whether a piece is a volume's thickness at both ends, and finishes its curve between them.
+fn carries(piece: Ribbon, volume: Int, per_pixel: Int) -> Bool {
+  [piece.bottom.start - piece.top.start, piece.bottom.end - piece.top.end].all(
+    thickness => (thickness * per_pixel - volume * 256).abs() < per_pixel
+  )
+    and piece.top.at(piece.bend.progress(piece.left - 1)) == piece.top.start
+    and piece.top.at(piece.bend.progress(piece.right)) == piece.top.end
+}
+
+fn carries_on(piece: Ribbon, next: Ribbon) -> Bool {
+  (next.left, next.top.start, next.bottom.start) == (piece.right, piece.top.end, piece.bottom.end)
+}
+
+// Returns the pieces that lie on an unbroken course from one of some bars to one of some others.
+fn course(pieces: [Ribbon], starts: [Ribbon], ends: [Ribbon]) -> List<Ribbon> {
+  var reached = List<Ribbon>(), found = List<Ribbon>()
+  for piece in pieces.sorted_by(piece => piece.left) {
+    if starts.any(bar => leaving_at([piece], bar).size == 1)
+        or reached.any(before => carries_on(before, piece)) {
+      reached.push(piece)
+    }
+  }
+
+  for piece in reverse reached {
+    if ends.any(bar => entering_at([piece], bar).size == 1)
+        or found.any(next => carries_on(piece, next)) {
+      found.push(piece)
+    }
+  }
+
+  found
+}
+
+// Follows a flow from its giver to its receiver, or else to and from a pair of labeled loose ends.
+fn follow(drawn: Scene, given: Budget, flow: Flow, pieces: [Ribbon]) -> List<Ribbon> {
+  (giver, receiver) = ([bar_of(drawn, given, flow.from)], [bar_of(drawn, given, flow.to)])
+  direct = course(pieces, giver, receiver)
+  if not direct.is_empty() { return direct }
+
+  amount = flow.volume.with_commas()
+  out = course(pieces, giver, bars_labeled(drawn, "back to {given.places[flow.to].name} {amount}"))
+  back = course(
+    pieces,
+    bars_labeled(drawn, "back from {given.places[flow.from].name} {amount}"),
+    receiver,
+  )
+  expect not out.is_empty() and not back.is_empty()
+  out + back
+}
+
+test "each flow runs to scale from its giver's bar to its receiver's, and nothing else does" (
+  sample: Sample,
+  per_pixel: PerPixel,
+) {
+  given = sample.to_budget()
+  drawn = scene_of(given, per_pixel)
+  var followed = List<Ribbon>()
+  for at, flow in given.flows {
+    color = palette.of_flow(given, at).fill
+    pieces =
+      drawn.ribbons.filter(one => one.color == color and carries(one, flow.volume, per_pixel))
+    followed.append(follow(drawn, given, flow, pieces))
+  }
+
+  others = drawn.ribbons.filter(piece => not followed.has(piece))
+  expect others.map(stub => Ribbon { ..stub, color: hatch_color }) == drawn.hatches
+}
+
+test "a thin flow's dashes run all the way, and no other flow has any" (
+  sample: Sample,
+  per_pixel: PerPixel,
+) {
+  given = sample.to_budget()
+  drawn = scene_of(given, per_pixel)
+  var followed = List<Ribbon>()
+  for at, flow in given.flows {
+    if flow.volume >= per_pixel { continue }
+    color = palette.of_flow(given, at).dark
+    pieces = drawn.dashes.filter(one => one.color == color and carries(one, flow.volume, per_pixel))
+    followed.append(follow(drawn, given, flow, pieces))
+  }
+
+  expect drawn.dashes.all(piece => followed.has(piece) or drawn.hatches.has(piece))
 }
