@@ -264,3 +264,32 @@ test "a thin flow's dashes run all the way, and no other flow has any" (
 
   expect drawn.dashes.all(piece => followed.has(piece) or drawn.hatches.has(piece))
 }
+
+// Returns the first column in which a piece has begun to curve.
+fn curve_start(piece: Ribbon) -> Int {
+  var x = piece.left
+  while piece.bend.progress(x) == 0 { x += 1 }
+  x
+}
+
+fn expect_no_hairline(runs: [(Int, Int)]) {
+  ordered = runs.sorted()
+  for at in 1..ordered.size {
+    gap = ordered[at].0 - ordered[at - 1].1
+    expect gap == 0 or gap >= 20 * 256
+  }
+}
+
+test "ribbons curve in step, and at each end they either touch or are well apart" (
+  sample: Sample,
+  per_pixel: PerPixel,
+) {
+  drawn = scene_of(sample.to_budget(), per_pixel)
+  pieces = drawn.ribbons.filter(piece => piece.color != palette.stub_color)
+  for x in Set.of(pieces.map(piece => curve_start(piece))) {
+    together = pieces.filter(piece => piece.left <= x < piece.right)
+    expect together.all(piece => piece.bend == together[0].bend)
+    expect_no_hairline(together.map(piece => (piece.top.start, piece.bottom.start)))
+    expect_no_hairline(together.map(piece => (piece.top.end, piece.bottom.end)))
+  }
+}

@@ -76,3 +76,44 @@ test "a caption is painted where it's placed, in its style's color" {
       "......................",
     ]
 }
+
+// Up to 2,000 pixels, in a bend that's 110 wide.
+type Height = Int where 4 * subpixels <= it <= 2004 * subpixels
+
+// Says whether any pixel within one of a point is at least half inked.
+fn is_inked_near(rows: Band, x: Int, y: Int) -> Bool {
+  [-1, 0, 1].any(across => [-1, 0, 1].any(down => rows.get(x + across, y + down).green < 128))
+}
+
+test "dashes and their gaps follow a curve, however steep" (start: Height, end: Height) {
+  set_time_limit(120s)
+  edge = Edge { start, end }
+  curve = Ribbon {
+    left: 2,
+    right: 132,
+    bend: Frozen.of(Bend.new(12, 110)),
+    top: edge,
+    bottom: edge,
+    color: rgb(0),
+  }
+
+  first_row = min(start, end) / subpixels - 4
+  rows = Scene { width: 134, dashes: [curve] }.paint(first_row, (end - start).abs() / subpixels + 9)
+
+  // Walks along the curve a pixel at a time.
+  var near_ink = List<Bool>(), blank = List<Bool>()
+  for x in curve.left..curve.right {
+    (from, to) =
+      (edge.at(curve.bend.progress(x)) / subpixels, edge.at(curve.bend.progress(x + 1)) / subpixels)
+    for step in 0..=(to - from).abs() {
+      y = from + step * (to - from).sign()
+      near_ink.push(is_inked_near(rows, x, y))
+      blank.push(rows.get(x, y).green == 255)
+    }
+  }
+
+  // A dash and its gap take 12 steps.
+  for at in 12..=blank.size {
+    expect near_ink[at - 12..at].has(true) and blank[at - 12..at].has(true)
+  }
+}

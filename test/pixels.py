@@ -9,6 +9,7 @@ import zlib
 WHITE = bytes.fromhex("ffffff")
 RIVER = bytes.fromhex("6aaee0")
 RIVER_BAR = bytes.fromhex("1b4f86")
+FARM_BAR = bytes.fromhex("8f6c0c")
 HATCH = bytes.fromhex("b02a30")
 STUB = bytes.fromhex("fbdcd8")
 NAME = bytes.fromhex("14283c")
@@ -80,6 +81,46 @@ def test_a_hatched_stub_makes_up_the_difference():
     assert (left_top, len(left)) == (right_top, len(right))
     assert set(right[1:102]) == {RIVER}
     assert HATCH in right[104:] and STUB in right[104:] and RIVER not in right[104:]
+
+
+def bypass(kind, volumes):
+    """Draws long flows that curve around five farms. Returns the pixel columns along the farms."""
+    lines = ["river: Dam", "farm: In", "farm: Out", "In -> F2: 1500", "F2 -> Out: 1500"]
+    for at in range(5):
+        lines += [f"farm: F{at}", f"{f'F{at - 1}' if at else 'Dam'} -> F{at}: 2000"]
+    for at, volume in enumerate(volumes):
+        lines += [f"{kind}: End{at}", f"Dam -> End{at}: {volume}", f"F4 -> End{at}: 400"]
+    pixels = [unfilter(row) for row in draw(lines, "--scale", "7")[1]]
+
+    # The first blank row after the bars' top divides the diagram from the key.
+    top = next(y for y, row in enumerate(pixels) if FARM_BAR in row)
+    bottom = next(y for y in range(top, len(pixels)) if set(pixels[y]) == {WHITE})
+    columns = list(zip(*pixels[:bottom]))
+    bars = [x for x, column in enumerate(columns) if FARM_BAR in column]
+    return columns[bars[0]:bars[-1]]
+
+
+def test_long_ribbons_run_together_to_scale_with_no_seam():
+    volumes = [101, 333, 250, 17, 267]
+    outlines = set()
+    for column in bypass("outlet", volumes):
+        runs = [list(run) for _, run in itertools.groupby(column, lambda color: color == WHITE)]
+        bundles = [run for run in runs if RIVER in run]
+        assert len(bundles) == 2  # One passes on each side of the farms.
+        for bundle in bundles:
+            solid = [y for y, color in enumerate(bundle) if color == RIVER]
+            assert len(solid) == solid[-1] - solid[0] + 1
+        thickness = sum((255 - color[0]) / (255 - RIVER[0]) for run in bundles for color in run)
+        assert abs(thickness - sum(volumes) / 7) < 0.05
+        outlines.add((column.index(RIVER), column[::-1].index(RIVER)))
+    assert len(outlines) > 200  # They do curve.
+
+
+def test_a_long_flow_of_nothing_is_dashed_all_the_way():
+    # Nothing else there is green. A dash that straddles two rows is never its full color.
+    inked = "".join("#" if any(green - max(red, blue) > 30 for red, green, blue in column) else "."
+                    for column in bypass("wetland", [0]))
+    assert len(inked) > 800 and "." * 12 not in inked and inked.count("#.") > 50
 
 
 def count_stems(pixels, columns, rows):
