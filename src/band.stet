@@ -14,6 +14,20 @@ pub type Band {
   pixels: List<u8>,
 }
 
+pub spec fn Band.has_shape_of(self, other: Band) -> Bool {
+  @width == other.width and @top == other.top and @bottom == other.bottom
+}
+
+// The same as `get`, but with an answer for any position.
+pub spec fn Band.pixel(self, x: Int, y: Int) -> Color {
+  at = 3 * ((y - @top) * @width + x)
+  Color {
+    red: @pixels.get(at) else 0,
+    green: @pixels.get(at + 1) else 0,
+    blue: @pixels.get(at + 2) else 0,
+  }
+}
+
 // Returns a white band.
 pub fn Band.new(width: Int, top: Int, height: Int) -> Band {
   Band { width, top, bottom: top + height, pixels: List.filled(3 * width * height, u8(255)) }
@@ -28,11 +42,21 @@ fn Band.offset(self, x: Int, y: Int) -> Int {
 }
 
 pub fn Band.get(self, x: Int, y: Int) -> Color {
+  claim result == @pixel(x, y)
+
   at = @offset(x, y)
   Color { red: @pixels[at], green: @pixels[at + 1], blue: @pixels[at + 2] }
 }
 
 pub fn Band.set(edit self, x: Int, y: Int, color: Color) {
+  claim @has_shape_of(old self)
+  claim 0 <= x < @width and @pixel(x, y) == color
+  claim every column in 0..@width {
+    every row in @top..@bottom {
+      if column != x or row != y { @pixel(column, row) == (old self).pixel(column, row) }
+    }
+  }
+
   at = @offset(x, y)
   @pixels[at..at + 3].copy_from([color.red, color.green, color.blue])
 }

@@ -17,7 +17,33 @@ const crossing_shade = 7
 // How much of a pixel is covered, and the sum of each color times the area that it covers.
 type Ink { area: Int = 0, red: Int = 0, green: Int = 0, blue: Int = 0 }
 
+// The four things that are added up for a pixel.
+pub type Measure = area | red | green | blue
+
+// What a unit of area adds to a measure, when it's covered in a color.
+pub spec fn weight(color: Color, measure: Measure) -> Int {
+  match measure {
+    :area => 1
+    :red => color.red
+    :green => color.green
+    :blue => color.blue
+  }
+}
+
+spec fn Ink.amount(self, measure: Measure) -> Int {
+  match measure {
+    :area => @area
+    :red => @red
+    :green => @green
+    :blue => @blue
+  }
+}
+
 fn Ink.add(edit self, color: Color, area: Int) {
+  claim every measure: Measure {
+    @amount(measure) == (old self).amount(measure) + area * weight(color, measure)
+  }
+
   @area += area
   @red += area * color.red
   @green += area * color.green
@@ -45,6 +71,7 @@ fn shade(area: Int, sum: Int, background: u8) -> u8 {
   // A covered pixel has its ribbons' mean color, or a darker one where they cross.
   claim if area == whole_pixel { result == (sum + area / 2) / area }
   claim if area > whole_pixel and sum >= 0 { result * area <= sum }
+  claim if area > 0 { result == shaded(area, sum, background) }
 
   if area <= whole_pixel {
     return u8((sum + (whole_pixel - area) * background + whole_pixel / 2) / whole_pixel)
@@ -55,11 +82,35 @@ fn shade(area: Int, sum: Int, background: u8) -> u8 {
   u8(sum * (full_light - overlap) / (area * full_light))
 }
 
+// The level of one of a pixel's colors, once runs with this area and sum are painted on it.
+pub spec fn shaded(area: Int, sum: Int, background: Int) -> Int {
+  if area <= 0 { return background }
+  if area <= 1024 { return (sum + (1024 - area) * background + 512) / 1024 }
+  sum * (8192 - min(area, 2048)) / (area * 7168)
+}
+
 // Each row holds how its ink differs from the row above, so a run costs the same at any length.
 pub type Column { top: Int, bottom: Int, changes: List<Ink> }
 
+pub spec fn Column.fits(self, band: Band) -> Bool {
+  @top == band.top * subpixels
+    and @bottom == band.bottom * subpixels
+    and @changes.size == band.bottom - band.top + 2
+}
+
+// What the runs so far add up to, in a row that's counted from the top of the band.
+pub spec fn Column.ink(self, row: Int, measure: Measure) -> Int {
+  @changes[..(row + 1).clamp(0, @changes.size)].sum(change => change.amount(measure))
+}
+
+pub spec fn Column.is_empty(self) -> Bool {
+  every change in @changes { change == Ink {} }
+}
+
 // The two spare rows take the ends of runs that reach the bottom of the band.
 pub fn Column.new(band: Band) -> Column {
+  claim result.fits(band) and result.is_empty()
+
   Column {
     top: band.top * subpixels,
     bottom: band.bottom * subpixels,
@@ -69,9 +120,12 @@ pub fn Column.new(band: Band) -> Column {
 
 // Adds a run that's `width` slices wide, between two heights in subpixels.
 pub fn Column.add_run(edit self, top: Int, bottom: Int, color: Color, width: Int) {
-  claim every row, change in @changes {
-    change.area - (old @changes)[row].area
-      == width * (@covered(row, top, bottom) - @covered(row - 1, top, bottom))
+  claim every row in 0..@changes.size {
+    every measure: Measure {
+      @ink(row, measure)
+        == (old self).ink(row, measure)
+          + width * @covered(row, top, bottom) * weight(color, measure)
+    }
   }
 
   (start, end) = (max(top, @top), min(bottom, @bottom))
@@ -79,30 +133,58 @@ pub fn Column.add_run(edit self, top: Int, bottom: Int, color: Color, width: Int
   @add_below(start - @top, color, width)
   @add_below(end - @top, color, -width)
   prove every row in 0..@changes.size {
-    @covered(row, top, bottom) - @covered(row - 1, top, bottom)
-      == edge_share(row, start - @top) - edge_share(row, end - @top)
+    @covered(row, top, bottom) == part_below(row, start - @top) - part_below(row, end - @top)
   }
 }
 
 fn Column.add_below(edit self, edge: Size, color: Color, width: Int) {
-  claim every at, change in @changes {
-    change.area == (old @changes)[at].area + width * edge_share(at, edge)
+  claim every at in 0..@changes.size {
+    every measure: Measure {
+      @ink(at, measure)
+        == (old self).ink(at, measure) + width * part_below(at, edge) * weight(color, measure)
+    }
   }
 
+  // An edge's change is split between the two rows whose tops are nearest to it.
   (row, fraction) = (edge / subpixels, edge % subpixels)
   @changes[row].add(color, width * (subpixels - fraction))
   @changes[row + 1].add(color, width * fraction)
 }
 
-// An edge's change is split between the two rows whose tops are nearest to it.
-spec fn edge_share(row: Int, edge: Int) -> Int {
-  max(subpixels - (edge - row * subpixels).abs(), 0)
+// How many subpixels of a row's height are below an edge.
+spec fn part_below(row: Int, edge: Int) -> Int {
+  ((row + 1) * subpixels - edge).clamp(0, subpixels)
 }
 
 // Paints the runs on the band at x, and leaves the column empty for the next x.
 pub fn Column.flush(edit self, edit band: Band, x: Int) {
+  proved require @fits(band) and 0 <= x < band.width
+  claim @fits(band) and @is_empty()
+  claim band.has_shape_of(old band)
+  claim every y in band.top..band.bottom {
+    (old self).paints(y - band.top, (old band).pixel(x, y), band.pixel(x, y))
+  }
+
+  claim every other in 0..band.width {
+    every y in band.top..band.bottom {
+      other == x or band.pixel(other, y) == (old band).pixel(other, y)
+    }
+  }
+
   var ink = Ink {}
   for row in 0..band.bottom - band.top {
+    invariant band.has_shape_of(old band)
+    invariant every measure: Measure { ink.amount(measure) == @ink(row - 1, measure) }
+    invariant every y in band.top..band.top + row {
+      @paints(y - band.top, (old band).pixel(x, y), band.pixel(x, y))
+    }
+
+    invariant every other in 0..band.width {
+      every y in band.top..band.bottom {
+        other == x and y < band.top + row or band.pixel(other, y) == (old band).pixel(other, y)
+      }
+    }
+
     ink = ink.plus(@changes[row])
     y = band.top + row
     if ink.area > 0 { band.set(x, y, ink.over(band.get(x, y))) }
@@ -111,8 +193,15 @@ pub fn Column.flush(edit self, edit band: Band, x: Int) {
   @changes.fill(Ink {})
 }
 
+// Says whether painting a row's ink turns one color into another.
+pub spec fn Column.paints(self, row: Int, before: Color, after: Color) -> Bool {
+  after.red == shaded(@ink(row, :area), @ink(row, :red), before.red)
+    and after.green == shaded(@ink(row, :area), @ink(row, :green), before.green)
+    and after.blue == shaded(@ink(row, :area), @ink(row, :blue), before.blue)
+}
+
 // How many subpixels of a row's height a run covers.
-spec fn Column.covered(self, row: Int, top: Int, bottom: Int) -> Int {
+pub spec fn Column.covered(self, row: Int, top: Int, bottom: Int) -> Int {
   row_top = @top + row * subpixels
   max(min(min(bottom, @bottom), row_top + subpixels) - max(max(top, @top), row_top), 0)
 }
@@ -122,4 +211,10 @@ pub proof fn shared_edge_leaves_no_gap(column: Column, row: Int, top: Int, edge:
   require top <= edge <= bottom
   claim column.covered(row, top, edge) + column.covered(row, edge, bottom)
     == column.covered(row, top, bottom)
+}
+
+// Once a pixel is covered, what was there before makes no difference to it.
+pub proof fn covered_pixel_hides_background(area: Int, sum: Int, one: u8, other: u8) {
+  require area >= whole_pixel
+  claim shaded(area, sum, one) == shaded(area, sum, other)
 }
