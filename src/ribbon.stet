@@ -13,21 +13,56 @@ const tile_width = 16
 // The columns in which ribbons curve, with the progress at the center of each slice. Ribbons are
 // level on either side of it.
 pub type Bend { left: Int, steps: List<Progress> }
+  // The curve never turns back.
+  claim every later in 0..@steps.size {
+    every step in 0..later { @steps[step] <= @steps[later] }
+  }
 
 // The curve is 3t² - 2t³, at t = k / n for each odd k. Multiplied by n³ that's a whole number, so
 // it can be stepped by forward differences with no drift.
 pub fn Bend.new(left: Int, width: Size) -> Bend {
+  claim result.left == left and result.steps.size == slices * width
+  claim every step, progress in result.steps { progress == curve(2 * step + 1, 2 * slices * width) }
+
   n = 2 * slices * width
   var value = 3 * n - 2, first = 24 * n - 52, second = 24 * n - 144
   var steps = List<Progress>()
-  for _ in 0..slices * width {
+  for step in 0..slices * width {
+    invariant value == cubic(2 * step + 1, n)
+    invariant first == cubic(2 * step + 3, n) - value
+    invariant second == 24 * n - 144 - 96 * step
+    invariant steps.size == step
+      and every at, progress in steps { progress == curve(2 * at + 1, n) }
+
     steps.push(value * complete / (n * n * n))
     value += first
     first += second
     second -= 96
   }
 
+  prove every later in 0..steps.size {
+    every step in 0..later { steps[step] <= steps[later] }
+  } by {
+    curve_rises(2 * step + 1, 2 * later + 1, n)
+  }
+
   Bend { left, steps }
+}
+
+spec fn cubic(k: Int, n: Int) -> Int { 3 * k * k * n - 2 * k * k * k }
+
+spec fn curve(k: Int, n: Int) -> Int {
+  if n > 0 { cubic(k, n) * complete / (n * n * n) } else { 0 }
+}
+
+proof fn curve_rises(j: Int, k: Int, n: Int) {
+  require 0 <= j <= k <= n
+  claim curve(j, n) <= curve(k, n)
+
+  // The difference between the two cubics has these factors, and neither is negative.
+  prove 3 * n * (k + j) - 2 * (k * k + k * j + j * j) >= 0
+  prove cubic(k, n) - cubic(j, n) == (k - j) * (3 * n * (k + j) - 2 * (k * k + k * j + j * j))
+  prove cubic(j, n) <= cubic(k, n)
 }
 
 pub fn Bend.progress(self, x: Int, slice: Int = 0) -> Progress {
