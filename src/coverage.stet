@@ -91,16 +91,14 @@ pub spec fn shaded(area: Int, sum: Int, background: Int) -> Int {
 
 // Each row holds how its ink differs from the row above, so a run costs the same at any length.
 pub type Column { top: Int, bottom: Int, changes: List<Ink> }
+  claim @top % subpixels == 0 and @bottom == @top + (@changes.size - 2) * subpixels
 
-pub spec fn Column.fits(self, band: Band) -> Bool {
-  @top == band.top * subpixels
-    and @bottom == band.bottom * subpixels
-    and @changes.size == band.bottom - band.top + 2
-}
+// The first of the picture's rows that it holds, and the one after its last.
+pub spec fn Column.rows(self) -> (Int, Int) { (@top / subpixels, @bottom / subpixels) }
 
-// What the runs so far add up to, in a row that's counted from the top of the band.
-pub spec fn Column.ink(self, row: Int, measure: Measure) -> Int {
-  @changes[..(row + 1).clamp(0, @changes.size)].sum(change => change.amount(measure))
+// What the runs so far add up to in one of the picture's rows.
+pub spec fn Column.ink(self, y: Int, measure: Measure) -> Int {
+  @changes[..(y - @rows().0 + 1).clamp(0, @changes.size)].sum(change => change.amount(measure))
 }
 
 pub spec fn Column.is_empty(self) -> Bool {
@@ -109,7 +107,7 @@ pub spec fn Column.is_empty(self) -> Bool {
 
 // The two spare rows take the ends of runs that reach the bottom of the band.
 pub fn Column.new(band: Band) -> Column {
-  claim result.fits(band) and result.is_empty()
+  claim result.rows() == (band.top, band.bottom) and result.is_empty()
 
   Column {
     top: band.top * subpixels,
@@ -120,11 +118,11 @@ pub fn Column.new(band: Band) -> Column {
 
 // Adds a run that's `width` slices wide, between two heights in subpixels.
 pub fn Column.add_run(edit self, top: Int, bottom: Int, color: Color, width: Int) {
-  claim every row in 0..@changes.size {
+  claim @rows() == (old self).rows()
+  claim every y in @rows().0..@rows().1 {
     every measure: Measure {
-      @ink(row, measure)
-        == (old self).ink(row, measure)
-          + width * @covered(row, top, bottom) * weight(color, measure)
+      @ink(y, measure)
+        == (old self).ink(y, measure) + width * covered(y, top, bottom) * weight(color, measure)
     }
   }
 
@@ -132,16 +130,17 @@ pub fn Column.add_run(edit self, top: Int, bottom: Int, color: Color, width: Int
   if start >= end { return }
   @add_below(start - @top, color, width)
   @add_below(end - @top, color, -width)
-  prove every row in 0..@changes.size {
-    @covered(row, top, bottom) == part_below(row, start - @top) - part_below(row, end - @top)
+  prove every y in @rows().0..@rows().1 {
+    covered(y, top, bottom) == part_below(y, start) - part_below(y, end)
   }
 }
 
 fn Column.add_below(edit self, edge: Size, color: Color, width: Int) {
-  claim every at in 0..@changes.size {
+  claim @rows() == (old self).rows()
+  claim every y in @rows().0..@rows().1 {
     every measure: Measure {
-      @ink(at, measure)
-        == (old self).ink(at, measure) + width * part_below(at, edge) * weight(color, measure)
+      @ink(y, measure)
+        == (old self).ink(y, measure) + width * part_below(y, @top + edge) * weight(color, measure)
     }
   }
 
@@ -152,17 +151,15 @@ fn Column.add_below(edit self, edge: Size, color: Color, width: Int) {
 }
 
 // How many subpixels of a row's height are below an edge.
-spec fn part_below(row: Int, edge: Int) -> Int {
-  ((row + 1) * subpixels - edge).clamp(0, subpixels)
-}
+spec fn part_below(y: Int, edge: Int) -> Int { ((y + 1) * subpixels - edge).clamp(0, subpixels) }
 
 // Paints the runs on the band at x, and leaves the column empty for the next x.
 pub fn Column.flush(edit self, edit band: Band, x: Int) {
-  proved require @fits(band) and 0 <= x < band.width
-  claim @fits(band) and @is_empty()
+  proved require @rows() == (band.top, band.bottom) and 0 <= x < band.width
+  claim @rows() == (band.top, band.bottom) and @is_empty()
   claim band.has_shape_of(old band)
   claim every y in band.top..band.bottom {
-    (old self).paints(y - band.top, (old band).pixel(x, y), band.pixel(x, y))
+    (old self).paints(y, (old band).pixel(x, y), band.pixel(x, y))
   }
 
   claim every other in 0..band.width {
@@ -174,9 +171,9 @@ pub fn Column.flush(edit self, edit band: Band, x: Int) {
   var ink = Ink {}
   for row in 0..band.bottom - band.top {
     invariant band.has_shape_of(old band)
-    invariant every measure: Measure { ink.amount(measure) == @ink(row - 1, measure) }
+    invariant every measure: Measure { ink.amount(measure) == @ink(band.top + row - 1, measure) }
     invariant every y in band.top..band.top + row {
-      @paints(y - band.top, (old band).pixel(x, y), band.pixel(x, y))
+      @paints(y, (old band).pixel(x, y), band.pixel(x, y))
     }
 
     invariant every other in 0..band.width {
@@ -194,23 +191,21 @@ pub fn Column.flush(edit self, edit band: Band, x: Int) {
 }
 
 // Says whether painting a row's ink turns one color into another.
-pub spec fn Column.paints(self, row: Int, before: Color, after: Color) -> Bool {
-  after.red == shaded(@ink(row, :area), @ink(row, :red), before.red)
-    and after.green == shaded(@ink(row, :area), @ink(row, :green), before.green)
-    and after.blue == shaded(@ink(row, :area), @ink(row, :blue), before.blue)
+pub spec fn Column.paints(self, y: Int, before: Color, after: Color) -> Bool {
+  after.red == shaded(@ink(y, :area), @ink(y, :red), before.red)
+    and after.green == shaded(@ink(y, :area), @ink(y, :green), before.green)
+    and after.blue == shaded(@ink(y, :area), @ink(y, :blue), before.blue)
 }
 
 // How many subpixels of a row's height a run covers.
-pub spec fn Column.covered(self, row: Int, top: Int, bottom: Int) -> Int {
-  row_top = @top + row * subpixels
-  max(min(min(bottom, @bottom), row_top + subpixels) - max(max(top, @top), row_top), 0)
+pub spec fn covered(y: Int, top: Int, bottom: Int) -> Int {
+  max(min(bottom, (y + 1) * subpixels) - max(top, y * subpixels), 0)
 }
 
 // Two runs that share an edge cover just what one run over both of them would.
-pub proof fn shared_edge_leaves_no_gap(column: Column, row: Int, top: Int, edge: Int, bottom: Int) {
+pub proof fn shared_edge_leaves_no_gap(y: Int, top: Int, edge: Int, bottom: Int) {
   require top <= edge <= bottom
-  claim column.covered(row, top, edge) + column.covered(row, edge, bottom)
-    == column.covered(row, top, bottom)
+  claim covered(y, top, edge) + covered(y, edge, bottom) == covered(y, top, bottom)
 }
 
 // Once a pixel is covered, what was there before makes no difference to it.
