@@ -25,6 +25,13 @@ pub data Budget {
   flows: List<Flow> = [],
 }
 
+// Says whether each flow joins two different places of the budget.
+pub spec fn Budget.is_well_formed(self) -> Bool {
+  every flow in @flows {
+    flow.from < @places.size and flow.to < @places.size and flow.from != flow.to
+  }
+}
+
 // Returns a number with the budget's unit after it, if it has one.
 pub fn Budget.with_unit(self, number: Str) -> Text {
   if @unit.is_empty() { number } else { "{number} {@unit}" }

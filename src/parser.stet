@@ -48,6 +48,9 @@ pub fn Mistake.message(self) -> Text {
 }
 
 pub fn parse(input: [u8]) -> Budget {
+  claim if succeeds { result.is_well_formed() and not result.flows.is_empty() }
+  claim if succeeds { result.flows.sum(flow => flow.volume) <= Int.max_value() }
+
   var reader = Reader {}, flow_lines = List<(Int, Text)>()
   text = input.strip_prefix("\u{feff}") else input
   for index, bytes in text.split('\n').list() {
@@ -61,7 +64,9 @@ pub fn parse(input: [u8]) -> Budget {
   }
 
   // Flows are read last, since they may name a place that's declared below them.
-  for (number, line) in flow_lines {
+  for done, (number, line) in flow_lines {
+    invariant done == 0 or not reader.budget.flows.is_empty()
+
     reader.add_flow(line) catch problem { fail Mistake.on_line(number, problem) }
   }
 
@@ -85,6 +90,8 @@ type Reader {
   flow_by_ends: Map<(Size, Size), Size> = Map(),
   total: Volume = 0,
 }
+  claim @budget.is_well_formed() and @total == @budget.flows.sum(flow => flow.volume)
+  claim every _, place in @place_by_name { place < @budget.places.size }
 
 fn Reader.declare(edit self, line: Str) {
   (head, some(rest)) = line.cut(':') else fail Problem.unknown_line
@@ -122,6 +129,8 @@ fn Reader.find_place(self, name: Str) -> Size {
 }
 
 fn Reader.add_flow(edit self, line: Str) {
+  claim if succeeds { not @budget.flows.is_empty() }
+
   (ends, some(digits)) = line.cut(':') else fail Problem.unknown_line
   (giver, some(receiver)) = ends.cut_text("->") else fail Problem.unknown_line
   from = @find_place(giver.trim())

@@ -1,3 +1,6 @@
+import random
+import ./samples { Sample, place_count }
+
 const two_places = "source: A\ntown: B\n"
 
 test "a budget, with a byte-order mark, CR LF, comments and a place declared late" {
@@ -58,4 +61,47 @@ test "a damaged budget is refused, or has flows between its own places" (at: u8,
   expect parsed.flows.all(
     flow => flow.from != flow.to and max(flow.from, flow.to) < parsed.places.size
   )
+}
+
+// Returns a sample's lines, with a comment and a blank line, in any order.
+fn shuffled_lines(sample: Sample, seed: u64) -> List<Text> {
+  var lines = sample.lines() + ["# P0 -> P1: 5", ""], rng = random.new(seed)
+  rng.shuffle(edit lines)
+  lines
+}
+
+test "in any order of lines, each place and each drop of water is read" (
+  sample: Sample,
+  seed: u64,
+) {
+  parsed = parse(shuffled_lines(sample, seed).join("\n"))
+  expect parsed.places.sorted_by(place => place.name[..])
+    == List.filled_by(place_count, at => Place {
+      name: samples.name_of(at),
+      kind: sample.kinds[at],
+    })
+
+  for from, giver in parsed.places {
+    for to, receiver in parsed.places {
+      written = sample.flows().filter(flow => {
+        samples.name_of(flow.from) == giver.name and samples.name_of(flow.to()) == receiver.name
+      })
+
+      found = parsed.flows.filter(flow => flow.from == from and flow.to == to)
+      expect found.size == min(written.size, 1)
+      expect found.sum(flow => flow.volume) == written.sum(flow => Int(flow.volume))
+    }
+  }
+}
+
+test "a mistake is refused with its own line's number, wherever it is" (
+  sample: Sample,
+  seed: u64,
+  position: u8,
+) {
+  var lines = shuffled_lines(sample, seed)
+  at = Int(position) % (lines.size + 1)
+  lines.insert(at, each("lake: X", "P0 -> X: 1", "P0 -> P3: x"))
+  expect mistake_in(lines.join(each("\n", "\r\n"))) is some(:on_line(number, _))
+    and number == at + 1
 }

@@ -14,15 +14,15 @@ pub data Sample { kinds: [Kind; place_count], first: SampleFlow, rest: List<Samp
 // At the coarser scales most of a sample's flows are too thin, and at the finer ones few are.
 pub type PerPixel = Int where 1 <= it <= 3000
 
-pub fn Sample.to_budget(self) -> Budget {
-  var text = ""
-  for at, kind in @kinds { text.add("{kind.name}: {name_of(at)}\n") }
-  for flow in [@first] + @rest {
-    to = (flow.from + flow.stride) % place_count
-    text.add("{name_of(flow.from)} -> {name_of(to)}: {flow.volume}\n")
-  }
+pub fn SampleFlow.to(self) -> Int { (@from + @stride) % place_count }
 
-  parser.parse(text)
+pub fn Sample.flows(self) -> List<SampleFlow> { [@first] + @rest }
+
+pub fn Sample.lines(self) -> List<Text> {
+  List.filled_by(place_count, at => "{@kinds[at].name}: {name_of(at)}")
+    + @flows().map(flow => "{name_of(flow.from)} -> {name_of(flow.to())}: {flow.volume}")
 }
 
-fn name_of(place: Int) -> Text { "P{place}" + " (long jetty)".repeat(place % 3) }
+pub fn Sample.to_budget(self) -> Budget { parser.parse(@lines().join("\n")) }
+
+pub fn name_of(place: Int) -> Text { "P{place}" + " (long jetty)".repeat(place % 3) }
