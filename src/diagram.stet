@@ -33,6 +33,8 @@ type Diagram {
 
 // Returns a scene that starts `left` and `top` pixels in, and ends where the diagram does.
 pub fn draw(budget: Budget, accounts: [Account], scale: Scale, left: Int, top: Int) -> Scene {
+  proved require budget.is_well_formed()
+
   var network = networks.build(budget)
   ordering.reduce_crossings(edit network)
   sized = stations.build(budget, accounts, scale, network)

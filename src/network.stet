@@ -1,6 +1,8 @@
 // Arranges a budget's places in columns, so that all water moves from left to right.
+part proofs/network
+
 import graph { Graph }
-import ./budget { Budget }
+import ./budget { Budget, Flow }
 
 // A place holds its position in the budget's places, and the others hold that of their flow.
 pub type Role =
@@ -19,10 +21,24 @@ pub data Link { from: Size, to: Size, flow: Size }
 pub data Network { nodes: List<Node> = [], links: List<Link> = [], columns: List<List<Size>> = [] }
 
 pub fn build(budget: Budget) -> Network {
+  proved require budget.is_well_formed()
+  claim result.is_wired() and result.carries(budget)
+
   var roles: List<Role> = List.filled_by(budget.places.size, at => Role.place(at))
   var spans = List<Link>()  // Unlike the finished links, these may skip columns.
   is_return = find_returns(budget)
   for at, flow in budget.flows {
+    invariant roles.size >= budget.places.size
+    invariant every span in spans {
+      span.from < roles.size and span.to < roles.size and span.flow < at
+    }
+
+    invariant every node, role in roles {
+      role.has_its_flows(budget.places.size, budget.flows[..at], spans, node)
+    }
+
+    proof unlinked(spans, roles.size)
+    proof unlinked(spans, roles.size + 1)
     if is_return[at] {
       spans.push(Link { from: flow.from, to: roles.size, flow: at })
       spans.push(Link { from: roles.size + 1, to: flow.to, flow: at })
@@ -34,8 +50,31 @@ pub fn build(budget: Budget) -> Network {
 
   columns = assign_columns(graph_of(roles.size, spans.map(span => (Int(span.from), Int(span.to)))))
   var network = Network {}
-  for at, role in roles { _ = network.add_node(role, columns[at]) }
-  for span in spans { network.add_span(span) }
+  for at, role in roles {
+    invariant network.is_wired() and network.links == [] and network.nodes.size == at
+    invariant every done, node in network.nodes { node.role == roles[done] }
+
+    _ = network.add_node(role, columns[at])
+  }
+
+  for done, span in spans {
+    invariant network.is_wired() and network.nodes.size >= roles.size
+    invariant every link in network.links { link.flow < budget.flows.size }
+    invariant every at, role in roles {
+      network.nodes[at].role == role
+        and flows_into(network.links, at) == flows_into(spans[..done], at)
+        and flows_out_of(network.links, at) == flows_out_of(spans[..done], at)
+    }
+
+    invariant every at in roles.size..network.nodes.size {
+      network.nodes[at].role is :lane(flow)
+        and flows_into(network.links, at) == [flow]
+        and flows_out_of(network.links, at) == [flow]
+    }
+
+    network.add_span(span)
+  }
+
   network
 }
 
@@ -96,7 +135,14 @@ fn move_before(node: Size, others: [u32], edit columns: [Int]) {
 }
 
 fn Network.add_node(edit self, role: Role, column: Size) -> Size {
+  proved require @is_wired()
+  claim result == (old @nodes).size
+    and @nodes == old @nodes + [Node { role, column }]
+    and @links == old @links
+  claim @is_wired() and flows_into(@links, result) == [] and flows_out_of(@links, result) == []
+
   node = @nodes.size
+  proof unlinked(@links, node)
   while @columns.size <= column { @columns.push([]) }
   @columns[column].push(node)
   @nodes.push(Node { role, column })
@@ -105,8 +151,39 @@ fn Network.add_node(edit self, role: Role, column: Size) -> Size {
 
 // Adds a lane in each column that the span skips, and the links that join them.
 fn Network.add_span(edit self, span: Link) {
+  proved require @is_wired() and span.from < @nodes.size and span.to < @nodes.size
+  claim @is_wired() and @nodes.size >= (old @nodes).size
+  claim every link in @links { link.flow == span.flow or (old @links).has(link) }
+  claim every at, node in old @nodes {
+    @nodes[at].role == node.role
+      and flows_into(@links, at) == flows_into(old @links, at) + only_if(span.to == at, span.flow)
+      and flows_out_of(@links, at)
+        == flows_out_of(old @links, at) + only_if(span.from == at, span.flow)
+  }
+
+  claim every at in (old @nodes).size..@nodes.size {
+    @nodes[at].role == :lane(span.flow)
+      and flows_into(@links, at) == [span.flow]
+      and flows_out_of(@links, at) == [span.flow]
+  }
+
   var from = span.from
   for column in @nodes[span.from].column + 1..@nodes[span.to].column {
+    invariant @is_wired() and @nodes.size >= (old @nodes).size and from < @nodes.size
+    invariant every link in @links { link.flow == span.flow or (old @links).has(link) }
+    invariant every at, node in old @nodes {
+      @nodes[at].role == node.role
+        and flows_into(@links, at) == flows_into(old @links, at)
+        and flows_out_of(@links, at) + only_if(from == at, span.flow)
+          == flows_out_of(old @links, at) + only_if(span.from == at, span.flow)
+    }
+
+    invariant every at in (old @nodes).size..@nodes.size {
+      @nodes[at].role == :lane(span.flow)
+        and flows_into(@links, at) == [span.flow]
+        and flows_out_of(@links, at) + only_if(from == at, span.flow) == [span.flow]
+    }
+
     lane = @add_node(:lane(span.flow), column)
     @add_link(Link { from, to: lane, flow: span.flow })
     from = lane
@@ -116,7 +193,84 @@ fn Network.add_span(edit self, span: Link) {
 }
 
 fn Network.add_link(edit self, link: Link) {
+  proved require @is_wired()
+  claim @links == old @links + [link] and @nodes.size == (old @nodes).size
+  claim every at, node in @nodes {
+    node.role == (old @nodes)[at].role
+      and flows_into(@links, at) == flows_into(old @links, at) + only_if(link.to == at, link.flow)
+      and flows_out_of(@links, at)
+        == flows_out_of(old @links, at) + only_if(link.from == at, link.flow)
+  }
+
+  claim @is_wired()
+
   @nodes[link.from].leaving.push(@links.size)
   @nodes[link.to].entering.push(@links.size)
   @links.push(link)
+}
+
+// Says whether each node lists just the links that end or start at it, and each of them once.
+pub spec fn Network.is_wired(self) -> Bool {
+  (every link in @links { link.from < @nodes.size and link.to < @nodes.size })
+    and every at, node in @nodes {
+      is_permutation(node.entering, links_into(@links, at))
+        and is_permutation(node.leaving, links_out_of(@links, at))
+    }
+}
+
+// Says whether the links at each node carry just the flows that belong there, each of them once.
+pub spec fn Network.carries(self, budget: Budget) -> Bool {
+  @nodes.size >= budget.places.size
+    and (every link in @links { link.flow < budget.flows.size })
+    and every at, node in @nodes {
+      node.role.has_its_flows(budget.places.size, budget.flows, @links, at)
+    }
+}
+
+pub spec fn Role.has_its_flows(self, places: Int, flows: [Flow], links: [Link], node: Int) -> Bool {
+  (into, out_of) = (flows_into(links, node), flows_out_of(links, node))
+  match self {
+    :place(place) => node == place
+      and node < places
+      and into == received_by(flows, place)
+      and out_of == given_by(flows, place)
+    :lane(flow) => node >= places and into == [flow] and out_of == [flow]
+    :departure(flow) => node >= places and into == [flow] and out_of == []
+    :arrival(flow) => node >= places and into == [] and out_of == [flow]
+  }
+}
+
+// The next six each list positions, of links or of flows, in their original order.
+pub spec fn links_into(links: [Link], node: Int) -> [Int] {
+  last = links.last() else return []
+  links_into(links[..links.size - 1], node) + only_if(last.to == node, links.size - 1)
+}
+
+pub spec fn links_out_of(links: [Link], node: Int) -> [Int] {
+  last = links.last() else return []
+  links_out_of(links[..links.size - 1], node) + only_if(last.from == node, links.size - 1)
+}
+
+pub spec fn flows_into(links: [Link], node: Int) -> [Int] {
+  last = links.last() else return []
+  flows_into(links[..links.size - 1], node) + only_if(last.to == node, last.flow)
+}
+
+pub spec fn flows_out_of(links: [Link], node: Int) -> [Int] {
+  last = links.last() else return []
+  flows_out_of(links[..links.size - 1], node) + only_if(last.from == node, last.flow)
+}
+
+pub spec fn received_by(flows: [Flow], place: Int) -> [Int] {
+  last = flows.last() else return []
+  received_by(flows[..flows.size - 1], place) + only_if(last.to == place, flows.size - 1)
+}
+
+pub spec fn given_by(flows: [Flow], place: Int) -> [Int] {
+  last = flows.last() else return []
+  given_by(flows[..flows.size - 1], place) + only_if(last.from == place, flows.size - 1)
+}
+
+spec fn only_if(is_listed: Bool, item: Int) -> [Int] {
+  if is_listed { [item] } else { [] }
 }

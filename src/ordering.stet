@@ -3,7 +3,7 @@
 // Finding the fewest is NP-hard, so this is the usual search. It sweeps back and forth, sorting
 // each column by where its nodes' neighbors are, and then swaps adjacent nodes where that helps.
 import random
-import ./network { Network }
+import ./network { Network, links_into, links_out_of }
 
 // A search can get stuck, so it starts again from shuffled orders. The seed is fixed, so that a
 // budget always gives the same picture.
@@ -15,9 +15,14 @@ const swap_passes = 4
 type Side = upstream | downstream
 
 pub fn reduce_crossings(edit network: Network) {
+  proved require network.is_wired()
+  claim network.is_wired() and is_rearranged(network, old network)
+
   var order = Order.of(network), rng = random.new(seed)
   var fewest = order.crossings()
   for sweep in 0..starts * sweeps_per_start {
+    invariant network.nodes == old network.nodes and network.links == old network.links
+
     if fewest == 0 { break }
     if sweep > 0 and sweep % sweeps_per_start == 0 { order.shuffle(edit rng) }
     order.sweep(if sweep % 2 == 0 { :upstream } else { :downstream })
@@ -29,10 +34,38 @@ pub fn reduce_crossings(edit network: Network) {
   }
 
   sort_links(edit network)
+  prove every at, node in network.nodes {
+    is_permutation(node.entering, links_into(network.links, at))
+      and is_permutation(node.leaving, links_out_of(network.links, at))
+  } by {
+    permutation_transitive(
+      node.entering,
+      (old network).nodes[at].entering,
+      links_into(network.links, at),
+    )
+    permutation_transitive(
+      node.leaving,
+      (old network).nodes[at].leaving,
+      links_out_of(network.links, at),
+    )
+  }
+}
+
+// Says whether two networks have the same links and nodes, however each node's links are stacked.
+pub spec fn is_rearranged(after: Network, before: Network) -> Bool {
+  after.links == before.links
+    and after.nodes.size == before.nodes.size
+    and every at, node in after.nodes {
+      node.role == before.nodes[at].role
+        and is_permutation(node.entering, before.nodes[at].entering)
+        and is_permutation(node.leaving, before.nodes[at].leaving)
+    }
 }
 
 // Ribbons that share a node don't cross if they're stacked in the order of their far ends.
 fn sort_links(edit network: Network) {
+  claim is_rearranged(network, old network)
+
   ranks = Order.of(network).ranks
   for edit node in network.nodes {
     node.entering.sort_by(link => ranks[network.links[link].from])

@@ -23,6 +23,8 @@ const title_width = 1200
 const thickest_scale_bar = 80
 
 pub fn compose(budget: Budget, accounts: [Account], scale: Scale) -> Scene {
+  proved require budget.is_well_formed()
+
   title = if budget.title.is_empty() {
     Label {}
   } else {
