@@ -27,13 +27,39 @@ fn settle(kind: Kind, inflow: Volume, outflow: Volume) -> Account {
   // No more water is called unaccounted than the books are out by.
   claim result.gain + result.loss <= (inflow - outflow).abs()
 
+  // This doesn't rely on `is_junction` or the table of kinds, so it would catch a slip in either.
+  claim result.has_right_stubs(kind)
+
   surplus = if is_junction(kind, inflow, outflow) { inflow - outflow } else { 0 }
   Account { inflow, outflow, gain: max(-surplus, 0), loss: max(surplus, 0) }
 }
 
+// Says whether a stub makes up any difference, except where water rightly rises or ends.
+pub spec fn Account.has_right_stubs(self, kind: Kind) -> Bool {
+  is_excused = match kind {
+    :source => @inflow == 0
+    :river => false
+    :town | :farm | :wetland | :evaporation | :outlet => @outflow == 0
+  }
+
+  if is_excused { return @gain == 0 and @loss == 0 }
+  @gain == max(@outflow - @inflow, 0) and @loss == max(@inflow - @outflow, 0)
+}
+
+pub spec fn Account.is_of(self, budget: Budget, place: Int) -> Bool {
+  budget.places.get(place) is some(found)
+    and @inflow == received(budget.flows, place)
+    and @outflow == given(budget.flows, place)
+    and @has_right_stubs(found.kind)
+}
+
+pub spec fn are_accounts_of(budget: Budget, list: [Account]) -> Bool {
+  list.size == budget.places.size and every place, account in list { account.is_of(budget, place) }
+}
+
 // Returns the account of each place.
 pub fn accounts(budget: Budget) -> List<Account> {
-  claim result.size == budget.places.size
+  claim are_accounts_of(budget, result)
   claim every place, account in result {
     account.inflow == received(budget.flows, place)
       and account.outflow == given(budget.flows, place)
@@ -56,10 +82,10 @@ pub fn accounts(budget: Budget) -> List<Account> {
   )
 }
 
-spec fn received(flows: [Flow], place: Int) -> Int {
+pub spec fn received(flows: [Flow], place: Int) -> Int {
   flows.sum(flow => if flow.to == place { flow.volume } else { 0 })
 }
 
-spec fn given(flows: [Flow], place: Int) -> Int {
+pub spec fn given(flows: [Flow], place: Int) -> Int {
   flows.sum(flow => if flow.from == place { flow.volume } else { 0 })
 }

@@ -32,6 +32,10 @@ pub spec fn Budget.is_well_formed(self) -> Bool {
   }
 }
 
+pub spec fn volume_of(flows: [Flow], flow: Int) -> Int {
+  if flows.get(flow) is some(found) { found.volume } else { 0 }
+}
+
 // Returns a number with the budget's unit after it, if it has one.
 pub fn Budget.with_unit(self, number: Str) -> Text {
   if @unit.is_empty() { number } else { "{number} {@unit}" }

@@ -2,7 +2,7 @@
 //
 // Each column has a strip of the picture that's wide enough for its labels and stubs. Ribbons are
 // level inside a strip and curve only between strips, which is why none can run into a label.
-import ./balance { Account }
+import ./balance { Account, are_accounts_of }
 import ./band { Color }
 import ./budget { Budget, Volume }
 import ./network as networks { Network }
@@ -33,7 +33,7 @@ type Diagram {
 
 // Returns a scene that starts `left` and `top` pixels in, and ends where the diagram does.
 pub fn draw(budget: Budget, accounts: [Account], scale: Scale, left: Int, top: Int) -> Scene {
-  proved require budget.is_well_formed()
+  proved require budget.is_well_formed() and are_accounts_of(budget, accounts)
 
   var network = networks.build(budget)
   ordering.reduce_crossings(edit network)

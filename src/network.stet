@@ -2,7 +2,8 @@
 part proofs/network
 
 import graph { Graph }
-import ./budget { Budget, Flow }
+import ./balance { given, received }
+import ./budget { Budget, Flow, volume_of }
 
 // A place holds its position in the budget's places, and the others hold that of their flow.
 pub type Role =
@@ -238,6 +239,15 @@ pub spec fn Role.has_its_flows(self, places: Int, flows: [Flow], links: [Link], 
     :departure(flow) => node >= places and into == [flow] and out_of == []
     :arrival(flow) => node >= places and into == [] and out_of == [flow]
   }
+}
+
+// The water in one link, and in several.
+pub spec fn volume_in(flows: [Flow], links: [Link], link: Int) -> Int {
+  if links.get(link) is some(found) { volume_of(flows, found.flow) } else { 0 }
+}
+
+pub spec fn total_in(flows: [Flow], links: [Link], chosen: [Int]) -> Int {
+  chosen.sum(link => volume_in(flows, links, link))
 }
 
 // The next six each list positions, of links or of flows, in their original order.

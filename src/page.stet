@@ -1,5 +1,5 @@
 // Puts the title above the diagram, and below it the scale, the key and the list of thin ribbons.
-import ./balance { Account }
+import ./balance { Account, are_accounts_of }
 import ./band { rgb }
 import ./budget { Budget, Kind }
 import ./diagram
@@ -23,7 +23,7 @@ const title_width = 1200
 const thickest_scale_bar = 80
 
 pub fn compose(budget: Budget, accounts: [Account], scale: Scale) -> Scene {
-  proved require budget.is_well_formed()
+  proved require budget.is_well_formed() and are_accounts_of(budget, accounts)
 
   title = if budget.title.is_empty() {
     Label {}

@@ -44,7 +44,9 @@ pub fn thickness(scale: Scale, volume: Volume) -> Int {
   Int(i128(volume) * 100 * subpixels / scale.units)
 }
 
-spec fn exact_thickness(scale: Scale, volume: Int) -> Int { volume * 100 * subpixels / scale.units }
+pub spec fn exact_thickness(scale: Scale, volume: Int) -> Int {
+  volume * 100 * subpixels / scale.units
+}
 
 pub fn is_too_thin(scale: Scale, volume: Volume) -> Bool {
   // It's too thin exactly when it's less than the volume that one pixel stands for.

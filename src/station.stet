@@ -1,9 +1,9 @@
 // Works out what's drawn at each node of the network, and how much room that takes.
-import ./balance { Account }
+import ./balance { Account, are_accounts_of }
 import ./budget { Budget, Volume }
 import ./label { Label }
-import ./network { Network, Node }
-import ./scale { Scale, stack, subpixels }
+import ./network as networks { Network, Node, total_in }
+import ./scale { Scale, exact_thickness, stack, subpixels }
 
 // These are in pixels.
 pub const bar_width = 8
@@ -25,25 +25,90 @@ pub data Station {
 }
 
 pub fn build(budget: Budget, accounts: [Account], scale: Scale, network: Network) -> List<Station> {
-  volumes = network.links.map(link => budget.flows[link.flow].volume)
-  network.nodes.map(node => {
-    entering: List<Volume> = node.entering.map(link => volumes[link])
-    leaving: List<Volume> = node.leaving.map(link => volumes[link])
-    account = if node.role is :place(at) {
-      accounts[at]
-    } else {
-      Account { inflow: entering.sum(), outflow: leaving.sum(), gain: 0, loss: 0 }
-    }
+  proved require are_accounts_of(budget, accounts)
+    and network.is_wired()
+    and network.carries(budget)
+  claim result.size == network.nodes.size
+  claim every at, station in result { station.is_for(network.nodes[at], budget, scale, network) }
 
-    Station {
-      entering: stack(scale, entering + [account.gain]),
-      leaving: stack(scale, leaving + [account.loss]),
-      account,
-      label: name_label(budget, node, account),
-      label_side: free_side(node, account),
-      stub_label: stub_label(budget, account),
+  List.filled_by(network.nodes.size, at => station_at(at, budget, accounts, scale, network))
+}
+
+fn station_at(
+  at: Size,
+  budget: Budget,
+  accounts: [Account],
+  scale: Scale,
+  network: Network,
+) -> Station {
+  proved require are_accounts_of(budget, accounts)
+    and network.is_wired()
+    and network.carries(budget)
+  claim result.is_for(network.nodes[at], budget, scale, network)
+
+  node = network.nodes[at]
+  entering = volumes(budget, network, node.entering)
+  leaving = volumes(budget, network, node.leaving)
+  account = if node.role is :place(place) {
+    accounts[place]
+  } else {
+    Account { inflow: entering.sum(), outflow: leaving.sum(), gain: 0, loss: 0 }
+  }
+
+  proof networks.totals_at(network, budget, at)
+  Station {
+    entering: stack(scale, entering + [account.gain]),
+    leaving: stack(scale, leaving + [account.loss]),
+    account,
+    label: name_label(budget, node, account),
+    label_side: free_side(node, account),
+    stub_label: stub_label(budget, account),
+  }
+}
+
+fn volumes(budget: Budget, network: Network, links: [Size]) -> List<Volume> {
+  claim result.size == links.size
+  claim every count in 0..=links.size {
+    result[..count].sum() == total_in(budget.flows, network.links, links[..count])
+  }
+
+  links.map(link => budget.flows[network.links[link].flow].volume)
+}
+
+// Says whether it has a node's own account, and stacks that node's own links and stubs to scale.
+pub spec fn Station.is_for(
+  self,
+  node: Node,
+  budget: Budget,
+  scale: Scale,
+  network: Network,
+) -> Bool {
+  @account.inflow == total_in(budget.flows, network.links, node.entering)
+    and @account.outflow == total_in(budget.flows, network.links, node.leaving)
+    and (match node.role {
+      :place(place) => @account.is_of(budget, place)
+      :lane(_) => @account.gain == 0 and @account.loss == 0 and @account.inflow == @account.outflow
+      :departure(_) | :arrival(_) => @account.gain == 0 and @account.loss == 0
+    })
+    and is_stack(@entering, node.entering, @account.gain, budget, scale, network)
+    and is_stack(@leaving, node.leaving, @account.loss, budget, scale, network)
+}
+
+// Each edge is at the thickness of all the water above it.
+pub spec fn is_stack(
+  edges: [Int],
+  links: [Size],
+  stub: Int,
+  budget: Budget,
+  scale: Scale,
+  network: Network,
+) -> Bool {
+  edges.size == links.size + 2
+    and edges[links.size + 1]
+      == exact_thickness(scale, total_in(budget.flows, network.links, links) + stub)
+    and every rank in 0..=links.size {
+      edges[rank] == exact_thickness(scale, total_in(budget.flows, network.links, links[..rank]))
     }
-  })
 }
 
 fn name_label(budget: Budget, node: Node, account: Account) -> Label {
