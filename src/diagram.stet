@@ -2,15 +2,17 @@
 //
 // Each column has a strip of the picture that's wide enough for its labels and stubs. Ribbons are
 // level inside a strip and curve only between strips, which is why none can run into a label.
+part proofs/diagram
+
 import ./balance { Account, are_accounts_of }
 import ./band { Color }
 import ./budget { Budget, Volume }
-import ./network as networks { Network }
+import ./network as networks { Network, total_in, volume_in }
 import ./ordering
 import ./palette
 import ./placement
 import ./ribbon { Bend, Edge, Ribbon }
-import ./scale { Scale, is_too_thin, subpixels }
+import ./scale { Scale, exact_thickness, is_too_thin, subpixels }
 import ./scene { Scene, hatch_color }
 import ./station as stations { Station, bar_width, label_gap, stub_length }
 
@@ -30,6 +32,11 @@ type Diagram {
   stations: List<Station>,
   tops: List<Int>,
 }
+  claim @network.is_wired() and @network.carries(@budget)
+  claim @stations.size == @network.nodes.size and @tops.size == @network.nodes.size
+  claim every at, station in @stations {
+    station.is_for(@network.nodes[at], @budget, @scale, @network)
+  }
 
 // Returns a scene that starts `left` and `top` pixels in, and ends where the diagram does.
 pub fn draw(budget: Budget, accounts: [Account], scale: Scale, left: Int, top: Int) -> Scene {
@@ -43,6 +50,15 @@ pub fn draw(budget: Budget, accounts: [Account], scale: Scale, left: Int, top: I
 }
 
 fn Diagram.to_scene(self, left: Int) -> Scene {
+  // Each link is a ribbon, which lies in its own place in the stack at both of its ends.
+  claim @has_links(result.ribbons)
+
+  // The other ribbons are just the stubs, and those are all that's hatched.
+  claim result.ribbons[@network.links.size..].map(heights) == @stubs_before(@stations.size)
+  claim result.hatches.map(heights) == @stubs_before(@stations.size)
+
+  claim @has_dashes(result, @network.links.size)
+
   edges = @link_edges()
   strips = @strips(left, edges)
   bends = List.filled_by(strips.size - 1, at => {
@@ -51,6 +67,11 @@ fn Diagram.to_scene(self, left: Int) -> Scene {
 
   var scene = Scene { width: strips[strips.size - 1].right }
   for at, link in @network.links {
+    invariant scene.ribbons.size == at and scene.hatches.is_empty() and @has_dashes(scene, at)
+    invariant every done, ribbon in scene.ribbons {
+      ribbon.top == edges[done].top and ribbon.bottom == edges[done].bottom
+    }
+
     paint = palette.of_flow(@budget, link.flow)
     ribbon = Ribbon {
       left: @bar(link.from, strips).right,
@@ -64,21 +85,55 @@ fn Diagram.to_scene(self, left: Int) -> Scene {
     @add_water(edit scene, ribbon, @budget.flows[link.flow].volume, paint.dark)
   }
 
-  for node in 0..@stations.size { @add_node(edit scene, node, @bar(node, strips)) }
+  prove @has_links(scene.ribbons)
+  spec linked = scene
+  for node in 0..@stations.size {
+    invariant adds_stubs(linked, scene, @stubs_before(node))
+
+    @add_node(edit scene, node, @bar(node, strips))
+  }
+
   scene
 }
 
 type LinkEdges { top: Edge = Edge { start: 0, end: 0 }, bottom: Edge = Edge { start: 0, end: 0 } }
 
 fn Diagram.link_edges(self) -> List<LinkEdges> {
+  claim result.size == @network.links.size
+  claim every at in 0..@network.nodes.size {
+    @starts_are_set(result, at, @network.nodes[at].leaving.size)
+      and @ends_are_set(result, at, @network.nodes[at].entering.size)
+  }
+
+  proof networks.links_are_listed_once(@network)
   var edges = List.filled(@network.links.size, LinkEdges {})
   for at, node in @network.nodes {
+    invariant edges.size == @network.links.size
+    invariant every done in 0..at {
+      @starts_are_set(edges, done, @network.nodes[done].leaving.size)
+        and @ends_are_set(edges, done, @network.nodes[done].entering.size)
+    }
+
     for rank, link in node.leaving {
+      invariant edges.size == @network.links.size and @starts_are_set(edges, at, rank)
+      invariant every done in 0..at {
+        @starts_are_set(edges, done, @network.nodes[done].leaving.size)
+          and @ends_are_set(edges, done, @network.nodes[done].entering.size)
+      }
+
       edges[link].top.start = @tops[at] + @stations[at].leaving[rank]
       edges[link].bottom.start = @tops[at] + @stations[at].leaving[rank + 1]
     }
 
     for rank, link in node.entering {
+      invariant edges.size == @network.links.size
+        and @starts_are_set(edges, at, node.leaving.size)
+        and @ends_are_set(edges, at, rank)
+      invariant every done in 0..at {
+        @starts_are_set(edges, done, @network.nodes[done].leaving.size)
+          and @ends_are_set(edges, done, @network.nodes[done].entering.size)
+      }
+
       edges[link].top.end = @tops[at] + @stations[at].entering[rank]
       edges[link].bottom.end = @tops[at] + @stations[at].entering[rank + 1]
     }
@@ -120,11 +175,18 @@ fn Diagram.bar(self, node: Size, strips: [Strip]) -> Strip {
 
 // A dashed ribbon is filled as well, or the background would show through its place in the stack.
 fn Diagram.add_water(self, edit scene: Scene, take ribbon: Ribbon, volume: Volume, dark: Color) {
+  claim scene.ribbons == old scene.ribbons + [old ribbon] and scene.hatches == old scene.hatches
+  claim scene.dashes
+    == old scene.dashes
+      + if volume * 100 < @scale.units { [Ribbon { ..old ribbon, color: dark }] } else { [] }
+
   if is_too_thin(@scale, volume) { scene.dashes.push(Ribbon { ..ribbon, color: dark }) }
   scene.ribbons.push(ribbon)
 }
 
 fn Diagram.add_node(self, edit scene: Scene, node: Size, bar: Strip) {
+  claim adds_stubs(old scene, scene, @stubs_at(node))
+
   station = @stations[node]
   (top, bottom) = (@tops[node], @tops[node] + station.thickness())
   scene.height = max(scene.height, (bottom + station.overhang().1).ceil_div(subpixels))
@@ -142,6 +204,16 @@ fn Diagram.add_node(self, edit scene: Scene, node: Size, bar: Strip) {
 }
 
 fn Diagram.add_stub(self, edit scene: Scene, left: Int, top: Int, edges: [Int], volume: Volume) {
+  claim adds_stubs(
+    old scene,
+    scene,
+    if volume == 0 {
+      []
+    } else {
+      [level_heights(top + edges[edges.size - 2], top + edges[edges.size - 1])]
+    },
+  )
+
   if volume == 0 { return }
   (upper, lower) = (top + edges[edges.size - 2], top + edges[edges.size - 1])
   stub = Ribbon.level(left, left + stub_length, upper, lower, palette.stub_color)
@@ -161,4 +233,68 @@ fn add_labels(edit scene: Scene, station: Station, bar: Strip, top: Int) {
 
   below = (top + station.thickness()) / subpixels + label_gap
   scene.captions.append(station.stub_label.place(center, below, :center))
+}
+
+// The height at a node that has so much of its water above it.
+spec fn Diagram.depth(self, node: Int, volume: Int) -> Int {
+  (@tops.get(node) else 0) + exact_thickness(@scale, volume)
+}
+
+spec fn Diagram.total(self, links: [Size]) -> Int { total_in(@budget.flows, @network.links, links) }
+
+spec fn Diagram.has_links(self, ribbons: [Ribbon]) -> Bool {
+  ribbons.size >= @network.links.size and every at, node in @network.nodes {
+    (every rank, link in node.entering {
+      ribbons.get(link) is some(ribbon)
+        and ribbon.top.end == @depth(at, @total(node.entering[..rank]))
+        and ribbon.bottom.end == @depth(at, @total(node.entering[..rank + 1]))
+    })
+      and every rank, link in node.leaving {
+        ribbons.get(link) is some(ribbon)
+          and ribbon.top.start == @depth(at, @total(node.leaving[..rank]))
+          and ribbon.bottom.start == @depth(at, @total(node.leaving[..rank + 1]))
+      }
+  }
+}
+
+// Says whether each of the first `count` links is dashed along its own course, if it's too thin.
+spec fn Diagram.has_dashes(self, scene: Scene, count: Int) -> Bool {
+  count <= scene.ribbons.size and every at in 0..count {
+    volume_in(@budget.flows, @network.links, at) * 100 >= @scale.units or any dash in scene.dashes {
+      Ribbon { ..dash, color: scene.ribbons[at].color } == scene.ribbons[at]
+    }
+  }
+}
+
+// A ribbon's top and bottom, at its start and at its end.
+spec data Heights { start: (Int, Int), end: (Int, Int) }
+
+spec fn heights(ribbon: Ribbon) -> Heights {
+  Heights {
+    start: (ribbon.top.start, ribbon.bottom.start),
+    end: (ribbon.top.end, ribbon.bottom.end),
+  }
+}
+
+spec fn level_heights(top: Int, bottom: Int) -> Heights {
+  Heights { start: (top, bottom), end: (top, bottom) }
+}
+
+// A stub lies just below the water that's accounted for on its side.
+spec fn Diagram.stub(self, node: Int, accounted: Int, volume: Int) -> [Heights] {
+  if volume == 0 {
+    []
+  } else {
+    [level_heights(@depth(node, accounted), @depth(node, accounted + volume))]
+  }
+}
+
+spec fn Diagram.stubs_at(self, node: Int) -> [Heights] {
+  station = @stations.get(node) else return []
+  @stub(node, station.account.inflow, station.account.gain)
+    + @stub(node, station.account.outflow, station.account.loss)
+}
+
+spec fn Diagram.stubs_before(self, node: Int) -> [Heights] {
+  if node <= 0 { [] } else { @stubs_before(node - 1) + @stubs_at(node - 1) }
 }

@@ -9,6 +9,8 @@ const sweeps = 60
 
 // Returns the top of each node's water, in subpixels below the highest thing that's drawn.
 pub fn tops(budget: Budget, network: Network, stations: [Station]) -> List<Int> {
+  claim result.size == stations.size
+
   columns = network.columns.map(column => pack(budget, network, stations, column))
   pulls = find_pulls(network, stations)
   var placed = List.filled(stations.size, 0)

@@ -57,3 +57,46 @@ proof fn flows_add_up(flows: [Flow], count: Int, place: Int) {
 
   if count > 0 { flows_add_up(flows, count - 1, place) }
 }
+
+// Each link is listed by the two nodes that it joins, once by each, and by no other.
+pub proof fn links_are_listed_once(network: Network) {
+  require network.is_wired()
+  claim every at, node in network.nodes {
+    are_distinct(node.entering)
+      and are_distinct(node.leaving)
+      and (every link in node.entering {
+        link < network.links.size and network.links[link].to == at
+      })
+      and (every link in node.leaving {
+        link < network.links.size and network.links[link].from == at
+      })
+  } by {
+    listed_at(network.links, at)
+  }
+
+  claim every at, link in network.links {
+    network.nodes[link.from].leaving.has(at) and network.nodes[link.to].entering.has(at)
+  } by {
+    listed_at(network.links, link.from)
+    listed_at(network.links, link.to)
+  }
+}
+
+pub spec fn are_distinct(items: [Int]) -> Bool {
+  every later in 0..items.size {
+    every at in 0..later { items[at] != items[later] }
+  }
+}
+
+proof fn listed_at(links: [Link], node: Int) {
+  decreases links.size
+  claim are_distinct(links_into(links, node)) and are_distinct(links_out_of(links, node))
+  claim every at in links_into(links, node) { 0 <= at < links.size and links[at].to == node }
+  claim every at in links_out_of(links, node) { 0 <= at < links.size and links[at].from == node }
+  claim every at, link in links {
+    (link.to != node or links_into(links, node).has(at))
+      and (link.from != node or links_out_of(links, node).has(at))
+  }
+
+  if links.size > 0 { listed_at(links[..links.size - 1], node) }
+}
