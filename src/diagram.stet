@@ -4,14 +4,14 @@
 // level inside a strip and curve only between strips, which is why none can run into a label.
 part proofs/diagram
 
-import ./balance { Account, are_accounts_of }
+import ./balance { Account, are_accounts_of, given, received }
 import ./band { Color }
 import ./budget { Budget, Volume }
 import ./network as networks { Network, total_in, volume_in }
 import ./ordering
 import ./palette
 import ./placement
-import ./ribbon { Bend, Edge, Ribbon }
+import ./ribbon { Bend, Edge, Progress, Ribbon, spacing_is_kept }
 import ./scale { Scale, exact_thickness, is_too_thin, subpixels }
 import ./scene { Scene, hatch_color }
 import ./station as stations { Station, bar_width, label_gap, stub_length }
@@ -58,6 +58,17 @@ fn Diagram.to_scene(self, left: Int) -> Scene {
   claim result.hatches.map(heights) == @stubs_before(@stations.size)
 
   claim @has_dashes(result, @network.links.size)
+
+  // These two follow from the above, and are what a reader with a ruler relies on.
+  claim every link in 0..@network.links.size { @is_to_scale(result.ribbons[link], link) } by {
+    keeps_its_thickness(self, result.ribbons, link)
+  }
+
+  claim every at in 0..@stations.size {
+    not @has_to_balance(at) or @drawn_in(result.ribbons, at) == @drawn_out(result.ribbons, at)
+  } by {
+    sides_add_up(self, result.ribbons, at)
+  }
 
   edges = @link_edges()
   strips = @strips(left, edges)
@@ -235,6 +246,8 @@ fn add_labels(edit scene: Scene, station: Station, bar: Strip, top: Int) {
   scene.captions.append(station.stub_label.place(center, below, :center))
 }
 
+// The rest of this file defines the terms in the claims on `to_scene`.
+
 // The height at a node that has so much of its water above it.
 spec fn Diagram.depth(self, node: Int, volume: Int) -> Int {
   (@tops.get(node) else 0) + exact_thickness(@scale, volume)
@@ -297,4 +310,45 @@ spec fn Diagram.stubs_at(self, node: Int) -> [Heights] {
 
 spec fn Diagram.stubs_before(self, node: Int) -> [Heights] {
   if node <= 0 { [] } else { @stubs_before(node - 1) + @stubs_at(node - 1) }
+}
+
+// At every point of its curve, a link is its flow's thickness, or one subpixel more.
+spec fn Diagram.is_to_scale(self, ribbon: Ribbon, link: Int) -> Bool {
+  wanted = exact_thickness(@scale, volume_in(@budget.flows, @network.links, link))
+  every progress: Progress {
+    0 <= ribbon.bottom.height(progress) - ribbon.top.height(progress) - wanted <= 1
+  }
+}
+
+// A river has to, and so has any place that both receives and gives, and a lane.
+spec fn Diagram.has_to_balance(self, at: Int) -> Bool {
+  node = @network.nodes.get(at) else return false
+  match node.role {
+    :place(place) => (@budget.places.get(place) is some(found) and found.kind == :river)
+      or (received(@budget.flows, place) > 0 and given(@budget.flows, place) > 0)
+    :lane(_) => true
+    :departure(_) | :arrival(_) => false
+  }
+}
+
+// The thickness of all that enters a node, and of all that leaves it, counting any stub.
+spec fn Diagram.drawn_in(self, ribbons: [Ribbon], at: Int) -> Int {
+  (some(node), some(station)) = (@network.nodes.get(at), @stations.get(at)) else return 0
+  node.entering.sum(link => end_thickness(ribbons, link))
+    + @stub(at, station.account.inflow, station.account.gain).sum(stub => stub.end.1 - stub.end.0)
+}
+
+spec fn Diagram.drawn_out(self, ribbons: [Ribbon], at: Int) -> Int {
+  (some(node), some(station)) = (@network.nodes.get(at), @stations.get(at)) else return 0
+  node.leaving.sum(link => start_thickness(ribbons, link))
+    + @stub(at, station.account.outflow, station.account.loss)
+      .sum(stub => stub.start.1 - stub.start.0)
+}
+
+spec fn start_thickness(ribbons: [Ribbon], at: Int) -> Int {
+  if ribbons.get(at) is some(ribbon) { ribbon.bottom.start - ribbon.top.start } else { 0 }
+}
+
+spec fn end_thickness(ribbons: [Ribbon], at: Int) -> Int {
+  if ribbons.get(at) is some(ribbon) { ribbon.bottom.end - ribbon.top.end } else { 0 }
 }

@@ -88,10 +88,9 @@ pub spec fn Edge.height(self, progress: Int) -> Int {
 // A ribbon is never thinner than its thinner end, or thicker than its thicker end. The same goes
 // for the space between two ribbons, so if they touch at both ends, they touch all the way.
 pub proof fn spacing_is_kept(upper: Edge, lower: Edge, progress: Progress) {
-  require 0 <= upper.start <= lower.start < 1 << 40, 0 <= upper.end <= lower.end < 1 << 40
-  claim lower.at(progress) - upper.at(progress)
+  claim lower.height(progress) - upper.height(progress)
     >= min(lower.start - upper.start, lower.end - upper.end)
-  claim lower.at(progress) - upper.at(progress)
+  claim lower.height(progress) - upper.height(progress)
     <= max(lower.start - upper.start, lower.end - upper.end)
 }
 

@@ -27,3 +27,57 @@ spec fn adds_stubs(before: Scene, after: Scene, stubs: [Heights]) -> Bool {
     and after.ribbons.map(heights) == before.ribbons.map(heights) + stubs
     and after.hatches.map(heights) == before.hatches.map(heights) + stubs
 }
+
+proof fn keeps_its_thickness(diagram: Diagram, ribbons: [Ribbon], link: Int) {
+  require diagram.has_links(ribbons), 0 <= link < diagram.network.links.size
+  claim diagram.is_to_scale(ribbons[link], link)
+
+  networks.links_are_listed_once(diagram.network)
+  leaving = diagram.network.nodes[diagram.network.links[link].from].leaving
+  entering = diagram.network.nodes[diagram.network.links[link].to].entering
+  if leaving.find(link) is some(rank) { takes_its_share(diagram, leaving, rank) }
+  if entering.find(link) is some(rank) { takes_its_share(diagram, entering, rank) }
+  wanted =
+    exact_thickness(diagram.scale, volume_in(diagram.budget.flows, diagram.network.links, link))
+  prove 0 <= start_thickness(ribbons, link) - wanted <= 1
+  prove 0 <= end_thickness(ribbons, link) - wanted <= 1
+  prove every progress: Progress {
+    0 <= ribbons[link].bottom.height(progress) - ribbons[link].top.height(progress) - wanted <= 1
+  } by {
+    spacing_is_kept(ribbons[link].top, ribbons[link].bottom, progress)
+  }
+}
+
+proof fn takes_its_share(diagram: Diagram, links: [Size], rank: Int) {
+  require 0 <= rank < links.size
+  claim 0
+    <= exact_thickness(diagram.scale, diagram.total(links[..rank + 1]))
+      - exact_thickness(diagram.scale, diagram.total(links[..rank]))
+      - exact_thickness(
+        diagram.scale,
+        volume_in(diagram.budget.flows, diagram.network.links, links[rank]),
+      )
+    <= 1
+
+  prove diagram.total(links[..rank]) >= 0
+  prove diagram.total(links[..rank + 1])
+    == diagram.total(links[..rank])
+      + volume_in(diagram.budget.flows, diagram.network.links, links[rank])
+}
+
+proof fn sides_add_up(diagram: Diagram, ribbons: [Ribbon], at: Int) {
+  require diagram.has_links(ribbons), 0 <= at < diagram.stations.size
+  claim not diagram.has_to_balance(at)
+    or diagram.drawn_in(ribbons, at) == diagram.drawn_out(ribbons, at)
+
+  node = diagram.network.nodes[at]
+  prove every count in 0..=node.entering.size {
+    node.entering[..count].sum(link => end_thickness(ribbons, link))
+      == exact_thickness(diagram.scale, diagram.total(node.entering[..count]))
+  }
+
+  prove every count in 0..=node.leaving.size {
+    node.leaving[..count].sum(link => start_thickness(ribbons, link))
+      == exact_thickness(diagram.scale, diagram.total(node.leaving[..count]))
+  }
+}
