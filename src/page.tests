@@ -1,5 +1,6 @@
 import ./balance
 import ./band { Color }
+import ./budget { Flow }
 import ./parser
 import ./samples { PerPixel, Sample }
 
@@ -70,4 +71,51 @@ test "each line of words is painted, with nothing under it or over it" (
     expect alone.any(pixel => pixel.green < 128)
     expect pixels_of(drawn, caption) == alone
   }
+}
+
+test "the page keeps all of the diagram, and lists just what's too thin" (
+  sample: Sample,
+  per_pixel: PerPixel,
+) {
+  given = sample.to_budget()
+  (accounts, scale) = (balance.accounts(given), Scale.units(100 * per_pixel))
+  (drawn, alone) =
+    (compose(given, accounts, scale), diagram.draw(given, accounts, scale, margin, margin))
+  expect drawn.ribbons[..alone.ribbons.size] == alone.ribbons and drawn.bars == alone.bars
+  expect drawn.hatches[..alone.hatches.size] == alone.hatches
+  expect drawn.dashes[..alone.dashes.size] == alone.dashes
+  expect drawn.captions[..alone.captions.size] == alone.captions
+
+  var thin = List<Text>()
+  for Flow { from, to, volume } in given.flows {
+    if volume < per_pixel {
+      thin.push("{samples.name_of(from)} -> {samples.name_of(to)}: {volume.with_commas()}")
+    }
+  }
+
+  for at, Account { gain, loss, .. } in accounts {
+    if 0 < gain < per_pixel {
+      thin.push("gain at {samples.name_of(at)}: {gain.with_commas()}")
+    }
+
+    if 0 < loss < per_pixel {
+      thin.push("loss at {samples.name_of(at)}: {loss.with_commas()}")
+    }
+  }
+
+  lines = drawn.captions.map(caption => caption.line.text).filter(text => text.contains(": "))
+  expect lines == thin and drawn.dashes.size == alone.dashes.size + thin.size
+  expect drawn.hatches.size == alone.hatches.size + min(alone.hatches.size, 1)
+}
+
+test "at any scale, the scale bar is as thick as a ribbon of the volume beside it" (scale: Scale) {
+  given = parser.parse("source: A\ntown: B\nA -> B: 1")
+  drawn = compose(given, balance.accounts(given), scale)
+  heading =
+    drawn.captions.find_where(caption => caption.line.text == "Scale") else panic("it's there")
+  volume =
+    drawn.captions[heading + 1].line.text.replace(",", "").to_int() else panic("it's a number")
+  thickness = drawn.ribbons[1].bottom.start - drawn.ribbons[1].top.start
+  expect i128(thickness) == i128(volume) * 25_600 / scale.units
+  expect 40 * 256 <= thickness <= 100 * 256
 }

@@ -21,6 +21,10 @@ fn scale_statement(budget: Budget, scale: Scale) -> Text {
 
 // Describes each flow and stub that's too thin for the scale.
 pub fn too_thin(budget: Budget, accounts: [Account], scale: Scale) -> List<Text> {
+  claim every flow in budget.flows {
+    if flow.volume * 100 < scale.units { result.has(budget.describe(flow)) }
+  }
+
   flows = budget.flows.map(flow => (flow.volume, budget.describe(flow)))
   (flows + stubs(budget, accounts))
     .filter(((volume, _)) => is_too_thin(scale, volume))

@@ -144,6 +144,14 @@ def test_each_bar_has_its_own_name_beside_it():
     assert sorted(tallies) == [(1, 1), (2, 2), (3, 3)]
 
 
+def test_a_tall_ribbon_is_unbroken():
+    # The picture is written in three batches of bands.
+    _, rows = draw(["river: A", "outlet: B", "A -> B: 5000"], "--scale", "1")
+    x = unfilter(rows[2500]).index(RIVER)
+    top, colors = run_through([unfilter(row[:3 * x + 4]) for row in rows], x, 2500)
+    assert top < 100 and colors == [RIVER] * 5000
+
+
 def test_the_largest_and_smallest_volumes():
     for volume in (0, 1, 2**63 - 1):
         report, _ = draw(["source: A", "river: B", f"A -> B: {volume}"])
