@@ -293,3 +293,11 @@ test "ribbons curve in step, and at each end they either touch or are well apart
     expect_no_hairline(together.map(piece => (piece.top.end, piece.bottom.end)))
   }
 }
+
+test "a place's bar has the color of its kind" (sample: Sample) {
+  given = sample.to_budget()
+  drawn = scene_of(given, 100)
+  for at, place in given.places {
+    expect bar_of(drawn, given, at).color == palette.of_kind(place.kind).dark
+  }
+}

@@ -19,6 +19,25 @@ test "a budget becomes a picture and a report" with scenarios {
   })
 }
 
+test "the file has the page for the whole budget, at the chosen scale" with scenarios {
+  text = "title: Dry\nriver: Pool\n{creek}Spring -> Pool: 7"
+  given = parser.parse(text)
+  drawn = page.compose(given, balance.accounts(given), 40)
+  var expected = List<u8>()
+  png.write(
+    drawn.width,
+    drawn.height,
+    (top, rows) => drawn.paint(top, rows).into_pixels(),
+    bytes => expected.extend(bytes),
+  )
+
+  with_tool(() => {
+    write_file("dry", text)
+    expect run_command("dry out.png --scale 40").exit_code == 0
+    expect read_file_bytes("out.png") == expected
+  })
+}
+
 test "a chosen scale decides what's too thin" with scenarios {
   with_tool(() => {
     expect run_command("creek out.png --scale 1200").stdout == "Scale: 1 pixel = 1,200 ML\n"

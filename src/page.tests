@@ -119,3 +119,31 @@ test "at any scale, the scale bar is as thick as a ribbon of the volume beside i
   expect i128(thickness) == i128(volume) * 25_600 / scale.units
   expect 40 * 256 <= thickness <= 100 * 256
 }
+
+// Returns the pixels at the left end of a shape, in the row through its middle.
+fn left_end(drawn: Scene, shape: Ribbon) -> List<Color> {
+  y = (shape.top.start + shape.bottom.start) / 512
+  rows = drawn.paint(y, 1)
+  List.filled_by(8, x => rows.get(shape.left + x, y))
+}
+
+test "each bar, stub and dashed line shows, over any water that's under it" (
+  sample: Sample,
+  per_pixel: PerPixel,
+) {
+  set_time_limit(120s)
+  given = sample.to_budget()
+  drawn = compose(given, balance.accounts(given), Scale.units(100 * per_pixel))
+  for bar in drawn.bars { expect left_end(drawn, bar) == List.filled(8, bar.color) }
+
+  for stub in drawn.hatches {
+    // A neighbor's dashes may cover it.
+    if stub.bottom.start - stub.top.start < 6 * 256 { continue }
+    expect left_end(drawn, stub).has(hatch_color) and left_end(drawn, stub).has(palette.stub_color)
+  }
+
+  // Every color of water is lighter than this.
+  for course in drawn.dashes {
+    expect left_end(drawn, course).any(pixel => Int(pixel.red) + pixel.green + pixel.blue < 420)
+  }
+}
