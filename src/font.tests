@@ -17,3 +17,12 @@ test "an accent rises over a capital, and replaces the dot of an i" {
   expect letter("é").height == 14.0 and letter("É").height == 18.0
   expect letter("í").strokes.size == 2
 }
+
+test "a long text loses no letter" {
+  expect letter("n".repeat(300)).strokes.size == 300 * letter("n").strokes.size
+}
+
+test "no two printable characters look the same" {
+  shapes = List.filled_by(95, at => letter("{Char(u8(32 + at))}").strokes)
+  for shape in shapes { expect shapes.count(other => other == shape) == 1 }
+}

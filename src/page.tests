@@ -147,3 +147,13 @@ test "each bar, stub and dashed line shows, over any water that's under it" (
     expect left_end(drawn, course).any(pixel => Int(pixel.red) + pixel.green + pixel.blue < 420)
   }
 }
+
+test "the key shows each kind's color beside its name" {
+  kind = each(Kind.all.filter(kind => kind != :outlet))
+  given = parser.parse("{kind.name}: A\noutlet: B\nA -> B: 1")
+  drawn = compose(given, balance.accounts(given), 1)
+  word =
+    drawn.captions.first_where(caption => caption.line.text == kind.name) else panic("it's there")
+  rows = drawn.paint(word.top + 12, 1)
+  expect rows.get(word.left - 20, word.top + 12) == palette.of_kind(kind).fill
+}

@@ -18,3 +18,7 @@ test "thirds of a pixel add up to a whole one" {
 test "a ribbon of exactly one pixel isn't too thin" {
   expect is_too_thin(3, 2) and not is_too_thin(3, 3) and is_too_thin(0.01, 0)
 }
+
+test "a place may be a million pixels thick, and no more" {
+  expect can_show(0.01, 10_000) and not can_show(0.01, 10_001)
+}
