@@ -70,6 +70,8 @@ pub fn accounts(budget: Budget) -> List<Account> {
   var outflows = List<Volume>.filled(budget.places.size, 0)
   for at, flow in budget.flows {
     invariant every place, inflow in inflows { inflow == received(budget.flows[..at], place) }
+
+    // And likewise for what each has given.
     invariant every place, outflow in outflows { outflow == given(budget.flows[..at], place) }
 
     inflows[flow.to] += flow.volume

@@ -170,7 +170,6 @@ pub fn Column.flush(edit self, edit band: Band, x: Int) {
 
   var ink = Ink {}
   for row in 0..band.bottom - band.top {
-    invariant band.has_shape_of(old band)
     invariant every measure: Measure { ink.amount(measure) == @ink(band.top + row - 1, measure) }
     invariant every y in band.top..band.top + row {
       @paints(y, (old band).pixel(x, y), band.pixel(x, y))

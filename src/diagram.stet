@@ -119,12 +119,6 @@ fn Diagram.link_edges(self) -> List<LinkEdges> {
   proof networks.links_are_listed_once(@network)
   var edges = List.filled(@network.links.size, LinkEdges {})
   for at, node in @network.nodes {
-    invariant edges.size == @network.links.size
-    invariant every done in 0..at {
-      @starts_are_set(edges, done, @network.nodes[done].leaving.size)
-        and @ends_are_set(edges, done, @network.nodes[done].entering.size)
-    }
-
     for rank, link in node.leaving {
       invariant edges.size == @network.links.size and @starts_are_set(edges, at, rank)
       invariant every done in 0..at {

@@ -171,7 +171,6 @@ fn Network.add_span(edit self, span: Link) {
   var from = span.from
   for column in @nodes[span.from].column + 1..@nodes[span.to].column {
     invariant @is_wired() and @nodes.size >= (old @nodes).size and from < @nodes.size
-    invariant every link in @links { link.flow == span.flow or (old @links).has(link) }
     invariant every at, node in old @nodes {
       @nodes[at].role == node.role
         and flows_into(@links, at) == flows_into(old @links, at)

@@ -37,17 +37,6 @@ pub fn reduce_crossings(edit network: Network) {
   prove every at, node in network.nodes {
     is_permutation(node.entering, links_into(network.links, at))
       and is_permutation(node.leaving, links_out_of(network.links, at))
-  } by {
-    permutation_transitive(
-      node.entering,
-      (old network).nodes[at].entering,
-      links_into(network.links, at),
-    )
-    permutation_transitive(
-      node.leaving,
-      (old network).nodes[at].leaving,
-      links_out_of(network.links, at),
-    )
   }
 }
 

@@ -186,6 +186,7 @@ fn first_where(start: Int, end: Int, passes: fn(Int) -> Bool) -> Int {
 
   var low = start, high = end
   while low < high {
+    // The number just before `low` fails the test, and `high` passes it.
     invariant low == start or not passes(low - 1)
     invariant high == end or passes(high)
 
@@ -235,17 +236,12 @@ pub fn fill(edit band: Band, ribbons: [Ribbon]) {
     invariant band.has_shape_of(old band)
       and column.rows() == (band.top, band.bottom)
       and column.is_empty()
-    invariant is_filled_up_to(tile * tile_width, old band, band, ribbons)
 
     if members.is_empty() { continue }
     for x in tile * tile_width..min((tile + 1) * tile_width, band.width) {
-      invariant band.has_shape_of(old band)
-        and column.rows() == (band.top, band.bottom)
-        and column.is_empty()
       invariant is_filled_up_to(x, old band, band, ribbons)
 
       for done, member in members {
-        invariant column.rows() == (band.top, band.bottom)
         invariant every y in band.top..band.bottom {
           every measure: Measure {
             column.ink(y, measure) == chosen_ink(ribbons, members[..done], x, y, measure)
@@ -318,20 +314,10 @@ fn sort_into_tiles(band: Band, ribbons: [Ribbon]) -> List<List<Int>> {
 
   var tiles = List.filled(band.width.ceil_div(tile_width), List<Int>())
   for at, ribbon in ribbons {
-    invariant tiles.size == band.width.ceil_div(tile_width)
     invariant every tile, members in tiles { holds_all_ink(band, tile, ribbons, members, at) }
 
     (left, right) = ribbon.columns_in_rows(band.top, band.bottom)
-    spec before = tiles
-    for tile in left / tile_width..right.ceil_div(tile_width) {
-      invariant tiles.size == before.size
-      invariant every other, members in tiles {
-        members
-          == if left / tile_width <= other < tile { before[other] + [at] } else { before[other] }
-      }
-
-      tiles[tile].push(at)
-    }
+    for tile in left / tile_width..right.ceil_div(tile_width) { tiles[tile].push(at) }
   }
 
   tiles

@@ -41,6 +41,8 @@ proof fn keeps_its_thickness(diagram: Diagram, ribbons: [Ribbon], link: Int) {
     exact_thickness(diagram.scale, volume_in(diagram.budget.flows, diagram.network.links, link))
   prove 0 <= start_thickness(ribbons, link) - wanted <= 1
   prove 0 <= end_thickness(ribbons, link) - wanted <= 1
+
+  // What holds at both ends holds all along the curve.
   prove every progress: Progress {
     0 <= ribbons[link].bottom.height(progress) - ribbons[link].top.height(progress) - wanted <= 1
   } by {
@@ -60,9 +62,6 @@ proof fn takes_its_share(diagram: Diagram, links: [Size], rank: Int) {
     <= 1
 
   prove diagram.total(links[..rank]) >= 0
-  prove diagram.total(links[..rank + 1])
-    == diagram.total(links[..rank])
-      + volume_in(diagram.budget.flows, diagram.network.links, links[rank])
 }
 
 proof fn sides_add_up(diagram: Diagram, ribbons: [Ribbon], at: Int) {

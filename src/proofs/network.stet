@@ -22,6 +22,7 @@ pub proof fn totals_at(network: Network, budget: Budget, at: Size) {
     :arrival(flow) => inflow == 0 and outflow == volume_of(budget.flows, flow)
   }
 
+  // The order of a stack makes no difference to its total, on either side.
   permutation_sum(
     node.entering,
     links_into(network.links, at),

@@ -7,6 +7,8 @@ proof fn curve_rises(j: Int, k: Int, n: Int) {
 
   // The difference between the two cubics has these factors, and neither is negative.
   prove 3 * n * (k + j) - 2 * (k * k + k * j + j * j) >= 0
+
+  // Multiplying them out gives that difference.
   prove cubic(k, n) - cubic(j, n) == (k - j) * (3 * n * (k + j) - 2 * (k * k + k * j + j * j))
   prove cubic(j, n) <= cubic(k, n)
 }
@@ -17,8 +19,6 @@ proof fn moves_one_way(edge: Edge, bend: Bend, first: Int, slice: Int, last: Int
   claim min(edge.height(bend.reached(first)), edge.height(bend.reached(last)))
     <= edge.height(bend.reached(slice))
     <= max(edge.height(bend.reached(first)), edge.height(bend.reached(last)))
-
-  prove bend.reached(first) <= bend.reached(slice) <= bend.reached(last)
 }
 
 // The ink of just the ribbons at some positions.
