@@ -201,7 +201,7 @@ fn Diagram.add_node(self, edit scene: Scene, node: Size, bar: Strip) {
     :lane(_) => return
   }
 
-  extra = max(shortest_bar - station.thickness(), 0) / 2
+  extra = max(shortest_bar - station.thickness(), 0).ceil_div(2)
   scene.bars.push(Ribbon.level(bar.left, bar.right, top - extra, bottom + extra, paint.dark))
   @add_stub(edit scene, bar.left - stub_length, top, station.entering, station.account.gain)
   @add_stub(edit scene, bar.right, top, station.leaving, station.account.loss)

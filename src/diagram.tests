@@ -173,7 +173,7 @@ test "each bar has its own label, and so has each stub" (sample: Sample, per_pix
   drawn = scene_of(given, per_pixel)
   for place in 0..given.places.size {
     (bar, (left, right)) = (bar_of(drawn, given, place), expected_sides(given, place))
-    expect bar == drawn.bars[place] and bar.bottom.start - bar.top.start >= 4 * 256 - 1
+    expect bar == drawn.bars[place] and bar.bottom.start - bar.top.start >= 4 * 256
     expect signs_of(drawn).filter(sign => sign.is_at(bar))[1..].map(sign => sign.words)
       == left.stub.map(volume => "unaccounted gain {volume.with_commas()}")
         + right.stub.map(volume => "unaccounted loss {volume.with_commas()}")
