@@ -105,3 +105,7 @@ test "a mistake is refused with its own line's number, wherever it is" (
   expect mistake_in(lines.join(each("\n", "\r\n"))) is some(:on_line(number, _))
     and number == at + 1
 }
+
+test "a comment that ends in a bare CR doesn't swallow the flow after it" {
+  expect mistake_in(two_places + "A -> B: 5\n# The flood\rA -> B: 700\n") is some(:on_line(4, _))
+}
