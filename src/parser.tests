@@ -109,3 +109,35 @@ test "a mistake is refused with its own line's number, wherever it is" (
 test "a comment that ends in a bare CR doesn't swallow the flow after it" {
   expect mistake_in(two_places + "A -> B: 5\n# The flood\rA -> B: 700\n") is some(:on_line(4, _))
 }
+
+// Everything besides LF that an editor or a word processor may show as the end of a line.
+const odd_endings: List<Text> = [
+  "\r",
+  "\u{b}",
+  "\u{c}",
+  "\u{1c}",
+  "\u{1d}",
+  "\u{1e}",
+  "\u{85}",
+  "\u{2028}",
+  "\u{2029}",
+]
+
+test "however a line ends, the next one is read, or else the budget is refused there" (
+  sample: Sample,
+  seed: u64,
+) {
+  var lines = sample.lines() + ["# Dry", "title: Dry", "unit: GL"], rng = random.new(seed)
+  rng.shuffle(edit lines)
+  whole = parse(lines.join("\n"))
+  for ending in odd_endings {
+    for at in 1..lines.size {
+      text = lines[..at].join("\n") + ending + lines[at..].join("\n")
+      if mistake_in(text) is some(mistake) {
+        expect mistake is :on_line(number, _) and number == at
+      } else {
+        expect parse(text) == whole
+      }
+    }
+  }
+}
