@@ -19,6 +19,7 @@
 
 ## Other rules
 - A budget's lines may come in any order. A comment is a whole line that starts with `#`.
+- Lines end with LF or CR LF. Any other line break between words, such as a bare CR, is a mistake.
 - Names match whatever their case and spacing, and can't contain `:` or `->`, or start with `#`.
 - A volume is digits alone, since "1,500" means different things in different countries. All the
   volumes together have to fit in 63 bits.

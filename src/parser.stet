@@ -11,6 +11,7 @@ import ./budget { Budget, Flow, Kind, Place, Volume }
 pub type Problem =
   | not_utf8
   | control_character
+  | odd_line_ending
   | unknown_line
   | unknown_word(Text)
   | repeated(Text)
@@ -26,6 +27,7 @@ fn Problem.message(self) -> Text {
   match self {
     :not_utf8 => "the text isn't UTF-8"
     :control_character => "the line has a control character"
+    :odd_line_ending => "a line has to end with LF or CR LF, and this has another kind of break"
     :unknown_line => "expected \"KIND: NAME\" or \"FROM -> TO: VOLUME\""
     :unknown_word(word) => {
       kinds = Kind.all.map(kind => kind.name).join(", ")
@@ -77,9 +79,15 @@ pub fn parse(input: [u8]) -> Budget {
 // Returns a line's words, with one space between each two.
 fn tidy(bytes: [u8]) -> Text {
   text = bytes.utf8() else fail Problem.not_utf8
+  if unicode.trim(text).char_list().any(is_line_break) { fail Problem.odd_line_ending }
   line = unicode.words(text).join(" ")
   if line.char_list().any(char => char.is_unsafe_to_print()) { fail Problem.control_character }
   line
+}
+
+// Editors disagree on whether these end a line, so what follows one may or may not be in a comment.
+fn is_line_break(char: Char) -> Bool {
+  char is '\r' | '\u{b}' | '\u{c}' | '\u{85}' | '\u{2028}' | '\u{2029}'
 }
 
 fn is_flow(line: Str) -> Bool { line.cut(':').0.contains("->") }

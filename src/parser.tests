@@ -30,6 +30,7 @@ test "each mistake is refused with its line" {
     ("farm: C: D", :bad_name),
     ("farm: C -> D", :bad_name),
     ("farm: C\u{1b}[2J", :control_character),
+    ("farm: C\rfarm: D", :odd_line_ending),
     ("A -> C: 5", :unknown_place("C")),
     ("A -> B -> A: 5", :unknown_place("B -> A")),
     ("A -> a: 5", :flows_to_itself),
@@ -108,6 +109,10 @@ test "a mistake is refused with its own line's number, wherever it is" (
 
 test "a comment that ends in a bare CR doesn't swallow the flow after it" {
   expect mistake_in(two_places + "A -> B: 5\n# The flood\rA -> B: 700\n") is some(:on_line(4, _))
+}
+
+test "a page break or a spare CR at either end of a line is only space" {
+  expect parse("source: A\r\r\n\u{c}\n\rtown: B\nA -> B: 5\r") == parse(two_places + "A -> B: 5")
 }
 
 // Everything besides LF that an editor or a word processor may show as the end of a line.
