@@ -63,6 +63,15 @@ test "a scale that can't be drawn is refused" with scenarios {
   })
 }
 
+test "a picture that's too tall to open is refused, though each place would fit" with scenarios {
+  with_tool(() => {
+    write_file("twins", "source: A\nsource: B\ntown: C\ntown: D\nA -> C: 6000\nB -> D: 6000")
+    write_file("out.png", "last year")
+    expect run_command("twins out.png --scale 0.01").exit_code == 2
+    expect read_file("out.png") == "last year"
+  })
+}
+
 test "a run that's refused harms no file" with scenarios {
   with_tool(() => {
     expect run_command("typo creek") == refusal(1, "line 2: no place is named \"Mil\"")
