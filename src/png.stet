@@ -11,6 +11,9 @@ const subtract_left: u8 = 1  // The number of PNG's Sub filter.
 const band_height = 32
 const bands_per_batch = 64
 
+// Common PNG readers, such as libpng, refuse a picture that's wider or taller than this.
+pub const longest_side = 1_000_000
+
 // `paint(top, count)` returns the pixels of that many rows. It's called on all cores.
 pub fn write(
   width: Int,
@@ -19,6 +22,7 @@ pub fn write(
   add: fn([u8]) fails io.Error,
 ) {
   require 0 < width < 1 << 31, 0 < height < 1 << 31
+  proved require width <= longest_side and height <= longest_side
 
   add(signature)
   add(chunk("IHDR", header(width, height)))
