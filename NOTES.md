@@ -32,7 +32,8 @@
 - Thickness is measured vertically, so a steep ribbon looks narrower than a level one.
 - A ribbon has the color of the town, farm, wetland or evaporation that it goes to, or else of the
   place that it comes from. Where ribbons cross, their colors are mixed and darkened.
-- `--scale` has at most two decimal places. It's refused if a place would be over a million pixels
-  thick, which common PNG readers can't open.
+- `--scale` has at most two decimal places.
+- A picture that would be over a million pixels wide or tall is refused, since common PNG readers
+  couldn't open it.
 - The font has ASCII and the common Latin accents. Any other character is drawn as a box, with a warning.
 - The picture is always a PNG, whatever its name, and the same budget always gives the same one.

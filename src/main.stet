@@ -27,6 +27,7 @@ Options is cli.Cli {
 table Misuse     | message: Str {
   same_file      | "the picture would overwrite the budget"
   scale_too_fine | "at that scale, a place would be over a million pixels thick"
+  too_large      | "the picture would be over a million pixels wide or tall"
 }
 
 fn run(options: Options) {
@@ -44,6 +45,7 @@ fn run(options: Options) {
   if not scales.can_show(scale, largest) { fail Misuse.scale_too_fine }
 
   scene = page.compose(budget, accounts, scale)
+  if max(scene.width, scene.height) > png.longest_side { fail Misuse.too_large }
   io.save_with(options.picture.path(), add => {
     png.write(scene.width, scene.height, (top, rows) => scene.paint(top, rows).into_pixels(), add)
   })

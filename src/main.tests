@@ -67,7 +67,8 @@ test "a picture that's too tall to open is refused, though each place would fit"
   with_tool(() => {
     write_file("twins", "source: A\nsource: B\ntown: C\ntown: D\nA -> C: 6000\nB -> D: 6000")
     write_file("out.png", "last year")
-    expect run_command("twins out.png --scale 0.01").exit_code == 2
+    expect run_command("twins out.png --scale 0.01")
+      == refusal(2, "the picture would be over a million pixels wide or tall")
     expect read_file("out.png") == "last year"
   })
 }

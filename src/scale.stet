@@ -1,14 +1,12 @@
 // The one scale that turns every volume into a thickness.
 import ./budget { Volume }
+import ./png
 
 // Thicknesses and vertical positions are measured in subpixels, this many to a pixel.
 pub const subpixels = 256
 
 // The scale that's chosen by default draws the largest place at most this many pixels thick.
 const default_thickness = 400
-
-// Common PNG readers refuse a picture that's taller than this.
-const greatest_thickness = 1_000_000
 
 // The volume that one pixel of thickness stands for.
 pub type Scale = Decimal(2) where it > 0, "must be above 0"
@@ -19,8 +17,9 @@ pub fn choose(largest: Volume) -> Scale {
   Scale.units(hundredths.round_up(leading_power_of_ten(hundredths)))
 }
 
+// A place that fails this can't fit in any picture, and laying it out might overflow.
 pub fn can_show(scale: Scale, volume: Volume) -> Bool {
-  i128(volume) * 100 <= i128(scale.units) * greatest_thickness
+  i128(volume) * 100 <= i128(scale.units) * png.longest_side
 }
 
 // Returns the largest volume with one significant digit that fits in so many pixels, or else 1.

@@ -167,6 +167,20 @@ def test_a_long_river():
     assert report.count("-> Sky: 10\n") == 200
 
 
+def test_a_river_is_refused_once_it_is_too_wide_to_open():
+    lines = ["river: R0"]
+    for at in range(4600):
+        lines += [f"river: R{at + 1}", f"R{at} -> R{at + 1}: 1"]
+    with open("budget.txt", "w") as file:
+        file.write("\n".join(lines))
+    run = subprocess.run([os.environ["PROGRAM"], "budget.txt", "wide.png"], capture_output=True)
+    assert run.returncode == 2 and b"a million pixels wide" in run.stderr
+    assert not os.path.exists("wide.png")
+
+    _, rows = draw(lines[:2 * 4400 + 1], "--scale", "1")
+    assert 950_000 < len(rows[0]) // 3 <= 1_000_000
+
+
 def test_a_canal_with_a_thousand_farms():
     lines = ["source: Canal"]
     for at in range(1000):
