@@ -157,3 +157,19 @@ test "the key shows each kind's color beside its name" {
   rows = drawn.paint(word.top + 12, 1)
   expect rows.get(word.left - 20, word.top + 12) == palette.of_kind(kind).fill
 }
+
+test "the ribbon to the last of a canal's 120 farms has no break in it" {
+  var text = "source: Canal\noutlet: Sea\nCanal -> Sea: 2680\n"
+  for at in 0..120 { text.add("farm: F{at}\nCanal -> F{at}: 11\n") }
+  given = parser.parse(text)
+  drawn = compose(given, balance.accounts(given), 10)
+  last = drawn.ribbons[120]
+  expect drawn.dashes.is_empty()
+
+  halfway = (last.top.start + last.top.end) / 512
+  (left, right) = last.columns_in_rows(halfway, halfway + 8)
+  rows = drawn.paint(halfway, 8)
+  for y in halfway..halfway + 8 {
+    expect List.filled_by(right - left, x => rows.get(left + x, y)).any(pixel => pixel.blue < 235)
+  }
+}
