@@ -117,3 +117,39 @@ test "dashes and their gaps follow a curve, however steep" (start: Height, end: 
     expect near_ink[at - 12..at].has(true) and blank[at - 12..at].has(true)
   }
 }
+
+// From the thinnest ribbon that isn't dashed, and from level to the slope of a canal's 500th farm.
+type Thickness = Int where subpixels <= it <= 4 * subpixels
+type Drop = Int where -8000 * subpixels <= it <= 8000 * subpixels
+
+fn black_ribbon(thickness: Thickness, drop: Drop) -> Ribbon {
+  start = 4 * subpixels + max(-drop, 0)
+  Ribbon {
+    left: 2,
+    right: 132,
+    bend: Frozen.of(Bend.new(12, 110)),
+    top: Edge { start, end: start + drop },
+    bottom: Edge { start: start + thickness, end: start + drop + thickness },
+    color: rgb(0),
+  }
+}
+
+// Returns how much ink each row has, where a black pixel has 255.
+fn ink_by_row(curve: Ribbon) -> List<Int> {
+  height = max(curve.bottom.start, curve.bottom.end) / subpixels + 4
+  rows = Scene { width: 134, ribbons: [curve] }.paint(0, height)
+  List.filled_by(height, y => List.filled_by(134, x => 255 - Int(rows.get(x, y).green)).sum())
+}
+
+test "a ribbon shows in every row that it crosses, however steep it is" (
+  thickness: Thickness,
+  drop: Drop,
+) {
+  set_time_limit(120s)
+  inks = ink_by_row(black_ribbon(thickness, drop))
+  for y in 4..4 + drop.abs() / subpixels { expect inks[y] >= 255 / 3 }
+
+  // Nor does it have more ink than a level ribbon of its volume that's as long as its curve.
+  length = 130 + drop.abs() / subpixels + 1
+  expect inks.sum() <= 255 * length * thickness / subpixels
+}
