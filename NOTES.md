@@ -29,7 +29,8 @@
   got nothing can be seen.
 - A stub that's under a pixel thick is dashed and listed, like a ribbon.
 - A place's label gives the larger of its inflow and its outflow. Its bar is at least 4 pixels tall.
-- Thickness is measured vertically, so a steep ribbon looks narrower than a level one.
+- Thickness is measured vertically, so a steep ribbon looks narrower than a level one. It never
+  narrows beyond a hairline, of 0.6 of a pixel across the slope.
 - A ribbon has the color of the town, farm, wetland or evaporation that it goes to, or else of the
   place that it comes from. Where ribbons cross, their colors are mixed and darkened.
 - `--scale` has at most two decimal places.
