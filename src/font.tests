@@ -26,3 +26,7 @@ test "no two printable characters look the same" {
   shapes = List.filled_by(95, at => letter("{Char(u8(32 + at))}").strokes)
   for shape in shapes { expect shapes.count(other => other == shape) == 1 }
 }
+
+test "a second accent goes above the first, and not through it" {
+  expect letter(each("ề", "ế")).height > letter("ê").height + 2.0
+}
