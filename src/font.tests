@@ -30,3 +30,28 @@ test "no two printable characters look the same" {
 test "a second accent goes above the first, and not through it" {
   expect letter(each("ề", "ế")).height > letter("ê").height + 2.0
 }
+
+// Returns every accented Latin letter, as its plain letter and then its accents.
+fn accented_letters() -> List<List<Char>> {
+  List
+    .filled_by(0x1f00, code => unicode.nfd("{Char.of(u32(code)) else ' '}").char_list())
+    .filter(parts => parts.size > 1 and parts[0] is 'a'..='z' | 'A'..='Z')
+}
+
+test "a letter that gets no warning has each accent clear of the rest, and inside its line" {
+  for parts in accented_letters() {
+    text = parts.map(part => "{part}").join("")
+    if not can_draw(text) {
+      expect parts.size > 2 or not glyphs.has(parts[1])
+      continue
+    }
+
+    var strokes = letter(text).strokes
+    for accent in reverse parts[1..] {
+      own = strokes.split_off(strokes.size - glyph_of(accent).strokes.size)
+      top = strokes.flat_map(stroke => [stroke.from.y, stroke.to.y]).max() else panic("it has some")
+      heights = own.flat_map(stroke => [stroke.from.y, stroke.to.y])
+      expect heights.all(y => top + 1.0 < y < 18.5) or heights.all(y => y <= 0.0)
+    }
+  }
+}
