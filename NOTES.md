@@ -37,4 +37,5 @@
 - A picture that would be over a million pixels wide or tall is refused, since common PNG readers
   couldn't open it.
 - The font has ASCII and the common Latin accents. Any other character is drawn as a box, with a warning.
+  So is a second accent over a capital, which there's no room for.
 - The picture is always a PNG, whatever its name, and the same budget always gives the same one.

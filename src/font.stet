@@ -14,6 +14,8 @@ const glyph_file: [u8] = embed "glyphs.txt"
 const glyphs: Map<Char, Lettering> = parse_glyphs()
 const missing_glyph: Char = '\u{fffd}'
 const small_letter_height = 9.0
+const accent_height = 4.0
+const highest_accent_lift = 4.0  // A line has room for one accent over a capital.
 const letter_spacing = 3.0
 const space_width = 3.0
 const strokes_per_arc = 6
@@ -22,17 +24,29 @@ pub data Point { x: F64, y: F64 }
 pub data Stroke { from: Point, to: Point }
 
 // The strokes of a glyph or a line of text, with how far they reach to the right and upward.
-pub data Lettering { strokes: List<Stroke> = [], width: F64 = 0.0, height: F64 = 0.0 }
+pub data Lettering {
+  strokes: List<Stroke> = [],
+  width: F64 = 0.0,
+  height: F64 = 0.0,
+  has_box: Bool = false,
+}
 
-// Lays out a line of text. A character that the font lacks becomes a box.
+// Lays out a line of text. A character that the font lacks becomes a box, and so does an accent
+// that there's no room for.
 pub fn letter(text: Str) -> Lettering {
   var line = Lettering {}, pen = 0.0, accent_at = Point { x: 0.0, y: 0.0 }
   chars = unicode.nfd(text).char_list()
   for at, char in chars {
-    is_accented = chars.get(at + 1) is some(next) and is_accent(next)
-    glyph = glyph_of(if char == 'i' and is_accented { 'ı' } else { char })
-    if is_accent(char) {
-      line.add(glyph, accent_at.x, if glyph.height > 0.0 { accent_at.y } else { 0.0 })
+    is_dotless = char == 'i' and chars.get(at + 1) is some(next) and is_upper_accent(next)
+    is_crowded = is_upper_accent(char) and accent_at.y > highest_accent_lift
+    shown = if is_crowded or not glyphs.has(char) { missing_glyph } else { char }
+    glyph = glyph_of(if is_dotless { 'ı' } else { shown })
+    if shown == missing_glyph { line.has_box = true }
+    if is_upper_accent(shown) {
+      line.add(glyph, accent_at.x, accent_at.y)
+      accent_at.y += accent_height
+    } else if is_accent(shown) {
+      line.add(glyph, accent_at.x, 0.0)
     } else {
       line.add(glyph, pen, 0.0)
       accent_at = Point { x: pen + glyph.width / 2.0, y: glyph.height - small_letter_height }
@@ -43,13 +57,13 @@ pub fn letter(text: Str) -> Lettering {
   line
 }
 
-pub fn can_draw(text: Str) -> Bool { unicode.nfd(text).char_list().all(char => glyphs.has(char)) }
+pub fn can_draw(text: Str) -> Bool { not letter(text).has_box }
 
 fn is_accent(char: Char) -> Bool { char is '\u{300}'..='\u{36f}' and glyphs.has(char) }
 
-fn glyph_of(char: Char) -> Lettering {
-  glyphs.get(char) else glyphs.get(missing_glyph) else panic("the font has a box")
-}
+fn is_upper_accent(char: Char) -> Bool { is_accent(char) and glyph_of(char).height > 0.0 }
+
+fn glyph_of(char: Char) -> Lettering { glyphs.get(char) else panic("the font has the character") }
 
 fn Lettering.add(edit self, glyph: Lettering, x: F64, y: F64) {
   for Stroke { from, to } in glyph.strokes {

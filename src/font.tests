@@ -16,6 +16,7 @@ test "letters follow one another, and an accent takes no room" {
 test "an accent rises over a capital, and replaces the dot of an i" {
   expect letter("é").height == 14.0 and letter("É").height == 18.0
   expect letter("í").strokes.size == 2
+  expect letter("į").height == letter("i").height  // An accent below it leaves the dot.
 }
 
 test "a long text loses no letter" {
@@ -29,6 +30,7 @@ test "no two printable characters look the same" {
 
 test "a second accent goes above the first, and not through it" {
   expect letter(each("ề", "ế")).height > letter("ê").height + 2.0
+  expect can_draw("Sông Hồng") and not can_draw("Ấp")
 }
 
 // Returns every accented Latin letter, as its plain letter and then its accents.
