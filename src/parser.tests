@@ -128,21 +128,13 @@ const odd_endings: List<Text> = [
   "\u{2029}",
 ]
 
-test "however a line ends, the next one is read, or else the budget is refused there" (
-  sample: Sample,
-  seed: u64,
-) {
+test "any other ending between two lines is refused there" (sample: Sample, seed: u64) {
   var lines = sample.lines() + ["# Dry", "title: Dry", "unit: GL"], rng = random.new(seed)
   rng.shuffle(edit lines)
-  whole = parse(lines.join("\n"))
   for ending in odd_endings {
     for at in 1..lines.size {
       text = lines[..at].join("\n") + ending + lines[at..].join("\n")
-      if mistake_in(text) is some(mistake) {
-        expect mistake is :on_line(number, _) and number == at
-      } else {
-        expect parse(text) == whole
-      }
+      expect mistake_in(text) is some(:on_line(number, _)) and number == at
     }
   }
 }
