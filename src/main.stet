@@ -32,7 +32,9 @@ table Misuse     | message: Str {
 
 fn run(options: Options) {
   // Nothing is written unless the budget was read without a mistake, from a different file.
-  claim before io.save_with(_, _, _) { parser.parse returned _ and io.is_same_file returned false }
+  claim before io.save_with(picture, _, _) {
+    parser.parse returned _ and io.is_same_file(options.budget.path(), picture) returned false
+  }
 
   // That save is the only way in which a file can change.
   claim never uses files except [io.is_same_file, io.read, io.save_with]
