@@ -3,10 +3,18 @@
 ## Open questions
 - **Is the water that a town uses up "unaccounted"?** The spec doesn't say what a junction is. Here,
   any place that both receives and passes on water is one. So a town that takes 100 and returns 60
-  has a stub of 40, until the budget says where the 40 went.
+  has a stub of 40, until the budget says where the 40 went. Likewise, an aquifer that's a source of
+  600 has no stub, but if the river recharges it by 1, it has an unaccounted gain of 599. The
+  alternative is that a source may always give more than it gets, and a user may always keep some.
 - **How should water that flows back upstream be drawn?** The spec has no loops. Here, the flow that
-  closes a loop is cut in two, and each loose end is labeled with the place at the other.
-- **How thin is too thin?** Here, less than one pixel.
+  closes a loop is cut in two, and each loose end is labeled with the place at the other. So if a pump
+  back upstream is listed before the river, it's the river that's cut and labeled "back to". The
+  alternative is to cut a loop's smallest flow, which would take that choice from the budget's author.
+- **How thin is too thin?** Here, less than one pixel. Thin flows that run together are dashed over
+  one another, so they look like one line, and near a bar like a solid one. Only the list tells them
+  apart. Spacing them out would show background between ribbons that run side by side.
+- **Should the picture replace a file that isn't a PNG?** Here it replaces any but its own budget, so
+  `ribbons 2025.txt 2026.txt` destroys the second budget. The alternative is to refuse that.
 
 ## Rules that must always hold
 1. At every junction, the water drawn going in equals the water drawn coming out, counting any stub.
@@ -18,7 +26,8 @@
 7. A budget with a mistake in it is refused with the line's number, and no file is harmed.
 
 ## Other rules
-- A budget's lines may come in any order. A comment is a whole line that starts with `#`.
+- A budget's lines may come in any order, though that decides where a loop is cut.
+- A comment is a whole line that starts with `#`.
 - Lines end with LF or CR LF. Any other line break between words, such as a bare CR, is a mistake.
 - Names match whatever their case and spacing, and can't contain `:` or `->`, or start with `#`.
 - A volume is digits alone, since "1,500" means different things in different countries. All the
