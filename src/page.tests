@@ -120,12 +120,19 @@ test "at any scale, the scale bar is as thick as a ribbon of the volume beside i
   expect 40 * 256 <= thickness <= 100 * 256
 }
 
-// Returns the pixels at the left end of a shape, in the row through its middle.
+// Returns the pixels at the left end of a shape, along its middle.
 fn left_end(drawn: Scene, shape: Ribbon) -> List<Color> {
-  y = (shape.top.start + shape.bottom.start) / 512
-  rows = drawn.paint(y, 1)
-  List.filled_by(8, x => rows.get(shape.left + x, y))
+  middles = List.filled_by(8, x => {
+    progress = shape.bend.progress(shape.left + x)
+    (shape.top.at(progress) + shape.bottom.at(progress)) / 512
+  })
+
+  rows = drawn.paint(min(middles[0], middles[7]), (middles[7] - middles[0]).abs() + 1)
+  List.filled_by(8, x => rows.get(shape.left + x, middles[x]))
 }
+
+// Every color of water is lighter than this.
+fn is_dark(pixel: Color) -> Bool { Int(pixel.red) + pixel.green + pixel.blue < 420 }
 
 test "each bar, stub and dashed line shows, over any water that's under it" (
   sample: Sample,
@@ -142,10 +149,18 @@ test "each bar, stub and dashed line shows, over any water that's under it" (
     expect left_end(drawn, stub).has(hatch_color) and left_end(drawn, stub).has(palette.stub_color)
   }
 
-  // Every color of water is lighter than this.
-  for course in drawn.dashes {
-    expect left_end(drawn, course).any(pixel => Int(pixel.red) + pixel.green + pixel.blue < 420)
-  }
+  for course in drawn.dashes { expect left_end(drawn, course).any(is_dark) }
+}
+
+test "a dash shows where it curves out of the row that it starts in" {
+  given = Sample {
+    kinds: [:source; 7],
+    first: samples.SampleFlow { from: 0, stride: 1, volume: 0 },
+    rest: [samples.SampleFlow { from: 4, stride: 4, volume: 0 }],
+  }.to_budget()
+
+  drawn = compose(given, balance.accounts(given), 1)
+  for course in drawn.dashes { expect left_end(drawn, course).any(is_dark) }
 }
 
 test "the key shows each kind's color beside its name" {
