@@ -91,3 +91,29 @@ test "a name that the font can't spell gets a warning" with scenarios {
     }
   })
 }
+
+fn year(given: Int, passed_on: Int) -> Text {
+  "unit: ML\nsource: Springs\nriver: Weir\noutlet: Sea\n"
+    + "Springs -> Weir: {given}\nWeir -> Sea: {passed_on}\n"
+}
+
+fn not_png(name: Str) -> CommandResult {
+  refusal(2, "\"{name}\" isn't a PNG, so the picture won't replace it")
+}
+
+test "the picture replaces an empty file or a picture, but not another budget" with scenarios {
+  with_tool(() => {
+    write_file("2025.txt", year(500, 470))
+    write_file("2026.txt", year(300, 310))
+    write_file("picture", "")
+    expect run_command("2025.txt 2026.txt") == not_png("2026.txt")
+    expect read_file("2026.txt") == year(300, 310)
+    expect run_command("2026.txt picture") == CommandResult {
+      stdout: "Scale: 1 pixel = 0.8 ML\nUnaccounted water:\n  gain at Weir: 10 ML\n",
+    }
+
+    expect run_command("2025.txt picture") == CommandResult {
+      stdout: "Scale: 1 pixel = 2 ML\nUnaccounted water:\n  loss at Weir: 30 ML\n",
+    }
+  })
+}
