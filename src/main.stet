@@ -36,6 +36,18 @@ fn run(options: Options) {
     parser.parse returned _ and io.is_same_file(options.budget.path(), picture) returned false
   }
 
+  // An ordinary file is replaced only if it's empty, or begins as a PNG does.
+  claim before io.save_with(picture, _, _) {
+    any io.stat(path) returned found {
+      path == picture
+        and (found?.kind != :file or every contents: List<u8> {
+          if io.holds(picture.display(), contents) {
+            contents.is_empty() or contents.starts_with([137, 80, 78, 71, 13, 10, 26, 10])
+          }
+        })
+    }
+  }
+
   // That save is the only way in which a file can change.
   claim never uses files except [io.is_same_file, io.read, io.save_with]
 

@@ -117,3 +117,25 @@ test "the picture replaces an empty file or a picture, but not another budget" w
     }
   })
 }
+
+const png_start: [u8; 8] = [137, 80, 78, 71, 13, 10, 26, 10]
+
+type StartSize = Int where 0 <= it <= 8
+
+test "whatever a file's name, it's replaced just if it's empty or begins as a PNG does" (
+  start_size: StartSize,
+  rest: List<u8>,
+  is_named_png: Bool,
+) with scenarios {
+  (name, contents) = (if is_named_png { "a.png" } else { "a.txt" }, png_start[..start_size] + rest)
+  with_tool(() => {
+    write_file(name, contents)
+    ended = run_command("creek {name} --scale 1200")
+    if contents.is_empty() or contents.starts_with(png_start) {
+      expect ended.exit_code == 0 and run_command("creek new --scale 1200") == ended
+      expect read_file_bytes(name) == read_file_bytes("new")
+    } else {
+      expect ended == not_png(name) and read_file_bytes(name) == contents
+    }
+  })
+}
