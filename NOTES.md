@@ -13,8 +13,6 @@
 - **How thin is too thin?** Here, less than one pixel. Thin flows that run together are dashed over
   one another, so they look like one line, and near a bar like a solid one. Only the list tells them
   apart. Spacing them out would show background between ribbons that run side by side.
-- **Should the picture replace a file that isn't a PNG?** Here it replaces any but its own budget, so
-  `ribbons 2025.txt 2026.txt` destroys the second budget. The alternative is to refuse that.
 
 ## Rules that must always hold
 1. At every junction, the water drawn going in equals the water drawn coming out, counting any stub.
@@ -24,6 +22,7 @@
 5. Background never shows between ribbons that run side by side.
 6. Every place has a label, and no label covers a ribbon or another label.
 7. A budget with a mistake in it is refused with the line's number, and no file is harmed.
+8. No file that holds anything but a PNG is ever overwritten.
 
 ## Other rules
 - A budget's lines may come in any order, though that decides where a loop is cut.
@@ -47,4 +46,5 @@
   couldn't open it.
 - The font has ASCII and the common Latin accents. Any other character is drawn as a box, with a warning.
   So is a second accent over a capital, which there's no room for.
+- A file that may not be replaced is only reported once the budget and the scale have been accepted.
 - The picture is always a PNG, whatever its name, and the same budget always gives the same one.

@@ -30,6 +30,8 @@ table Misuse     | message: Str {
   too_large      | "the picture would be over a million pixels wide or tall"
 }
 
+type NotPng { path: Path }
+
 fn run(options: Options) {
   // Nothing is written unless the budget was read without a mistake, from a different file.
   claim before io.save_with(picture, _, _) {
@@ -49,7 +51,7 @@ fn run(options: Options) {
   }
 
   // That save is the only way in which a file can change.
-  claim never uses files except [io.is_same_file, io.read, io.save_with]
+  claim never uses files except [files.read, io.save_with]
 
   if io.is_same_file(options.budget.path(), options.picture.path()) { fail Misuse.same_file }
   budget = parser.parse(io.read(options.budget.path()))
@@ -60,12 +62,28 @@ fn run(options: Options) {
 
   scene = page.compose(budget, accounts, scale)
   if max(scene.width, scene.height) > png.longest_side { fail Misuse.too_large }
-  io.save_with(options.picture.path(), add => {
+  save_picture(options.picture.path(), add => {
     png.write(scene.width, scene.height, (top, rows) => scene.paint(top, rows).into_pixels(), add)
   })
 
   warn_of_missing_glyphs(budget)
   io.write_stdout(report.text(budget, accounts, scale))
+}
+
+fn save_picture(path: Path, fill: fn(fn([u8]) fails io.Error) fails io.Error) {
+  check_replaceable(path)
+  io.save_with(path, add => {
+    fill(add)
+    check_replaceable(path)  // Painting can take a while, and a file may have been put there since.
+  })
+}
+
+// The save itself deals with a device, a pipe or a folder, and reading from one might never end.
+fn check_replaceable(path: Path) {
+  if io.stat(path)?.kind != :file { return }
+  var start = [u8(0); 8]
+  size = io.open(path).read_at(0, edit start)
+  if size > 0 and start[..size] != png.signature { fail NotPng { path } }
 }
 
 fn warn_of_missing_glyphs(budget: Budget) {
@@ -86,6 +104,8 @@ fn main() -> u8 {
     return match failure {
       parser.Mistake(mistake) => report_error(1, mistake.message())
       Misuse(misuse) => report_error(2, misuse.message)
+      NotPng(file) =>
+        report_error(2, "\"{file.path.display()}\" isn't a PNG, so the picture won't replace it")
       io.Error(error) => report_error(2, "{error}")
     }
   }

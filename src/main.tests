@@ -1,7 +1,10 @@
 // These tests run the real main on a simulated machine.
+import file_details
+import system { FakeDisk }
 import server/scenarios { CommandResult, read_file, read_file_bytes, run_command, write_file }
 
 const creek = "unit: ML\nsource: Spring\ntown: Mill\nSpring -> Mill: 1200\n"
+const png_start: [u8; 8] = [137, 80, 78, 71, 13, 10, 26, 10]
 
 fn with_tool(commands: fn()) {
   files: [(Str, [u8])] = [("creek", creek), ("typo", "source: Spring\nSpring -> Mil: 1\n")]
@@ -66,10 +69,10 @@ test "a scale that can't be drawn is refused" with scenarios {
 test "a picture that's too tall to open is refused, though each place would fit" with scenarios {
   with_tool(() => {
     write_file("twins", "source: A\nsource: B\ntown: C\ntown: D\nA -> C: 6000\nB -> D: 6000")
-    write_file("out.png", "last year")
+    write_file("out.png", png_start)
     expect run_command("twins out.png --scale 0.01")
       == refusal(2, "the picture would be over a million pixels wide or tall")
-    expect read_file("out.png") == "last year"
+    expect read_file_bytes("out.png") is some(kept) and kept == png_start
   })
 }
 
@@ -79,6 +82,10 @@ test "a run that's refused harms no file" with scenarios {
     expect run_command("x creek") == refusal(2, "\"x\": no such file or folder")
     expect run_command("creek ./creek") == refusal(2, "the picture would overwrite the budget")
     expect read_file("creek") == creek
+
+    write_file("out.png", png_start)
+    expect run_command("typo out.png").exit_code == 1 and run_command("x out.png").exit_code == 2
+    expect read_file_bytes("out.png") is some(kept) and kept == png_start
   })
 }
 
@@ -118,8 +125,6 @@ test "the picture replaces an empty file or a picture, but not another budget" w
   })
 }
 
-const png_start: [u8; 8] = [137, 80, 78, 71, 13, 10, 26, 10]
-
 type StartSize = Int where 0 <= it <= 8
 
 test "whatever a file's name, it's replaced just if it's empty or begins as a PNG does" (
@@ -138,4 +143,27 @@ test "whatever a file's name, it's replaced just if it's empty or begins as a PN
       expect ended == not_png(name) and read_file_bytes(name) == contents
     }
   })
+}
+
+test "a file that can't be read is left alone, though it could be written" with scenarios {
+  contents = each(List<u8>(), copy png_start[..], copy creek.bytes)
+  with_tool(() => {
+    write_file("locked", contents)
+    scenarios.main_host().edit_disk(disk => {
+      with Fs, Disk, FileInfo, FileControl = edit disk { file_details.chmod("locked", 0o200) }
+    })
+
+    expect run_command("creek locked") == refusal(2, "\"locked\": access is denied")
+    expect read_file_bytes("locked") == contents
+  })
+}
+
+test "a budget that's saved while the picture is being painted is kept"
+    with Fs, Disk, FileInfo, FileControl = FakeDisk.new() {
+  expect save_picture("out", add => {
+    add(png_start)
+    io.save("out", creek)
+  }) fails NotPng { .. }
+
+  expect io.read_text("out") == creek and io.list_names(".") == ["out"]
 }

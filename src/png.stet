@@ -5,7 +5,7 @@ import io
 import parallel
 import ./zlib
 
-const signature: [u8; 8] = [0x89, 'P', 'N', 'G', '\r', '\n', 0x1a, '\n']
+pub const signature: [u8; 8] = [0x89, 'P', 'N', 'G', '\r', '\n', 0x1a, '\n']
 const bytes_per_pixel = 3
 const subtract_left: u8 = 1  // The number of PNG's Sub filter.
 const band_height = 32

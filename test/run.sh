@@ -27,5 +27,27 @@ diff expected out
 expect_exit 2 "$PROGRAM" missing picture.png
 expect_text err 'no such file or folder'
 
+# A link is followed, whether it leads to a budget, a picture or nothing yet.
+cp in other
+ln -s other link.png
+expect_exit 2 "$PROGRAM" in link.png
+expect_text err "\"link.png\" isn't a PNG"
+test ! -s out
+cmp in other
+
+head -c 8 picture.png > other
+expect_exit 0 "$PROGRAM" in link.png
+cmp picture.png other
+
+rm other
+expect_exit 0 "$PROGRAM" in link.png
+cmp picture.png other
+
+# Nothing is read from a device, or from a pipe, which would wait for a writer.
+expect_exit 0 "$PROGRAM" in /dev/null
+mkfifo pipe
+expect_exit 2 "$PROGRAM" in pipe
+expect_text err "it's a pipe"
+
 expect_exit 0 "$PROGRAM" --help
 expect_text out usage
