@@ -27,6 +27,10 @@ fn settle(kind: Kind, inflow: Volume, outflow: Volume) -> Account {
   // No more water is called unaccounted than the books are out by.
   claim result.gain + result.loss <= (inflow - outflow).abs()
 
+  // Water that's ordinarily used or supplied never raises an alarm, however much else passes.
+  claim if kind is :town | :farm | :wetland { result.loss == 0 }
+  claim if kind == :source { result.gain == 0 }
+
   // This doesn't rely on `is_junction` or the table of kinds, so it would catch a slip in either.
   claim result.has_right_stubs(kind)
 
