@@ -1,11 +1,6 @@
 # Notes
 
 ## Open questions
-- **Is the water that a town uses up "unaccounted"?** The spec doesn't say what a junction is. Here,
-  any place that both receives and passes on water is one. So a town that takes 100 and returns 60
-  has a stub of 40, until the budget says where the 40 went. Likewise, an aquifer that's a source of
-  600 has no stub, but if the river recharges it by 1, it has an unaccounted gain of 599. The
-  alternative is that a source may always give more than it gets, and a user may always keep some.
 - **How should water that flows back upstream be drawn?** The spec has no loops. Here, the flow that
   closes a loop is cut in two, and each loose end is labeled with the place at the other. So if a pump
   back upstream is listed before the river, it's the river that's cut and labeled "back to". The
@@ -15,7 +10,8 @@
   apart. Spacing them out would show background between ribbons that run side by side.
 
 ## Rules that must always hold
-1. At every junction, the water drawn going in equals the water drawn coming out, counting any stub.
+1. At every junction, the water drawn going in equals the water drawn coming out, counting plain and
+   hatched stubs.
 2. Water that my budget doesn't account for is shown as a hatched stub, and no other water is.
 3. Every ribbon is drawn to the same scale, along its whole length.
 4. No flow vanishes: one that's too thin for the scale is dashed and listed.
@@ -35,7 +31,9 @@
 - A budget with no flows is refused.
 - A flow of 0 is dashed and listed, and a place with no flows is still labeled, so that a wetland that
   got nothing can be seen.
-- A stub that's under a pixel thick is dashed and listed, like a ribbon.
+- A stub that's under a pixel thick is dashed and listed, as in `use at Millbrook: 2 ML`. Thin stubs of
+  all sorts follow the thin flows, in the order of their places.
+- Used and supplied water is captioned in gray, and isn't in the key. The report has it only if it's thin.
 - A place's label gives the larger of its inflow and its outflow. Its bar is at least 4 pixels tall.
 - Thickness is measured vertically, so a steep ribbon looks narrower than a level one. It never
   narrows beyond a hairline, of 0.6 of a pixel across the slope.

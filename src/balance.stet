@@ -1,10 +1,24 @@
-// Finds the water that a budget doesn't account for.
+// Finds the water that each place uses or supplies, and that a budget doesn't account for.
 import ./budget { Budget, Flow, Kind, Volume }
 
-// All the water at one place. `gain` and `loss` are the unaccounted volumes that enter and leave.
-pub data Account { inflow: Volume, outflow: Volume, gain: Volume, loss: Volume }
+// All the water at one place. `gain` and `loss` are the unaccounted volumes that enter and leave,
+// and `supplied` and `used` are the ordinary ones. At most one of those four is above 0: its stub.
+pub data Account {
+  inflow: Volume,
+  outflow: Volume,
+  gain: Volume = 0,
+  loss: Volume = 0,
+  supplied: Volume = 0,
+  used: Volume = 0,
+}
 
 pub fn Account.throughput(self) -> Volume { max(@inflow, @outflow) }
+
+pub fn Account.entering_stub(self) -> Volume { @gain + @supplied }
+
+pub fn Account.leaving_stub(self) -> Volume { @loss + @used }
+
+pub fn Account.has_unaccounted(self) -> Bool { @gain > 0 or @loss > 0 }
 
 // A place has to balance, unless it's a source that only gives or a user that only takes.
 pub fn is_junction(kind: Kind, inflow: Volume, outflow: Volume) -> Bool {
@@ -14,14 +28,14 @@ pub fn is_junction(kind: Kind, inflow: Volume, outflow: Volume) -> Bool {
 fn settle(kind: Kind, inflow: Volume, outflow: Volume) -> Account {
   claim result.inflow == inflow and result.outflow == outflow
   claim if is_junction(kind, inflow, outflow) {
-    inflow + result.gain == outflow + result.loss
+    inflow + result.gain + result.supplied == outflow + result.loss + result.used
   } else {
-    result.gain == 0 and result.loss == 0
+    result.has_no_stub()
   }
 
   // Water never comes or goes unremarked in a river, or in any place that it passes through.
   claim if kind == :river or (inflow > 0 and outflow > 0) {
-    inflow + result.gain == outflow + result.loss
+    inflow + result.gain + result.supplied == outflow + result.loss + result.used
   }
 
   // No more water is called unaccounted than the books are out by.
@@ -35,10 +49,12 @@ fn settle(kind: Kind, inflow: Volume, outflow: Volume) -> Account {
   claim result.has_right_stubs(kind)
 
   surplus = if is_junction(kind, inflow, outflow) { inflow - outflow } else { 0 }
+  if surplus > 0 and kind.may_use { return Account { inflow, outflow, used: surplus } }
+  if surplus < 0 and kind.may_supply { return Account { inflow, outflow, supplied: -surplus } }
   Account { inflow, outflow, gain: max(-surplus, 0), loss: max(surplus, 0) }
 }
 
-// Says whether a stub makes up any difference, except where water rightly rises or ends.
+// Says whether the right stub makes up any difference, except where water rightly rises or ends.
 pub spec fn Account.has_right_stubs(self, kind: Kind) -> Bool {
   is_excused = match kind {
     :source => @inflow == 0
@@ -46,8 +62,17 @@ pub spec fn Account.has_right_stubs(self, kind: Kind) -> Bool {
     :town | :farm | :wetland | :evaporation | :outlet => @outflow == 0
   }
 
-  if is_excused { return @gain == 0 and @loss == 0 }
-  @gain == max(@outflow - @inflow, 0) and @loss == max(@inflow - @outflow, 0)
+  if is_excused { return @has_no_stub() }
+  (added, kept) = (max(@outflow - @inflow, 0), max(@inflow - @outflow, 0))
+  (@gain, @supplied, @loss, @used) == match kind {
+    :source => (0, added, kept, 0)
+    :town | :farm | :wetland => (added, 0, 0, kept)
+    :river | :evaporation | :outlet => (added, 0, kept, 0)
+  }
+}
+
+pub spec fn Account.has_no_stub(self) -> Bool {
+  @gain == 0 and @loss == 0 and @supplied == 0 and @used == 0
 }
 
 pub spec fn Account.is_of(self, budget: Budget, place: Int) -> Bool {

@@ -16,7 +16,26 @@ test "water can't rise at a town, or end at a source" {
   expect stubs("town: A\nsource: B\nA -> B: 5") == [(5, 0), (0, 5)]
 }
 
-test "a town that returns some of its water has to account for the rest" {
-  expect stubs("source: A\ntown: B\noutlet: C\nA -> B: 100\nB -> C: 60")
-    == [(0, 0), (0, 40), (0, 0)]
+fn account_of(kind: Str, inflow: Int, outflow: Int) -> Account {
+  text = "source: A\n{kind}: B\noutlet: C\nA -> B: {inflow}\nB -> C: {outflow}"
+  accounts(parser.parse(text))[1]
+}
+
+test "a town, a farm or a wetland that returns some of its water has used the rest" {
+  kind = each("town", "farm", "wetland")
+  expect account_of(kind, 100, 60) == Account { inflow: 100, outflow: 60, used: 40 }
+  expect account_of(kind, 100, 0) == Account { inflow: 100, outflow: 0 }
+  expect account_of(kind, 50, 70) == Account { inflow: 50, outflow: 70, gain: 20 }
+}
+
+test "a source that's recharged with some of its water has supplied the rest" {
+  expect account_of("source", 1, 600) == Account { inflow: 1, outflow: 600, supplied: 599 }
+  expect account_of("source", 0, 600) == Account { inflow: 0, outflow: 600 }
+  expect account_of("source", 49, 9) == Account { inflow: 49, outflow: 9, loss: 40 }
+}
+
+test "any other place that passes water on has to account for all of it" {
+  kind = each("river", "evaporation", "outlet")
+  expect account_of(kind, 100, 60) == Account { inflow: 100, outflow: 60, loss: 40 }
+  expect account_of(kind, 50, 70) == Account { inflow: 50, outflow: 70, gain: 20 }
 }

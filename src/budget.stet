@@ -2,15 +2,16 @@
 
 pub type Volume = Int where it >= 0
 
-// What a place is. Water may rise only at some kinds of place, and may end only at others.
-pub table Kind | may_supply: Bool | may_keep: Bool {
-  source       | true             | false
-  river        | false            | false
-  town         | false            | true
-  farm         | false            | true
-  wetland      | false            | true
-  evaporation  | false            | true
-  outlet       | false            | true
+// What a place is. Water may rise only at some kinds of place, and may end only at others. One that
+// may use water can keep a part of what it gets, and pass on the rest.
+pub table Kind | may_supply: Bool | may_keep: Bool | may_use: Bool {
+  source       | true             | false          | false
+  river        | false            | false          | false
+  town         | false            | true           | true
+  farm         | false            | true           | true
+  wetland      | false            | true           | true
+  evaporation  | false            | true           | false
+  outlet       | false            | true           | false
 }
 
 pub data Place { name: Text, kind: Kind }

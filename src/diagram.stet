@@ -9,7 +9,7 @@ import ./band { Color }
 import ./budget { Budget, Volume }
 import ./network as networks { Network, total_in, volume_in }
 import ./ordering
-import ./palette
+import ./palette { Paint }
 import ./placement
 import ./ribbon { Bend, Edge, Progress, Ribbon, spacing_is_kept }
 import ./scale { Scale, exact_thickness, is_too_thin, subpixels }
@@ -53,9 +53,9 @@ fn Diagram.to_scene(self, left: Int) -> Scene {
   // Each link is a ribbon, which lies in its own place in the stack at both of its ends.
   claim @has_links(result.ribbons)
 
-  // The other ribbons are just the stubs, and those are all that's hatched.
+  // The other ribbons are just the stubs, and the unaccounted ones are all that's hatched.
   claim result.ribbons[@network.links.size..].map(heights) == @stubs_before(@stations.size)
-  claim result.hatches.map(heights) == @stubs_before(@stations.size)
+  claim result.hatches.map(heights) == @unaccounted_before(@stations.size)
 
   claim @has_dashes(result, @network.links.size)
 
@@ -99,7 +99,7 @@ fn Diagram.to_scene(self, left: Int) -> Scene {
   prove @has_links(scene.ribbons)
   spec linked = scene
   for node in 0..@stations.size {
-    invariant adds_stubs(linked, scene, @stubs_before(node))
+    invariant adds_stubs(linked, scene, @stubs_before(node), @unaccounted_before(node))
 
     @add_node(edit scene, node, @bar(node, strips))
   }
@@ -190,7 +190,7 @@ fn Diagram.add_water(self, edit scene: Scene, take ribbon: Ribbon, volume: Volum
 }
 
 fn Diagram.add_node(self, edit scene: Scene, node: Size, bar: Strip) {
-  claim adds_stubs(old scene, scene, @stubs_at(node))
+  claim adds_stubs(old scene, scene, @stubs_at(node), @unaccounted_at(node))
 
   station = @stations[node]
   (top, bottom) = (@tops[node], @tops[node] + station.thickness())
@@ -203,27 +203,49 @@ fn Diagram.add_node(self, edit scene: Scene, node: Size, bar: Strip) {
 
   extra = max(shortest_bar - station.thickness(), 0).ceil_div(2)
   scene.bars.push(Ribbon.level(bar.left, bar.right, top - extra, bottom + extra, paint.dark))
-  @add_stub(edit scene, bar.left - stub_length, top, station.entering, station.account.gain)
-  @add_stub(edit scene, bar.right, top, station.leaving, station.account.loss)
+  account = station.account
+  look: StubLook = if account.has_unaccounted() { :hatched } else { :plain(paint) }
+  @add_stub(
+    edit scene,
+    bar.left - stub_length,
+    top,
+    station.entering,
+    account.entering_stub(),
+    look,
+  )
+  @add_stub(edit scene, bar.right, top, station.leaving, account.leaving_stub(), look)
   add_labels(edit scene, station, bar, top)
 }
 
-fn Diagram.add_stub(self, edit scene: Scene, left: Int, top: Int, edges: [Int], volume: Volume) {
-  claim adds_stubs(
-    old scene,
-    scene,
-    if volume == 0 {
-      []
-    } else {
-      [level_heights(top + edges[edges.size - 2], top + edges[edges.size - 1])]
-    },
-  )
+type StubLook = hatched | plain(Paint)
+
+fn Diagram.add_stub(
+  self,
+  edit scene: Scene,
+  left: Int,
+  top: Int,
+  edges: [Int],
+  volume: Volume,
+  look: StubLook,
+) {
+  spec added = if volume == 0 {
+    []
+  } else {
+    [level_heights(top + edges[edges.size - 2], top + edges[edges.size - 1])]
+  }
+
+  claim adds_stubs(old scene, scene, added, if look is :hatched { added } else { [] })
 
   if volume == 0 { return }
   (upper, lower) = (top + edges[edges.size - 2], top + edges[edges.size - 1])
-  stub = Ribbon.level(left, left + stub_length, upper, lower, palette.stub_color)
-  scene.hatches.push(Ribbon { ..stub, color: hatch_color })
-  @add_water(edit scene, stub, volume, hatch_color)
+  paint = match look {
+    :hatched => Paint { fill: palette.stub_color, dark: hatch_color }
+    :plain(own) => own
+  }
+
+  stub = Ribbon.level(left, left + stub_length, upper, lower, paint.fill)
+  if look is :hatched { scene.hatches.push(Ribbon { ..stub, color: hatch_color }) }
+  @add_water(edit scene, stub, volume, paint.dark)
 }
 
 fn add_labels(edit scene: Scene, station: Station, bar: Strip, top: Int) {
@@ -287,23 +309,40 @@ spec fn level_heights(top: Int, bottom: Int) -> Heights {
   Heights { start: (top, bottom), end: (top, bottom) }
 }
 
-// A stub lies just below the water that's accounted for on its side.
-spec fn Diagram.stub(self, node: Int, accounted: Int, volume: Int) -> [Heights] {
+// A stub lies just below the flows on its side.
+spec fn Diagram.stub(self, node: Int, flowing: Int, volume: Int) -> [Heights] {
   if volume == 0 {
     []
   } else {
-    [level_heights(@depth(node, accounted), @depth(node, accounted + volume))]
+    [level_heights(@depth(node, flowing), @depth(node, flowing + volume))]
   }
 }
 
+spec fn Diagram.stub_into(self, node: Int, account: Account) -> [Heights] {
+  @stub(node, account.inflow, account.gain + account.supplied)
+}
+
+spec fn Diagram.stub_out_of(self, node: Int, account: Account) -> [Heights] {
+  @stub(node, account.outflow, account.loss + account.used)
+}
+
 spec fn Diagram.stubs_at(self, node: Int) -> [Heights] {
+  station = @stations.get(node) else return []
+  @stub_into(node, station.account) + @stub_out_of(node, station.account)
+}
+
+spec fn Diagram.stubs_before(self, node: Int) -> [Heights] {
+  if node <= 0 { [] } else { @stubs_before(node - 1) + @stubs_at(node - 1) }
+}
+
+spec fn Diagram.unaccounted_at(self, node: Int) -> [Heights] {
   station = @stations.get(node) else return []
   @stub(node, station.account.inflow, station.account.gain)
     + @stub(node, station.account.outflow, station.account.loss)
 }
 
-spec fn Diagram.stubs_before(self, node: Int) -> [Heights] {
-  if node <= 0 { [] } else { @stubs_before(node - 1) + @stubs_at(node - 1) }
+spec fn Diagram.unaccounted_before(self, node: Int) -> [Heights] {
+  if node <= 0 { [] } else { @unaccounted_before(node - 1) + @unaccounted_at(node - 1) }
 }
 
 // At every point of its curve, a link is its flow's thickness, or one subpixel more.
@@ -329,14 +368,13 @@ spec fn Diagram.has_to_balance(self, at: Int) -> Bool {
 spec fn Diagram.drawn_in(self, ribbons: [Ribbon], at: Int) -> Int {
   (some(node), some(station)) = (@network.nodes.get(at), @stations.get(at)) else return 0
   node.entering.sum(link => end_thickness(ribbons, link))
-    + @stub(at, station.account.inflow, station.account.gain).sum(stub => stub.end.1 - stub.end.0)
+    + @stub_into(at, station.account).sum(stub => stub.end.1 - stub.end.0)
 }
 
 spec fn Diagram.drawn_out(self, ribbons: [Ribbon], at: Int) -> Int {
   (some(node), some(station)) = (@network.nodes.get(at), @stations.get(at)) else return 0
   node.leaving.sum(link => start_thickness(ribbons, link))
-    + @stub(at, station.account.outflow, station.account.loss)
-      .sum(stub => stub.start.1 - stub.start.0)
+    + @stub_out_of(at, station.account).sum(stub => stub.start.1 - stub.start.0)
 }
 
 spec fn start_thickness(ribbons: [Ribbon], at: Int) -> Int {

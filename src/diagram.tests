@@ -28,7 +28,14 @@ fn beside(bar: Ribbon, runs: [(Int, Int)]) -> List<(Int, Int)> {
 }
 
 // The volumes at one side of a place. A stub's list has one or none.
-data Side { flows: List<Int>, stub: List<Int> }
+data Side { flows: List<Int>, stub: List<Int>, is_plain: Bool }
+
+fn Side.hatched(self) -> List<Int> {
+  if @is_plain { [] } else { @stub }
+}
+
+// Every piece of a flow is longer than this, since it has a bend.
+fn is_stub(piece: Ribbon) -> Bool { piece.right - piece.left == stub_length }
 
 fn expected_sides(given: Budget, place: Int) -> (Side, Side) {
   inflows = given.flows.filter(flow => flow.to == place).map(flow => Int(flow.volume))
@@ -37,8 +44,16 @@ fn expected_sides(given: Budget, place: Int) -> (Side, Side) {
   is_end = if kind == :source { inflows.sum() == 0 } else { kind != :river and outflows.sum() == 0 }
   surplus = if is_end { 0 } else { inflows.sum() - outflows.sum() }
   (
-    Side { flows: inflows, stub: if surplus < 0 { [-surplus] } else { [] } },
-    Side { flows: outflows, stub: if surplus > 0 { [surplus] } else { [] } },
+    Side {
+      flows: inflows,
+      stub: if surplus < 0 { [-surplus] } else { [] },
+      is_plain: kind == :source,
+    },
+    Side {
+      flows: outflows,
+      stub: if surplus > 0 { [surplus] } else { [] },
+      is_plain: kind is :town | :farm | :wetland,
+    },
   )
 }
 
@@ -50,7 +65,7 @@ fn expect_to_scale(runs: [(Int, Int)], volumes: [Int], per_pixel: Int) {
   }
 }
 
-test "each flow and stub is drawn to scale, each stub is hatched, and each thin one is dashed" (
+test "each flow and stub is drawn to scale, hatched if unaccounted, and dashed if thin" (
   sample: Sample,
   per_pixel: PerPixel,
 ) {
@@ -60,8 +75,8 @@ test "each flow and stub is drawn to scale, each stub is hatched, and each thin 
     (left, right) = expected_sides(given, place)
     expect_to_scale(entering_at(drawn.ribbons, bar), left.flows + left.stub, per_pixel)
     expect_to_scale(leaving_at(drawn.ribbons, bar), right.flows + right.stub, per_pixel)
-    expect_to_scale(entering_at(drawn.hatches, bar), left.stub, per_pixel)
-    expect_to_scale(leaving_at(drawn.hatches, bar), right.stub, per_pixel)
+    expect_to_scale(entering_at(drawn.hatches, bar), left.hatched(), per_pixel)
+    expect_to_scale(leaving_at(drawn.hatches, bar), right.hatched(), per_pixel)
     expect_to_scale(entering_at(drawn.dashes, bar), left.thin(per_pixel), per_pixel)
     expect_to_scale(leaving_at(drawn.dashes, bar), right.thin(per_pixel), per_pixel)
   }
@@ -97,7 +112,7 @@ test "a long ribbon carries on from column to column with no step" (
 ) {
   drawn = scene_of(sample.to_budget(), per_pixel)
   for piece in drawn.ribbons {
-    if piece.color == palette.stub_color { continue }
+    if is_stub(piece) { continue }
     expect drawn.bars.any(bar => entering_at([piece], bar).size == 1)
       or drawn.ribbons.any(next => carries_on(piece, next) and next.color == piece.color)
   }
@@ -129,7 +144,7 @@ test "every place is labeled, and no label covers anything" (sample: Sample, per
 }
 
 // The lines of one label, and the box around them in pixels.
-data Sign { words: Text, left: Int, right: Int, top: Int, bottom: Int }
+data Sign { words: Text, is_red: Bool, left: Int, right: Int, top: Int, bottom: Int }
 
 fn signs_of(drawn: Scene) -> List<Sign> {
   var signs = List<Sign>()
@@ -142,7 +157,14 @@ fn signs_of(drawn: Scene) -> List<Sign> {
       sign.words.add(" {line.text}")
       (sign.left, sign.right, sign.bottom) = (min(sign.left, left), max(sign.right, right), bottom)
     } else {
-      signs.push(Sign { words: line.text, left, right, top, bottom })
+      signs.push(Sign {
+        words: line.text,
+        is_red: line.style == :warning,
+        left,
+        right,
+        top,
+        bottom,
+      })
     }
   }
 
@@ -175,9 +197,37 @@ test "each bar has its own label, and so has each stub" (sample: Sample, per_pix
     (bar, (left, right)) = (bar_of(drawn, given, place), expected_sides(given, place))
     expect bar == drawn.bars[place] and bar.bottom.start - bar.top.start >= 4 * 256
     expect signs_of(drawn).filter(sign => sign.is_at(bar))[1..].map(sign => sign.words)
-      == left.stub.map(volume => "unaccounted gain {volume.with_commas()}")
-        + right.stub.map(volume => "unaccounted loss {volume.with_commas()}")
+      == left.captions("supplied", "gain") + right.captions("used", "loss")
   }
+}
+
+fn Side.captions(self, plain: Str, unaccounted: Str) -> List<Text> {
+  words = if @is_plain { "{plain}" } else { "unaccounted {unaccounted}" }
+  @stub.map(volume => "{words} {volume.with_commas()}")
+}
+
+test "only unaccounted water is red, and a plain stub has its place's colors" (
+  sample: Sample,
+  per_pixel: PerPixel,
+) {
+  given = sample.to_budget()
+  drawn = scene_of(given, per_pixel)
+  var fills = List<Color>(), dashes = List<Color>()
+  for at, place in given.places {
+    (left, right) = expected_sides(given, at)
+    for side in [left, right] {
+      volume = side.stub.first() else continue
+      own = palette.of_kind(place.kind)
+      fills.push(if side.is_plain { own.fill } else { palette.stub_color })
+      if volume < per_pixel {
+        dashes.push(if side.is_plain { own.dark } else { hatch_color })
+      }
+    }
+  }
+
+  expect drawn.ribbons.filter(is_stub).map(stub => stub.color) == fills
+  expect drawn.dashes.filter(is_stub).map(stub => stub.color) == dashes
+  for sign in signs_of(drawn) { expect sign.is_red == sign.words.starts_with("unaccounted") }
 }
 
 // Says whether a piece is a volume's thickness at both ends, and finishes its curve between them.
@@ -245,7 +295,9 @@ test "each flow runs to scale from its giver's bar to its receiver's, and nothin
   }
 
   others = drawn.ribbons.filter(piece => not followed.has(piece))
-  expect others.map(stub => Ribbon { ..stub, color: hatch_color }) == drawn.hatches
+  expect others == drawn.ribbons.filter(is_stub)
+  unaccounted = others.filter(stub => stub.color == palette.stub_color)
+  expect unaccounted.map(stub => Ribbon { ..stub, color: hatch_color }) == drawn.hatches
 }
 
 test "a thin flow's dashes run all the way, and no other flow has any" (
@@ -262,7 +314,7 @@ test "a thin flow's dashes run all the way, and no other flow has any" (
     followed.append(follow(drawn, given, flow, pieces))
   }
 
-  expect drawn.dashes.all(piece => followed.has(piece) or drawn.hatches.has(piece))
+  expect drawn.dashes.all(piece => followed.has(piece) or is_stub(piece))
 }
 
 // Returns the first column in which a piece has begun to curve.
@@ -285,7 +337,7 @@ test "ribbons curve in step, and at each end they either touch or are well apart
   per_pixel: PerPixel,
 ) {
   drawn = scene_of(sample.to_budget(), per_pixel)
-  pieces = drawn.ribbons.filter(piece => piece.color != palette.stub_color)
+  pieces = drawn.ribbons.filter(piece => not is_stub(piece))
   for x in Set.of(pieces.map(piece => curve_start(piece))) {
     together = pieces.filter(piece => piece.left <= x < piece.right)
     expect together.all(piece => piece.bend == together[0].bend)

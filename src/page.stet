@@ -66,7 +66,7 @@ fn add_key(edit scene: Scene, edit panel: Panel, budget: Budget, accounts: [Acco
     scene.ribbons.push(Ribbon { ..swatch, color: palette.of_kind(kind).fill })
   }
 
-  if accounts.any(account => account.gain > 0 or account.loss > 0) {
+  if accounts.any(account => account.has_unaccounted()) {
     swatch = panel.add_row(edit scene, "unaccounted", swatch_height * subpixels)
     scene.ribbons.push(Ribbon { ..swatch, color: palette.stub_color })
     scene.hatches.push(Ribbon { ..swatch, color: hatch_color })

@@ -93,19 +93,19 @@ test "the page keeps all of the diagram, and lists just what's too thin" (
     }
   }
 
-  for at, Account { gain, loss, .. } in accounts {
-    if 0 < gain < per_pixel {
-      thin.push("gain at {samples.name_of(at)}: {gain.with_commas()}")
-    }
-
-    if 0 < loss < per_pixel {
-      thin.push("loss at {samples.name_of(at)}: {loss.with_commas()}")
+  for at, Account { gain, loss, supplied, used, .. } in accounts {
+    for (way, volume) in [("gain", gain), ("loss", loss), ("use", used), ("supply", supplied)] {
+      if 0 < volume < per_pixel {
+        thin.push("{way} at {samples.name_of(at)}: {volume.with_commas()}")
+      }
     }
   }
 
   lines = drawn.captions.map(caption => caption.line.text).filter(text => text.contains(": "))
   expect lines == thin and drawn.dashes.size == alone.dashes.size + thin.size
   expect drawn.hatches.size == alone.hatches.size + min(alone.hatches.size, 1)
+  expect drawn.captions[alone.captions.size..].count(caption => caption.line.text == "unaccounted")
+    == min(alone.hatches.size, 1)
 }
 
 test "at any scale, the scale bar is as thick as a ribbon of the volume beside it" (scale: Scale) {
@@ -171,6 +171,16 @@ test "the key shows each kind's color beside its name" {
     drawn.captions.first_where(caption => caption.line.text == kind.name) else panic("it's there")
   rows = drawn.paint(word.top + 12, 1)
   expect rows.get(word.left - 20, word.top + 12) == palette.of_kind(kind).fill
+}
+
+test "a page with only plain stubs has no hatching, and nothing unaccounted in its key" {
+  given = parser.parse("source: A\ntown: B\nA -> B: 100\nB -> A: 60")
+  drawn = compose(given, balance.accounts(given), 1)
+  expect drawn.hatches.is_empty()
+  expect not drawn.captions.any(caption => caption.line.text.contains("unaccounted"))
+  stubs = drawn.ribbons.filter(piece => piece.right - piece.left == 48)
+  expect stubs.map(stub => left_end(drawn, stub))
+    == [Kind.source, Kind.town].map(kind => List.filled(8, palette.of_kind(kind).fill))
 }
 
 test "the ribbon to the last of a canal's 120 farms has no break in it" {

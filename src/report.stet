@@ -6,8 +6,9 @@ import ./scale { Scale, is_too_thin }
 pub const thin_heading = "Too thin for this scale, and drawn dashed:"
 
 pub fn text(budget: Budget, accounts: [Account], scale: Scale) -> Text {
+  unaccounted = stubs(budget, accounts).filter(stub => stub.is_unaccounted)
   "Scale: {scale_statement(budget, scale)}\n"
-    + section("Unaccounted water:", stubs(budget, accounts).map(((_, line)) => line))
+    + section("Unaccounted water:", unaccounted.map(stub => stub.description))
     + section(thin_heading, too_thin(budget, accounts, scale))
 }
 
@@ -26,18 +27,22 @@ pub fn too_thin(budget: Budget, accounts: [Account], scale: Scale) -> List<Text>
   }
 
   flows = budget.flows.map(flow => (flow.volume, budget.describe(flow)))
-  (flows + stubs(budget, accounts))
+  (flows + stubs(budget, accounts).map(stub => (stub.volume, stub.description)))
     .filter(((volume, _)) => is_too_thin(scale, volume))
     .map(((_, line)) => line)
 }
 
-// Returns each stub's volume and description.
-fn stubs(budget: Budget, accounts: [Account]) -> List<(Volume, Text)> {
-  var found = List<(Volume, Text)>()
+type Stub { volume: Volume, description: Text, is_unaccounted: Bool }
+
+// Returns the stubs of all sorts, in the order of their places.
+fn stubs(budget: Budget, accounts: [Account]) -> List<Stub> {
+  var found = List<Stub>()
   for at, account in accounts {
-    for (volume, way) in [(account.gain, "gain"), (account.loss, "loss")] {
+    Account { gain, loss, supplied, used, .. } = account
+    for (volume, way) in [(gain, "gain"), (loss, "loss"), (supplied, "supply"), (used, "use")] {
       if volume == 0 { continue }
-      found.push((volume, "{way} at {budget.places[at].name}: {budget.amount(volume)}"))
+      description = "{way} at {budget.places[at].name}: {budget.amount(volume)}"
+      found.push(Stub { volume, description, is_unaccounted: account.has_unaccounted() })
     }
   }
 

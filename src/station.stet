@@ -52,13 +52,13 @@ fn station_at(
   account = if node.role is :place(place) {
     accounts[place]
   } else {
-    Account { inflow: entering.sum(), outflow: leaving.sum(), gain: 0, loss: 0 }
+    Account { inflow: entering.sum(), outflow: leaving.sum() }
   }
 
   proof networks.totals_at(network, budget, at)
   Station {
-    entering: stack(scale, entering + [account.gain]),
-    leaving: stack(scale, leaving + [account.loss]),
+    entering: stack(scale, entering + [account.entering_stub()]),
+    leaving: stack(scale, leaving + [account.leaving_stub()]),
     account,
     label: name_label(budget, node, account),
     label_side: free_side(node, account),
@@ -87,11 +87,18 @@ pub spec fn Station.is_for(
     and @account.outflow == total_in(budget.flows, network.links, node.leaving)
     and (match node.role {
       :place(place) => @account.is_of(budget, place)
-      :lane(_) => @account.gain == 0 and @account.loss == 0 and @account.inflow == @account.outflow
-      :departure(_) | :arrival(_) => @account.gain == 0 and @account.loss == 0
+      :lane(_) => @account.has_no_stub() and @account.inflow == @account.outflow
+      :departure(_) | :arrival(_) => @account.has_no_stub()
     })
-    and is_stack(@entering, node.entering, @account.gain, budget, scale, network)
-    and is_stack(@leaving, node.leaving, @account.loss, budget, scale, network)
+    and is_stack(
+      @entering,
+      node.entering,
+      @account.gain + @account.supplied,
+      budget,
+      scale,
+      network,
+    )
+    and is_stack(@leaving, node.leaving, @account.loss + @account.used, budget, scale, network)
 }
 
 // Each edge is at the thickness of all the water above it.
@@ -125,8 +132,13 @@ fn name_label(budget: Budget, node: Node, account: Account) -> Label {
 }
 
 fn stub_label(budget: Budget, account: Account) -> Label {
-  volume = account.gain + account.loss
+  volume = account.entering_stub() + account.leaving_stub()
   if volume == 0 { return Label {} }
+  if not account.has_unaccounted() {
+    verb = if account.supplied > 0 { "supplied" } else { "used" }
+    return Label {}.with_text("{verb} {budget.amount(volume)}", :detail, wrap_width)
+  }
+
   way = if account.gain > 0 { "gain" } else { "loss" }
   Label {}
     .with_text("unaccounted", :warning, wrap_width)
@@ -135,8 +147,8 @@ fn stub_label(budget: Budget, account: Account) -> Label {
 
 // A label goes on a side that has no water, or else above.
 fn free_side(node: Node, account: Account) -> LabelSide {
-  if node.leaving.is_empty() and account.loss == 0 { return :right }
-  if node.entering.is_empty() and account.gain == 0 { :left } else { :above }
+  if node.leaving.is_empty() and account.leaving_stub() == 0 { return :right }
+  if node.entering.is_empty() and account.entering_stub() == 0 { :left } else { :above }
 }
 
 // In subpixels.

@@ -22,3 +22,9 @@ test "each loose end of a return flow names the place at the other" {
   expect stations[2..].map(station => words(station.label)) == ["back to A|4", "back from B|4"]
   expect words(stations[0].stub_label) == "unaccounted|gain 6"
 }
+
+test "used and supplied water is captioned plainly" {
+  stations = stations_of("unit: ML\nsource: A\ntown: B\nA -> B: 600\nB -> A: 1")
+  expect stations[..2].map(station => words(station.stub_label))
+    == ["supplied 599 ML", "used 599 ML"]
+}

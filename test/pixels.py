@@ -9,6 +9,7 @@ import zlib
 WHITE = bytes.fromhex("ffffff")
 RIVER = bytes.fromhex("6aaee0")
 RIVER_BAR = bytes.fromhex("1b4f86")
+FARM = bytes.fromhex("ecc966")
 FARM_BAR = bytes.fromhex("8f6c0c")
 HATCH = bytes.fromhex("b02a30")
 STUB = bytes.fromhex("fbdcd8")
@@ -81,6 +82,18 @@ def test_a_hatched_stub_makes_up_the_difference():
     assert (left_top, len(left)) == (right_top, len(right))
     assert set(right[1:102]) == {RIVER}
     assert HATCH in right[104:] and STUB in right[104:] and RIVER not in right[104:]
+
+
+def test_a_plain_stub_makes_up_what_a_farm_uses():
+    lines = ["source: S", "farm: F", "outlet: O", "S -> F: 1000", "F -> O: 720"]
+    pixels = [unfilter(row) for row in draw(lines, "--scale", "7")[1]]
+    y = next(y for y, row in enumerate(pixels) if FARM_BAR in row)
+    x = pixels[y].index(FARM_BAR)
+    (left_top, left), (right_top, right) = (run_through(pixels, at, y) for at in (x - 1, x + BAR_WIDTH))
+    assert (left_top, len(left)) == (right_top, len(right))
+    assert set(right[104:-1]) == {FARM}
+    assert all(blue < 160 for _, _, blue in right[1:-1])  # There's no seam above it.
+    assert not any(HATCH in row or STUB in row for row in pixels)
 
 
 def bypass(kind, volumes):

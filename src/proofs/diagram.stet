@@ -20,12 +20,12 @@ spec fn Diagram.ends_are_set(self, edges: [LinkEdges], at: Int, count: Int) -> B
   }
 }
 
-// Says whether a scene has gained these stubs, each hatched, and lost no ribbon or dash.
-spec fn adds_stubs(before: Scene, after: Scene, stubs: [Heights]) -> Bool {
+// Says whether a scene has gained these stubs and this hatching, and lost no ribbon or dash.
+spec fn adds_stubs(before: Scene, after: Scene, stubs: [Heights], hatched: [Heights]) -> Bool {
   before.ribbons.is_prefix_of(after.ribbons)
     and before.dashes.is_prefix_of(after.dashes)
     and after.ribbons.map(heights) == before.ribbons.map(heights) + stubs
-    and after.hatches.map(heights) == before.hatches.map(heights) + stubs
+    and after.hatches.map(heights) == before.hatches.map(heights) + hatched
 }
 
 proof fn keeps_its_thickness(diagram: Diagram, ribbons: [Ribbon], link: Int) {
