@@ -43,3 +43,51 @@ test "every flow runs from its giver to its receiver, a column at a time" (sampl
     }
   }
 }
+
+// Returns the positions of the flows that are cut.
+fn cuts(built: Network) -> List<Size> {
+  built.nodes.filter_map(node => if node.role is :departure(flow) { some(flow) } else { none })
+}
+
+test "a pump is cut, and not the river that's listed after it" {
+  input = """
+    unit: ML
+    source: Springs
+    river: Upper
+    river: Lower
+    outlet: Sea
+    Lower -> Upper: 20
+    Springs -> Upper: 500
+    Upper -> Lower: 520
+    Lower -> Sea: 500
+    """
+  given = parser.parse(input)
+  built = build(given)
+  expect cuts(built).map(at => given.describe(given.flows[at])) == ["Lower -> Upper: 20 ML"]
+  expect built.nodes[..4].map(node => node.column) == [0, 1, 2, 3]
+}
+
+test "repeated lines are added up before a loop is cut, and of equal flows the later is cut" {
+  input = """
+    unit: ML
+    source: Hills
+    river: Lake
+    river: Weir
+    farm: Rice
+    river: Lower
+    river: Pump
+    outlet: Sea
+    Rice -> Lake: 70
+    Lower -> Pump: 3
+    Pump -> Weir: 3
+    Hills -> Lake: 1500
+    Lake -> Weir: 1570
+    Weir -> Rice: 60
+    Weir -> Rice: 60
+    Weir -> Lower: 1453
+    Lower -> Sea: 1450
+    """
+  given = parser.parse(input)
+  expect cuts(build(given)).map(at => given.describe(given.flows[at]))
+    == ["Rice -> Lake: 70 ML", "Pump -> Weir: 3 ML"]
+}
