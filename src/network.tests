@@ -91,3 +91,42 @@ test "repeated lines are added up before a loop is cut, and of equal flows the l
   expect cuts(build(given)).map(at => given.describe(given.flows[at]))
     == ["Rice -> Lake: 70 ML", "Pump -> Weir: 3 ML"]
 }
+
+// Says whether water can get from a flow's receiver back to its giver, by some other flows.
+fn closes_loop(flow: Flow, others: [Flow]) -> Bool {
+  var reached = Set.of([flow.to])
+  for _ in 0..samples.place_count {
+    for other in others {
+      if reached.has(other.from) { reached.add(other.to) }
+    }
+  }
+
+  reached.has(flow.from)
+}
+
+test "a flow is cut only if it's a smallest flow of some loop" (sample: Sample) {
+  given = sample.to_budget()
+  for at in cuts(build(given)) {
+    flow = given.flows[at]
+    expect closes_loop(flow, given.flows.filter(other => other.volume >= flow.volume))
+  }
+}
+
+// With only a few sizes of flow, many are equal.
+test "a flow is cut just if it closes a loop with uncut ones that are larger, or equal and earlier" (
+  sample: Sample,
+  largest: u8,
+) {
+  drawn = sample.to_budget()
+  flows = drawn.flows.map(flow => Flow { ..flow, volume: flow.volume % (Int(largest) + 1) })
+  cut = cuts(build(Budget { ..drawn, flows }))
+  for at, flow in flows {
+    var considered = List<Flow>()
+    for position, other in flows {
+      is_ahead = other.volume > flow.volume or (other.volume == flow.volume and position < at)
+      if is_ahead and not cut.has(position) { considered.push(other) }
+    }
+
+    expect cut.has(at) == closes_loop(flow, considered)
+  }
+}
