@@ -1,13 +1,7 @@
 # Notes
 
 ## Open questions
-- **How should water that flows back upstream be drawn?** The spec has no loops. Here, the flow that
-  closes a loop is cut in two, and each loose end is labeled with the place at the other. So if a pump
-  back upstream is listed before the river, it's the river that's cut and labeled "back to". The
-  alternative is to cut a loop's smallest flow, which would take that choice from the budget's author.
-- **How thin is too thin?** Here, less than one pixel. Thin flows that run together are dashed over
-  one another, so they look like one line, and near a bar like a solid one. Only the list tells them
-  apart. Spacing them out would show background between ribbons that run side by side.
+None.
 
 ## Rules that must always hold
 1. At every junction, the water drawn going in equals the water drawn coming out, counting plain and
@@ -19,9 +13,10 @@
 6. Every place has a label, and no label covers a ribbon or another label.
 7. A budget with a mistake in it is refused with the line's number, and no file is harmed.
 8. No file that holds anything but a PNG is ever overwritten.
+9. A flow is cut only if it's a smallest flow of some loop.
 
 ## Other rules
-- A budget's lines may come in any order, though that decides where a loop is cut.
+- A budget's lines may come in any order, though that decides which of a loop's equal flows is cut.
 - A comment is a whole line that starts with `#`.
 - Lines end with LF or CR LF. Any other line break between words, such as a bare CR, is a mistake.
 - Names match whatever their case and spacing, and can't contain `:` or `->`, or start with `#`.
@@ -31,6 +26,8 @@
 - A budget with no flows is refused.
 - A flow of 0 is dashed and listed, and a place with no flows is still labeled, so that a wetland that
   got nothing can be seen.
+- Thin flows that run together are dashed over one another, so they look like one line, and near a bar
+  like a solid one. Only the list tells them apart.
 - A stub that's under a pixel thick is dashed and listed, as in `use at Millbrook: 2 ML`. Thin stubs of
   all sorts follow the thin flows, in the order of their places.
 - Used and supplied water is captioned in gray, and isn't in the key. The report has it only if it's thin.

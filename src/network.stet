@@ -83,17 +83,21 @@ fn graph_of(node_count: Size, edges: [(Int, Int)]) -> Graph {
   Graph.from_edges(node_count, edges) else panic("a flow joins two of the budget's places")
 }
 
-// Says of each flow whether it closes a loop with the ordinary flows that are listed before it.
+// Says of each flow whether it closes a loop with the uncut flows that are considered before it.
+// They're considered from the largest to the smallest, and equal ones in the budget's order.
 fn find_returns(budget: Budget) -> List<Bool> {
   edges = budget.flows.map(flow => (Int(flow.from), Int(flow.to)))
   components = graph_of(budget.places.size, edges).strongly_connected_components()
   var onward = List.filled(budget.places.size, List<Int>())
-  edges.map(((from, to)) => {
-    if components.labels[from] != components.labels[to] { return false }
-    closes_loop = graph.first_reachable([to], at => at == from, at => onward[at]) is not none
-    if not closes_loop { onward[from].push(to) }
-    closes_loop
-  })
+  var is_return = List.filled(edges.size, false)
+  for flow in List.filled_by(edges.size, at => at).sorted_by(at => -budget.flows[at].volume) {
+    (from, to) = edges[flow]
+    if components.labels[from] != components.labels[to] { continue }
+    is_return[flow] = graph.first_reachable([to], at => at == from, at => onward[at]) is not none
+    if not is_return[flow] { onward[from].push(to) }
+  }
+
+  is_return
 }
 
 // Puts each node just after the last that feeds it, and each head just before the first that it

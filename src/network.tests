@@ -1,4 +1,6 @@
+import ./balance
 import ./parser
+import ./report
 import ./samples { Sample }
 
 // Each flow is two letters, which name the places that it joins.
@@ -65,6 +67,7 @@ test "a pump is cut, and not the river that's listed after it" {
   built = build(given)
   expect cuts(built).map(at => given.describe(given.flows[at])) == ["Lower -> Upper: 20 ML"]
   expect built.nodes[..4].map(node => node.column) == [0, 1, 2, 3]
+  expect report.text(given, balance.accounts(given), 2) == "Scale: 1 pixel = 2 ML\n"
 }
 
 test "repeated lines are added up before a loop is cut, and of equal flows the later is cut" {
@@ -90,6 +93,17 @@ test "repeated lines are added up before a loop is cut, and of equal flows the l
   given = parser.parse(input)
   expect cuts(build(given)).map(at => given.describe(given.flows[at]))
     == ["Rice -> Lake: 70 ML", "Pump -> Weir: 3 ML"]
+  expect report.text(given, balance.accounts(given), 4) == """
+    Scale: 1 pixel = 4 ML
+    Too thin for this scale, and drawn dashed:
+      Lower -> Pump: 3 ML
+      Pump -> Weir: 3 ML
+
+    """
+}
+
+test "a repeated flow ranks among its equals by its first line" {
+  expect cuts(network_of("ab", "ab ba ba ab")) == [1]
 }
 
 // Says whether water can get from a flow's receiver back to its giver, by some other flows.

@@ -194,6 +194,15 @@ def test_a_river_is_refused_once_it_is_too_wide_to_open():
     assert 950_000 < len(rows[0]) // 3 <= 1_000_000
 
 
+def test_a_pump_around_a_river_that_is_nearly_too_wide():
+    # The river grows as it goes, so each search for a loop runs all the way down it.
+    lines = ["river: R0", "R4300 -> R0: 5"]
+    for at in range(4300):
+        lines += [f"river: R{at + 1}", f"R{at} -> R{at + 1}: {10_000 + at}"]
+    report, rows = draw(lines, "--scale", "1000")
+    assert "  R4300 -> R0: 5\n" in report and len(rows[0]) // 3 > 950_000
+
+
 def test_a_canal_with_a_thousand_farms():
     lines = ["source: Canal"]
     for at in range(1000):
