@@ -1,12 +1,14 @@
 # Notes
 
 ## Open questions
-None.
+- May a place hold more than fits in 63 bits? What's held doesn't count toward the budget's total, but
+  volumes follow the old rules, and none could be that large. For now, it's a mistake on that line.
 
 ## Rules that must always hold
-1. At every junction, the water drawn going in equals the water drawn coming out, counting plain and
-   hatched stubs.
+1. At every junction, the water drawn going in equals the water drawn coming out, counting all its
+   stubs, plain and hatched.
 2. Water that my budget doesn't account for is shown as a hatched stub, and no other water is.
+   So storage is never hatched.
 3. Every ribbon is drawn to the same scale, along its whole length.
 4. No flow vanishes: one that's too thin for the scale is dashed and listed.
 5. Background never shows between ribbons that run side by side.
@@ -14,6 +16,8 @@ None.
 7. A budget with a mistake in it is refused with the line's number, and no file is harmed.
 8. No file that holds anything but a PNG is ever overwritten.
 9. A flow is cut only if it's a smallest flow of some loop.
+10. In the shares, water in equals water out exactly. Each side's percents add up to 100.0, unless the
+    total is 0.
 
 ## Other rules
 - A budget's lines may come in any order, though that decides which of a loop's equal flows is cut.
@@ -21,22 +25,33 @@ None.
 - Lines end with LF or CR LF. Any other line break between words, such as a bare CR, is a mistake.
 - Names match whatever their case and spacing, and can't contain `:` or `->`, or start with `#`.
 - A volume is digits alone, since "1,500" means different things in different countries. All the
-  volumes together have to fit in 63 bits.
+  flows and changes in storage together have to fit in 63 bits. What a place holds isn't added in.
+- A storage line's `storage` and `to` may be in any case. A place's second storage line is a mistake,
+  and so is one at an evaporation or an outlet, even if it gives no change.
 - Lines with the same giver and receiver are added into one ribbon. A place can't flow to itself.
-- A budget with no flows is refused.
+- A budget with no flows is refused, even if it has storage.
 - A flow of 0 is dashed and listed, and a place with no flows is still labeled, so that a wetland that
   got nothing can be seen.
-- Thin flows that run together are dashed over one another, so they look like one line, and near a bar
-  like a solid one. Only the list tells them apart.
+- Thin flows and stubs that lie together are dashed over one another, so they look like one line, and
+  near a bar like a solid one. Only the list and the captions tell them apart.
 - A stub that's under a pixel thick is dashed and listed, as in `use at Millbrook: 2 ML`. Thin stubs of
-  all sorts follow the thin flows, in the order of their places.
-- Used and supplied water is captioned in gray, and isn't in the key. The report has it only if it's thin.
-- A place's label gives the larger of its inflow and its outflow. Its bar is at least 4 pixels tall.
+  all sorts follow the thin flows, in the order of their places. A place's storage is listed before its
+  other stub, as in `from storage at Hume Dam: 3 GL`.
+- On its side of a bar, storage lies just below the flows, and any other stub lies below that. Their
+  captions are under the bar, with storage's first. A place with any stub has its name above it.
+- Storage is gray, and is in the key only if some place has a storage stub.
+- A used or supplied stub has its place's hue, in a shade between that of its ribbons and its bar's.
+- Stored, used and supplied water is captioned in gray. Used and supplied water isn't in the key. The
+  report lists such a stub only if it's thin.
+- A place's label gives the larger of what it receives and what it passes on, counting storage. The
+  default scale goes by that too. Its bar is at least 4 pixels tall.
 - Thickness is measured vertically, so a steep ribbon looks narrower than a level one. It never
   narrows beyond a hairline, of 0.6 of a pixel across the slope.
 - A ribbon has the color of the town, farm, wetland or evaporation that it goes to, or else of the
   place that it comes from. Where ribbons cross, their colors are mixed and darkened.
 - `--scale` has at most two decimal places.
+- In the picture, the shares come last, below the key. Each has the color of its kind's ribbons or of
+  storage, or is hatched if it's unaccounted. Outlets have the river's color.
 - A picture that would be over a million pixels wide or tall is refused, since common PNG readers
   couldn't open it.
 - The font has ASCII and the common Latin accents. Any other character is drawn as a box, with a warning.
