@@ -204,7 +204,7 @@ fn Diagram.add_node(self, edit scene: Scene, node: Size, bar: Strip) {
   extra = max(shortest_bar - station.thickness(), 0).ceil_div(2)
   scene.bars.push(Ribbon.level(bar.left, bar.right, top - extra, bottom + extra, paint.dark))
   account = station.account
-  look: StubLook = if account.has_unaccounted() { :hatched } else { :plain(paint) }
+  look: StubLook = if account.has_unaccounted() { :hatched } else { :plain(paint.shaded()) }
   @add_stub(
     edit scene,
     bar.left - stub_length,

@@ -206,7 +206,7 @@ fn Side.captions(self, plain: Str, unaccounted: Str) -> List<Text> {
   @stub.map(volume => "{words} {volume.with_commas()}")
 }
 
-test "only unaccounted water is red, and a plain stub has its place's colors" (
+test "only unaccounted water is red, and a plain stub has a shade of its place's color" (
   sample: Sample,
   per_pixel: PerPixel,
 ) {
@@ -218,7 +218,7 @@ test "only unaccounted water is red, and a plain stub has its place's colors" (
     for side in [left, right] {
       volume = side.stub.first() else continue
       own = palette.of_kind(place.kind)
-      fills.push(if side.is_plain { own.fill } else { palette.stub_color })
+      fills.push(if side.is_plain { own.shaded().fill } else { palette.stub_color })
       if volume < per_pixel {
         dashes.push(if side.is_plain { own.dark } else { hatch_color })
       }

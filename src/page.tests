@@ -131,8 +131,16 @@ fn left_end(drawn: Scene, shape: Ribbon) -> List<Color> {
   List.filled_by(8, x => rows.get(shape.left + x, middles[x]))
 }
 
-// Every color of water is lighter than this.
+// Every flow is lighter than this. A plain stub may not be, so a dash also has to change the pixel.
 fn is_dark(pixel: Color) -> Bool { Int(pixel.red) + pixel.green + pixel.blue < 420 }
+
+fn expect_dashes_to_show(drawn: Scene) {
+  undashed = Scene { ..drawn, dashes: [] }
+  for course in drawn.dashes {
+    (pixels, under) = (left_end(drawn, course), left_end(undashed, course))
+    expect List.filled_by(8, x => is_dark(pixels[x]) and pixels[x] != under[x]).has(true)
+  }
+}
 
 test "each bar, stub and dashed line shows, over any water that's under it" (
   sample: Sample,
@@ -149,7 +157,7 @@ test "each bar, stub and dashed line shows, over any water that's under it" (
     expect left_end(drawn, stub).has(hatch_color) and left_end(drawn, stub).has(palette.stub_color)
   }
 
-  for course in drawn.dashes { expect left_end(drawn, course).any(is_dark) }
+  expect_dashes_to_show(drawn)
 }
 
 test "a dash shows where it curves out of the row that it starts in" {
@@ -159,8 +167,7 @@ test "a dash shows where it curves out of the row that it starts in" {
     rest: [samples.SampleFlow { from: 4, stride: 4, volume: 0 }],
   }.to_budget()
 
-  drawn = compose(given, balance.accounts(given), 1)
-  for course in drawn.dashes { expect left_end(drawn, course).any(is_dark) }
+  expect_dashes_to_show(compose(given, balance.accounts(given), 1))
 }
 
 test "the key shows each kind's color beside its name" {
@@ -180,7 +187,7 @@ test "a page with only plain stubs has no hatching, and nothing unaccounted in i
   expect not drawn.captions.any(caption => caption.line.text.contains("unaccounted"))
   stubs = drawn.ribbons.filter(piece => piece.right - piece.left == 48)
   expect stubs.map(stub => left_end(drawn, stub))
-    == [Kind.source, Kind.town].map(kind => List.filled(8, palette.of_kind(kind).fill))
+    == [Kind.source, Kind.town].map(kind => List.filled(8, palette.of_kind(kind).shaded().fill))
 }
 
 test "the ribbon to the last of a canal's 120 farms has no break in it" {

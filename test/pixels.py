@@ -9,7 +9,7 @@ import zlib
 WHITE = bytes.fromhex("ffffff")
 RIVER = bytes.fromhex("6aaee0")
 RIVER_BAR = bytes.fromhex("1b4f86")
-FARM = bytes.fromhex("ecc966")
+FARM_STUB = bytes.fromhex("b79433")
 FARM_BAR = bytes.fromhex("8f6c0c")
 HATCH = bytes.fromhex("b02a30")
 STUB = bytes.fromhex("fbdcd8")
@@ -91,7 +91,7 @@ def test_a_plain_stub_makes_up_what_a_farm_uses():
     x = pixels[y].index(FARM_BAR)
     (left_top, left), (right_top, right) = (run_through(pixels, at, y) for at in (x - 1, x + BAR_WIDTH))
     assert (left_top, len(left)) == (right_top, len(right))
-    assert set(right[104:-1]) == {FARM}
+    assert set(right[104:-1]) == {FARM_STUB} and FARM_STUB not in right[:102]
     assert all(blue < 160 for _, _, blue in right[1:-1])  # There's no seam above it.
     assert not any(HATCH in row or STUB in row for row in pixels)
 
