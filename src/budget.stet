@@ -4,17 +4,18 @@ pub type Volume = Int where it >= 0
 
 // What a place is. Water may rise only at some kinds of place, and may end only at others. One that
 // may use water can keep a part of what it gets, and pass on the rest.
-pub table Kind | may_supply: Bool | may_keep: Bool | may_use: Bool {
-  source       | true             | false          | false
-  river        | false            | false          | false
-  town         | false            | true           | true
-  farm         | false            | true           | true
-  wetland      | false            | true           | true
-  evaporation  | false            | true           | false
-  outlet       | false            | true           | false
+pub table Kind | may_supply: Bool | may_keep: Bool | may_use: Bool | may_store: Bool {
+  source       | true             | false          | false         | true
+  river        | false            | false          | false         | true
+  town         | false            | true           | true          | true
+  farm         | false            | true           | true          | true
+  wetland      | false            | true           | true          | true
+  evaporation  | false            | true           | false         | false
+  outlet       | false            | true           | false         | false
 }
 
-pub data Place { name: Text, kind: Kind }
+// `fall` and `rise` are how much less, or how much more, it held at the end than at the start.
+pub data Place { name: Text, kind: Kind, fall: Volume = 0, rise: Volume = 0 }
 
 // `from` and `to` are positions in the budget's places.
 pub data Flow { from: Size, to: Size, volume: Volume }
@@ -31,6 +32,11 @@ pub spec fn Budget.is_well_formed(self) -> Bool {
   every flow in @flows {
     flow.from < @places.size and flow.to < @places.size and flow.from != flow.to
   }
+}
+
+// All the flows and all the changes in storage.
+pub spec fn Budget.total(self) -> Int {
+  @flows.sum(flow => flow.volume) + @places.sum(place => place.fall + place.rise)
 }
 
 pub spec fn volume_of(flows: [Flow], flow: Int) -> Int {

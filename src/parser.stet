@@ -5,6 +5,7 @@
 //   unit: GL
 //   town: Millbrook
 //   Upper Wirra -> Millbrook: 120
+//   storage: Upper Wirra: 1650 to 1220
 import unicode
 import ./budget { Budget, Flow, Kind, Place, Volume }
 
@@ -20,6 +21,10 @@ pub type Problem =
   | flows_to_itself
   | bad_volume
   | too_much_water
+  | bad_storage
+  | repeated_storage(Text)
+  | cannot_store(Kind)
+  | holds_too_much
 
 pub type Mistake = on_line(Int, Problem) | no_flows
 
@@ -31,7 +36,7 @@ fn Problem.message(self) -> Text {
     :unknown_line => "expected \"KIND: NAME\" or \"FROM -> TO: VOLUME\""
     :unknown_word(word) => {
       kinds = Kind.all.map(kind => kind.name).join(", ")
-      "\"{word}\" isn't title, unit or a kind of place ({kinds})"
+      "\"{word}\" isn't title, unit, storage or a kind of place ({kinds})"
     }
     :repeated(name) => "\"{name}\" is given twice"
     :bad_name => "a place needs a name, with no \":\" or \"->\" in it and no \"#\" at its start"
@@ -39,6 +44,10 @@ fn Problem.message(self) -> Text {
     :flows_to_itself => "a place can't flow to itself"
     :bad_volume => "a volume is a whole number, written in digits alone"
     :too_much_water => "the volumes add up to more than {Int.max_value().with_commas()}"
+    :bad_storage => "expected \"storage: NAME: START to END\""
+    :repeated_storage(name) => "the storage at \"{name}\" is given twice"
+    :cannot_store(kind) => "an {kind.name} can't have storage"
+    :holds_too_much => "a place can't hold more than {Int.max_value().with_commas()}"
   }
 }
 
@@ -51,28 +60,34 @@ pub fn Mistake.message(self) -> Text {
 
 pub fn parse(input: [u8]) -> Budget {
   claim if succeeds { result.is_well_formed() and not result.flows.is_empty() }
-  claim if succeeds { result.flows.sum(flow => flow.volume) <= Int.max_value() }
+  claim if succeeds { result.total() <= Int.max_value() }
 
-  var reader = Reader {}, flow_lines = List<(Int, Text)>()
+  var reader = Reader {}, water_lines = List<(Int, Text)>()
   text = input.strip_prefix("\u{feff}") else input
   for index, bytes in text.split('\n').list() {
     {
       line = tidy(bytes)
       if line.is_empty() or line.starts_with("#") { continue }
-      if is_flow(line) { flow_lines.push((index + 1, line)) } else { reader.declare(line) }
+      if is_flow(line) or is_storage(line) {
+        water_lines.push((index + 1, line))
+      } else {
+        reader.declare(line)
+      }
     } catch problem {
       fail Mistake.on_line(index + 1, problem)
     }
   }
 
-  // Flows are read last, since they may name a place that's declared below them.
-  for done, (number, line) in flow_lines {
-    invariant done == 0 or not reader.budget.flows.is_empty()
-
-    reader.add_flow(line) catch problem { fail Mistake.on_line(number, problem) }
+  // Flows and storage are read last, since they may name a place that's declared below them.
+  for (number, line) in water_lines {
+    {
+      if is_flow(line) { reader.add_flow(line) } else { reader.add_storage(line) }
+    } catch problem {
+      fail Mistake.on_line(number, problem)
+    }
   }
 
-  if flow_lines.is_empty() { fail Mistake.no_flows }
+  if reader.budget.flows.is_empty() { fail Mistake.no_flows }
   reader.budget
 }
 
@@ -92,13 +107,16 @@ fn is_line_break(char: Char) -> Bool {
 
 fn is_flow(line: Str) -> Bool { line.cut(':').0.contains("->") }
 
+fn is_storage(line: Str) -> Bool { line.cut(':').0.trim().equals_no_case_ascii("storage") }
+
 type Reader {
   budget: Budget = Budget {},
   place_by_name: Map<Text, Size> = Map(),
   flow_by_ends: Map<(Size, Size), Size> = Map(),
+  places_with_storage: Set<Size> = Set(),
   total: Volume = 0,
 }
-  claim @budget.is_well_formed() and @total == @budget.flows.sum(flow => flow.volume)
+  claim @budget.is_well_formed() and @total == @budget.total()
   claim every _, place in @place_by_name { place < @budget.places.size }
 
 fn Reader.declare(edit self, line: Str) {
@@ -137,8 +155,6 @@ fn Reader.find_place(self, name: Str) -> Size {
 }
 
 fn Reader.add_flow(edit self, line: Str) {
-  claim if succeeds { not @budget.flows.is_empty() }
-
   (ends, some(digits)) = line.cut(':') else fail Problem.unknown_line
   (giver, some(receiver)) = ends.cut_text("->") else fail Problem.unknown_line
   from = @find_place(giver.trim())
@@ -146,7 +162,7 @@ fn Reader.add_flow(edit self, line: Str) {
   if from == to { fail Problem.flows_to_itself }
 
   // Once the grand total fits, so does every sum of flows that the picture needs.
-  volume = parse_volume(digits.trim())
+  volume = parse_volume(digits.trim(), :too_much_water)
   @total = @total.checked_add(volume) else fail Problem.too_much_water
 
   at = @flow_by_ends.get_or_insert((from, to), @budget.flows.size)
@@ -154,7 +170,22 @@ fn Reader.add_flow(edit self, line: Str) {
   @budget.flows[at].volume += volume
 }
 
-fn parse_volume(digits: Str) -> Volume {
+fn Reader.add_storage(edit self, line: Str) {
+  [_, name, levels] = line.split(':').list() else fail Problem.bad_storage
+  [first, word, last] = levels.words().list() else fail Problem.bad_storage
+  if not word.equals_no_case_ascii("to") { fail Problem.bad_storage }
+  at = @find_place(name.trim())
+  kind = @budget.places[at].kind
+  if not kind.may_store { fail Problem.cannot_store(kind) }
+  if @places_with_storage.has(at) { fail Problem.repeated_storage(name.trim()) }
+
+  change = parse_volume(last, :holds_too_much) - parse_volume(first, :holds_too_much)
+  @total = @total.checked_add(change.abs()) else fail Problem.too_much_water
+  @places_with_storage.add(at)
+  if change < 0 { @budget.places[at].fall += -change } else { @budget.places[at].rise += change }
+}
+
+fn parse_volume(digits: Str, take if_too_large: Problem) -> Volume {
   if digits.is_empty() or not digits.bytes.all(byte => byte.is_digit()) { fail Problem.bad_volume }
-  digits.to_int() else fail Problem.too_much_water
+  digits.to_int() else fail if_too_large
 }

@@ -19,6 +19,44 @@ test "flows with the same ends and direction are added up" {
     == [Flow { from: 0, to: 1, volume: 12 }, Flow { from: 1, to: 0, volume: 0 }]
 }
 
+test "storage is read as a fall or a rise, wherever its line is" {
+  text = "Storage : road TO ruin:9 TO  2\nriver: Road to Ruin\ntown: storage\nsource: C\n"
+    + "storage -> C: 1\nstorage: storage: 0 to 30\nstorage: C: 5 to 5"
+  expect parse(text).places == [
+    Place { name: "Road to Ruin", kind: :river, fall: 7 },
+    Place { name: "storage", kind: :town, rise: 30 },
+    Place { name: "C", kind: :source },
+  ]
+}
+
+test "a change in storage counts toward the total, and what's held doesn't" {
+  most = Int.max_value()
+  levels = each("{most} to {most - 2}", "{most - 2} to {most}")
+  storage = "storage: A: {levels}\n"
+  expect mistake_in("{two_places}{storage}A -> B: {most - 2}") is none
+  expect mistake_in("{two_places}{storage}A -> B: {most - 1}") == :on_line(4, :too_much_water)
+  expect mistake_in("{two_places}A -> B: {most - 1}\n{storage}") == :on_line(4, :too_much_water)
+
+  // A fall doesn't make room for a rise.
+  expect mistake_in("{two_places}storage: A: {most} to 0\nstorage: B: 0 to 1\nA -> B: 0")
+    == :on_line(4, :too_much_water)
+}
+
+test "a place has one storage line at most, and an evaporation or an outlet has none" {
+  levels = each("10 to 20", "10 to 10")
+  twice = "source: Hills\nriver: Dam\nstorage: Dam: {levels}\nHills -> Dam: 10\n"
+    + "storage: DAM: 20 to 30\n"
+  expect mistake_in(twice) == :on_line(5, :repeated_storage("DAM"))
+
+  kind = each(Kind.all)
+  found = mistake_in("source: Hills\nstorage: Sea: {levels}\n{kind.name}: Sea\nHills -> Sea: 10\n")
+  if kind is :evaporation | :outlet {
+    expect found == :on_line(2, :cannot_store(kind))
+  } else {
+    expect found is none
+  }
+}
+
 test "each mistake is refused with its line" {
   cases: List<(Text, Problem)> = [
     ("A B 5", :unknown_line),
@@ -39,6 +77,19 @@ test "each mistake is refused with its line" {
     ("A -> B: 1.5", :bad_volume),
     ("A -> B: 1,500", :bad_volume),
     ("A -> B: 9223372036854775808", :too_much_water),
+    ("storage", :bad_storage),
+    ("storage: A", :bad_storage),
+    ("storage: A 1 to 2", :bad_storage),
+    ("storage: A: 1", :bad_storage),
+    ("storage: A: 1 to", :bad_storage),
+    ("storage: A: 1to2", :bad_storage),
+    ("storage: A: 1 -> 2", :bad_storage),
+    ("storage: A: 1 to 2 to 3", :bad_storage),
+    ("storage: A: 1 to 2: 3", :bad_storage),
+    ("storage: C: 1 to 2", :unknown_place("C")),
+    ("storage: A: -1 to 2", :bad_volume),
+    ("storage: A: 1 to 1,500", :bad_volume),
+    ("storage: A: 9223372036854775808 to 9223372036854775807", :holds_too_much),
   ]
   for (line, problem) in cases { expect mistake_in(two_places + line) == :on_line(3, problem) }
 
@@ -46,7 +97,7 @@ test "each mistake is refused with its line" {
   expect mistake_in("unit: GL\nunit: ML") == :on_line(2, :repeated("unit"))
   expect mistake_in(two_places + "A -> B: 9223372036854775807\nB -> A: 1")
     == :on_line(4, :too_much_water)
-  expect mistake_in(each("", two_places)) == :no_flows
+  expect mistake_in(each("", two_places, two_places + "storage: A: 1 to 2")) == :no_flows
 }
 
 fn mistake_in(input: [u8]) -> Mistake? {
@@ -55,7 +106,7 @@ fn mistake_in(input: [u8]) -> Mistake? {
 }
 
 test "a damaged budget is refused, or has flows between its own places" (at: u8, byte: u8?) {
-  var input = copy "title: T\n# c\n{two_places}A -> B: 5\nB -> A: 2\n".bytes
+  var input = copy "title: T\n# c\n{two_places}A -> B: 5\nB -> A: 2\nstorage: B: 3 to 1\n".bytes
   index = Int(at) % input.size
   if byte is some(changed) { input[index] = changed } else { input.truncate(index) }
   parsed = parse(input) catch _ { return }
@@ -102,7 +153,7 @@ test "a mistake is refused with its own line's number, wherever it is" (
 ) {
   var lines = shuffled_lines(sample, seed)
   at = Int(position) % (lines.size + 1)
-  lines.insert(at, each("lake: X", "P0 -> X: 1", "P0 -> P3: x"))
+  lines.insert(at, each("lake: X", "P0 -> X: 1", "P0 -> P3: x", "storage: X: 1 to 2"))
   expect mistake_in(lines.join(each("\n", "\r\n"))) is some(:on_line(number, _))
     and number == at + 1
 }
