@@ -1,69 +1,108 @@
 // Finds the water that each place uses or supplies, and that a budget doesn't account for.
-import ./budget { Budget, Flow, Kind, Volume }
+import ./budget { Budget, Flow, Kind, Place, Volume }
 
-// All the water at one place. `gain` and `loss` are the unaccounted volumes that enter and leave,
-// and `supplied` and `used` are the ordinary ones. At most one of those four is above 0: its stub.
+// All the water at one place. `inflow` and `outflow` are its flows, and `fall` and `rise` are the
+// change in its storage. `gain` and `loss` are the unaccounted volumes that enter and leave, and
+// `supplied` and `used` are the ordinary ones. At most one of those four is above 0.
 pub data Account {
   inflow: Volume,
   outflow: Volume,
+  fall: Volume = 0,
+  rise: Volume = 0,
   gain: Volume = 0,
   loss: Volume = 0,
   supplied: Volume = 0,
   used: Volume = 0,
 }
 
-pub fn Account.throughput(self) -> Volume { max(@inflow, @outflow) }
+pub fn Account.receives(self) -> Volume { @inflow + @fall }
 
-pub fn Account.entering_stub(self) -> Volume { @gain + @supplied }
+pub fn Account.passes_on(self) -> Volume { @outflow + @rise }
 
-pub fn Account.leaving_stub(self) -> Volume { @loss + @used }
+pub fn Account.throughput(self) -> Volume { max(@receives(), @passes_on()) }
+
+// What it takes to make the two sides balance, on one side or the other.
+pub fn Account.shortfall(self) -> Volume { @gain + @supplied }
+
+pub fn Account.surplus(self) -> Volume { @loss + @used }
 
 pub fn Account.has_unaccounted(self) -> Bool { @gain > 0 or @loss > 0 }
 
-// A place has to balance, unless it's a source that only gives or a user that only takes.
-pub fn is_junction(kind: Kind, inflow: Volume, outflow: Volume) -> Bool {
-  not (kind.may_supply and inflow == 0) and not (kind.may_keep and outflow == 0)
+// What a stub stands for. `verb` begins its caption, and `noun` its line in a list.
+pub table Way  | verb: Str      | noun: Str      | is_unaccounted: Bool {
+  from_storage | "from storage" | "from storage" | false
+  to_storage   | "to storage"   | "to storage"   | false
+  gain         | "gain"         | "gain"         | true
+  loss         | "loss"         | "loss"         | true
+  supplied     | "supplied"     | "supply"       | false
+  used         | "used"         | "use"          | false
 }
 
-fn settle(kind: Kind, inflow: Volume, outflow: Volume) -> Account {
+pub data Stub { way: Way, volume: Volume }
+
+// Returns a place's stubs, with storage first.
+pub fn Account.stubs(self) -> List<Stub> {
+  [
+    Stub { way: :from_storage, volume: @fall },
+    Stub { way: :to_storage, volume: @rise },
+    Stub { way: :gain, volume: @gain },
+    Stub { way: :loss, volume: @loss },
+    Stub { way: :supplied, volume: @supplied },
+    Stub { way: :used, volume: @used },
+  ].filter(stub => stub.volume > 0)
+}
+
+// A place has to balance, unless it's a source that only gives or a user that only takes.
+pub fn is_junction(kind: Kind, receives: Volume, passes_on: Volume) -> Bool {
+  not (kind.may_supply and receives == 0) and not (kind.may_keep and passes_on == 0)
+}
+
+fn settle(place: Place, inflow: Volume, outflow: Volume) -> Account {
+  spec entering = inflow + place.fall
+  spec leaving = outflow + place.rise
   claim result.inflow == inflow and result.outflow == outflow
-  claim if is_junction(kind, inflow, outflow) {
-    inflow + result.gain + result.supplied == outflow + result.loss + result.used
+  claim result.fall == place.fall and result.rise == place.rise
+  claim if is_junction(place.kind, result.receives(), result.passes_on()) {
+    entering + result.gain + result.supplied == leaving + result.loss + result.used
   } else {
-    result.has_no_stub()
+    result.has_no_difference()
   }
 
   // Water never comes or goes unremarked in a river, or in any place that it passes through.
-  claim if kind == :river or (inflow > 0 and outflow > 0) {
-    inflow + result.gain + result.supplied == outflow + result.loss + result.used
+  claim if place.kind == :river or (entering > 0 and leaving > 0) {
+    entering + result.gain + result.supplied == leaving + result.loss + result.used
   }
 
-  // No more water is called unaccounted than the books are out by.
-  claim result.gain + result.loss <= (inflow - outflow).abs()
+  // No more water is called unaccounted than the books are out by, once storage is counted.
+  claim result.gain + result.loss <= (entering - leaving).abs()
 
   // Water that's ordinarily used or supplied never raises an alarm, however much else passes.
-  claim if kind is :town | :farm | :wetland { result.loss == 0 }
-  claim if kind == :source { result.gain == 0 }
+  claim if place.kind is :town | :farm | :wetland { result.loss == 0 }
+  claim if place.kind == :source { result.gain == 0 }
 
   // This doesn't rely on `is_junction` or the table of kinds, so it would catch a slip in either.
-  claim result.has_right_stubs(kind)
+  claim result.has_right_stubs(place.kind)
 
-  surplus = if is_junction(kind, inflow, outflow) { inflow - outflow } else { 0 }
-  if surplus > 0 and kind.may_use { return Account { inflow, outflow, used: surplus } }
-  if surplus < 0 and kind.may_supply { return Account { inflow, outflow, supplied: -surplus } }
-  Account { inflow, outflow, gain: max(-surplus, 0), loss: max(surplus, 0) }
+  Place { kind, fall, rise, .. } = place
+  known = Account { inflow, outflow, fall, rise }
+  if not is_junction(kind, known.receives(), known.passes_on()) { return known }
+  surplus = known.receives() - known.passes_on()
+  if surplus > 0 and kind.may_use { return Account { ..known, used: surplus } }
+  if surplus < 0 and kind.may_supply { return Account { ..known, supplied: -surplus } }
+  Account { ..known, gain: max(-surplus, 0), loss: max(surplus, 0) }
 }
 
 // Says whether the right stub makes up any difference, except where water rightly rises or ends.
 pub spec fn Account.has_right_stubs(self, kind: Kind) -> Bool {
+  (entering, leaving) = (@inflow + @fall, @outflow + @rise)
   is_excused = match kind {
-    :source => @inflow == 0
+    :source => entering == 0
     :river => false
-    :town | :farm | :wetland | :evaporation | :outlet => @outflow == 0
+    :town | :farm | :wetland | :evaporation | :outlet => leaving == 0
   }
 
-  if is_excused { return @has_no_stub() }
-  (added, kept) = (max(@outflow - @inflow, 0), max(@inflow - @outflow, 0))
+  if is_excused { return @has_no_difference() }
+  (added, kept) = (max(leaving - entering, 0), max(entering - leaving, 0))
   (@gain, @supplied, @loss, @used) == match kind {
     :source => (0, added, kept, 0)
     :town | :farm | :wetland => (added, 0, 0, kept)
@@ -71,14 +110,18 @@ pub spec fn Account.has_right_stubs(self, kind: Kind) -> Bool {
   }
 }
 
-pub spec fn Account.has_no_stub(self) -> Bool {
+spec fn Account.has_no_difference(self) -> Bool {
   @gain == 0 and @loss == 0 and @supplied == 0 and @used == 0
 }
+
+pub spec fn Account.has_no_stub(self) -> Bool { @fall == 0 and @rise == 0 and @has_no_difference() }
 
 pub spec fn Account.is_of(self, budget: Budget, place: Int) -> Bool {
   budget.places.get(place) is some(found)
     and @inflow == received(budget.flows, place)
     and @outflow == given(budget.flows, place)
+    and @fall == found.fall
+    and @rise == found.rise
     and @has_right_stubs(found.kind)
 }
 
@@ -92,7 +135,7 @@ pub fn accounts(budget: Budget) -> List<Account> {
   claim every place, account in result {
     account.inflow == received(budget.flows, place)
       and account.outflow == given(budget.flows, place)
-      and account == settle(budget.places[place].kind, account.inflow, account.outflow)
+      and account == settle(budget.places[place], account.inflow, account.outflow)
   }
 
   var inflows = List<Volume>.filled(budget.places.size, 0)
@@ -107,10 +150,7 @@ pub fn accounts(budget: Budget) -> List<Account> {
     outflows[flow.from] += flow.volume
   }
 
-  List.filled_by(
-    budget.places.size,
-    at => settle(budget.places[at].kind, inflows[at], outflows[at]),
-  )
+  List.filled_by(budget.places.size, at => settle(budget.places[at], inflows[at], outflows[at]))
 }
 
 pub spec fn received(flows: [Flow], place: Int) -> Int {

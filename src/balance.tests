@@ -16,8 +16,8 @@ test "water can't rise at a town, or end at a source" {
   expect stubs("town: A\nsource: B\nA -> B: 5") == [(5, 0), (0, 5)]
 }
 
-fn account_of(kind: Str, inflow: Int, outflow: Int) -> Account {
-  text = "source: A\n{kind}: B\noutlet: C\nA -> B: {inflow}\nB -> C: {outflow}"
+fn account_of(kind: Str, inflow: Int, outflow: Int, storage: Str = "") -> Account {
+  text = "source: A\n{kind}: B\noutlet: C\nA -> B: {inflow}\nB -> C: {outflow}\n{storage}"
   accounts(parser.parse(text))[1]
 }
 
@@ -38,4 +38,26 @@ test "any other place that passes water on has to account for all of it" {
   kind = each("river", "evaporation", "outlet")
   expect account_of(kind, 100, 60) == Account { inflow: 100, outflow: 60, loss: 40 }
   expect account_of(kind, 50, 70) == Account { inflow: 50, outflow: 70, gain: 20 }
+}
+
+fn stubs_with(kind: Str, inflow: Int, outflow: Int, levels: Str) -> Text {
+  account = account_of(kind, inflow, outflow, "storage: B: {levels}")
+  account.stubs().map(stub => "{stub.way.verb} {stub.volume}").join(", ")
+}
+
+test "a fall in storage is water received, and a rise is water passed on" {
+  expect stubs_with("river", 700, 1000, "9000 to 8700") == "from storage 300"
+  expect stubs_with("river", 900, 1370, "1650 to 1220") == "from storage 430, gain 40"
+  expect stubs_with("river", 350, 300, "80 to 20") == "from storage 60, loss 110"
+  expect stubs_with("river", 380, 350, "100 to 200") == "to storage 100, gain 70"
+  expect stubs_with("river", 10, 10, "40 to 40") == ""
+  expect stubs_with("wetland", 300, 0, "0 to 100") == "to storage 100, used 200"
+  expect stubs_with("farm", 0, 0, "0 to 15") == "to storage 15, gain 15"
+  expect stubs_with("source", 0, 150, "5000 to 4910") == "from storage 90, supplied 60"
+  expect stubs_with("source", 0, 150, "200 to 0") == "from storage 200, loss 50"
+}
+
+test "storage alone doesn't make a junction of a place that only takes or only gives" {
+  expect stubs_with("wetland", 10, 0, "25 to 0") == "from storage 25"
+  expect stubs_with("source", 0, 10, "0 to 25") == "to storage 25"
 }

@@ -205,39 +205,50 @@ fn Diagram.add_node(self, edit scene: Scene, node: Size, bar: Strip) {
   scene.bars.push(Ribbon.level(bar.left, bar.right, top - extra, bottom + extra, paint.dark))
   account = station.account
   look: StubLook = if account.has_unaccounted() { :hatched } else { :plain(paint.shaded()) }
-  @add_stub(
+  @add_side(
     edit scene,
     bar.left - stub_length,
     top,
     station.entering,
-    account.entering_stub(),
+    account.fall,
+    account.shortfall(),
     look,
   )
-  @add_stub(edit scene, bar.right, top, station.leaving, account.leaving_stub(), look)
+  @add_side(edit scene, bar.right, top, station.leaving, account.rise, account.surplus(), look)
   add_labels(edit scene, station, bar, top)
 }
 
 type StubLook = hatched | plain(Paint)
 
-fn Diagram.add_stub(
+// Adds the stubs at the end of one side's stack: its storage, and then the other, which has `look`.
+fn Diagram.add_side(
   self,
   edit scene: Scene,
   left: Int,
   top: Int,
   edges: [Int],
+  stored: Volume,
   volume: Volume,
   look: StubLook,
 ) {
-  spec added = if volume == 0 {
-    []
-  } else {
-    [level_heights(top + edges[edges.size - 2], top + edges[edges.size - 1])]
-  }
+  [.., upper, middle, lower] = edges else panic("a stack has room for two stubs")
+  @add_stub(edit scene, left, top + upper, top + middle, stored, :plain(palette.storage))
+  @add_stub(edit scene, left, top + middle, top + lower, volume, look)
+}
 
+fn Diagram.add_stub(
+  self,
+  edit scene: Scene,
+  left: Int,
+  upper: Int,
+  lower: Int,
+  volume: Volume,
+  look: StubLook,
+) {
+  spec added = if volume == 0 { [] } else { [level_heights(upper, lower)] }
   claim adds_stubs(old scene, scene, added, if look is :hatched { added } else { [] })
 
   if volume == 0 { return }
-  (upper, lower) = (top + edges[edges.size - 2], top + edges[edges.size - 1])
   paint = match look {
     :hatched => Paint { fill: palette.stub_color, dark: hatch_color }
     :plain(own) => own
@@ -309,26 +320,29 @@ spec fn level_heights(top: Int, bottom: Int) -> Heights {
   Heights { start: (top, bottom), end: (top, bottom) }
 }
 
-// A stub lies just below the flows on its side.
-spec fn Diagram.stub(self, node: Int, flowing: Int, volume: Int) -> [Heights] {
+// A stub lies just below the water that's above it on its side.
+spec fn Diagram.stub(self, node: Int, above: Int, volume: Int) -> [Heights] {
   if volume == 0 {
     []
   } else {
-    [level_heights(@depth(node, flowing), @depth(node, flowing + volume))]
+    [level_heights(@depth(node, above), @depth(node, above + volume))]
   }
 }
 
-spec fn Diagram.stub_into(self, node: Int, account: Account) -> [Heights] {
-  @stub(node, account.inflow, account.gain + account.supplied)
+// Storage lies next to the flows.
+spec fn Diagram.stubs_into(self, node: Int, account: Account) -> [Heights] {
+  @stub(node, account.inflow, account.fall)
+    + @stub(node, account.inflow + account.fall, account.gain + account.supplied)
 }
 
-spec fn Diagram.stub_out_of(self, node: Int, account: Account) -> [Heights] {
-  @stub(node, account.outflow, account.loss + account.used)
+spec fn Diagram.stubs_out_of(self, node: Int, account: Account) -> [Heights] {
+  @stub(node, account.outflow, account.rise)
+    + @stub(node, account.outflow + account.rise, account.loss + account.used)
 }
 
 spec fn Diagram.stubs_at(self, node: Int) -> [Heights] {
   station = @stations.get(node) else return []
-  @stub_into(node, station.account) + @stub_out_of(node, station.account)
+  @stubs_into(node, station.account) + @stubs_out_of(node, station.account)
 }
 
 spec fn Diagram.stubs_before(self, node: Int) -> [Heights] {
@@ -337,8 +351,9 @@ spec fn Diagram.stubs_before(self, node: Int) -> [Heights] {
 
 spec fn Diagram.unaccounted_at(self, node: Int) -> [Heights] {
   station = @stations.get(node) else return []
-  @stub(node, station.account.inflow, station.account.gain)
-    + @stub(node, station.account.outflow, station.account.loss)
+  account = station.account
+  @stub(node, account.inflow + account.fall, account.gain)
+    + @stub(node, account.outflow + account.rise, account.loss)
 }
 
 spec fn Diagram.unaccounted_before(self, node: Int) -> [Heights] {
@@ -353,28 +368,31 @@ spec fn Diagram.is_to_scale(self, ribbon: Ribbon, link: Int) -> Bool {
   }
 }
 
-// A river has to, and so has any place that both receives and gives, and a lane.
+// A river has to, and so has any place that both receives and gives, if only through storage, and
+// so has a lane.
 spec fn Diagram.has_to_balance(self, at: Int) -> Bool {
   node = @network.nodes.get(at) else return false
   match node.role {
-    :place(place) => (@budget.places.get(place) is some(found) and found.kind == :river)
-      or (received(@budget.flows, place) > 0 and given(@budget.flows, place) > 0)
+    :place(place) => @budget.places.get(place) is some(found)
+      and (found.kind == :river
+        or (received(@budget.flows, place) + found.fall > 0
+          and given(@budget.flows, place) + found.rise > 0))
     :lane(_) => true
     :departure(_) | :arrival(_) => false
   }
 }
 
-// The thickness of all that enters a node, and of all that leaves it, counting any stub.
+// The thickness of all that enters a node, and of all that leaves it, counting all its stubs.
 spec fn Diagram.drawn_in(self, ribbons: [Ribbon], at: Int) -> Int {
   (some(node), some(station)) = (@network.nodes.get(at), @stations.get(at)) else return 0
   node.entering.sum(link => end_thickness(ribbons, link))
-    + @stub_into(at, station.account).sum(stub => stub.end.1 - stub.end.0)
+    + @stubs_into(at, station.account).sum(stub => stub.end.1 - stub.end.0)
 }
 
 spec fn Diagram.drawn_out(self, ribbons: [Ribbon], at: Int) -> Int {
   (some(node), some(station)) = (@network.nodes.get(at), @stations.get(at)) else return 0
   node.leaving.sum(link => start_thickness(ribbons, link))
-    + @stub_out_of(at, station.account).sum(stub => stub.start.1 - stub.start.0)
+    + @stubs_out_of(at, station.account).sum(stub => stub.start.1 - stub.start.0)
 }
 
 spec fn start_thickness(ribbons: [Ribbon], at: Int) -> Int {

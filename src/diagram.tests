@@ -1,6 +1,6 @@
 // These tests measure the finished scene, as a reader would, and compare it with the budget.
 import ./balance
-import ./budget { Flow }
+import ./budget { Flow, Place }
 import ./label { Caption }
 import ./samples { PerPixel, Sample }
 
@@ -27,8 +27,16 @@ fn beside(bar: Ribbon, runs: [(Int, Int)]) -> List<(Int, Int)> {
   runs.filter(((top, _)) => bar.top.start <= top <= bar.bottom.start).sorted()
 }
 
-// The volumes at one side of a place. A stub's list has one or none.
-data Side { flows: List<Int>, stub: List<Int>, is_plain: Bool }
+// The volumes at one side of a place. `stored` and `stub` each have one or none.
+data Side { flows: List<Int>, stored: List<Int>, stub: List<Int>, is_plain: Bool }
+
+fn Side.volumes(self) -> List<Int> { @flows + @stored + @stub }
+
+fn Side.known(self) -> Int { @flows.sum() + @stored.sum() }
+
+fn if_any(volume: Int) -> List<Int> {
+  if volume > 0 { [volume] } else { [] }
+}
 
 fn Side.hatched(self) -> List<Int> {
   if @is_plain { [] } else { @stub }
@@ -40,18 +48,21 @@ fn is_stub(piece: Ribbon) -> Bool { piece.right - piece.left == stub_length }
 fn expected_sides(given: Budget, place: Int) -> (Side, Side) {
   inflows = given.flows.filter(flow => flow.to == place).map(flow => Int(flow.volume))
   outflows = given.flows.filter(flow => flow.from == place).map(flow => Int(flow.volume))
-  kind = given.places[place].kind
-  is_end = if kind == :source { inflows.sum() == 0 } else { kind != :river and outflows.sum() == 0 }
-  surplus = if is_end { 0 } else { inflows.sum() - outflows.sum() }
+  Place { kind, fall, rise, .. } = given.places[place]
+  (gets, gives) = (inflows.sum() + fall, outflows.sum() + rise)
+  is_end = if kind == :source { gets == 0 } else { kind != :river and gives == 0 }
+  surplus = if is_end { 0 } else { gets - gives }
   (
     Side {
       flows: inflows,
-      stub: if surplus < 0 { [-surplus] } else { [] },
+      stored: if_any(fall),
+      stub: if_any(-surplus),
       is_plain: kind == :source,
     },
     Side {
       flows: outflows,
-      stub: if surplus > 0 { [surplus] } else { [] },
+      stored: if_any(rise),
+      stub: if_any(surplus),
       is_plain: kind is :town | :farm | :wetland,
     },
   )
@@ -73,8 +84,8 @@ test "each flow and stub is drawn to scale, hatched if unaccounted, and dashed i
   drawn = scene_of(given, per_pixel)
   for place, bar in drawn.bars[..given.places.size] {
     (left, right) = expected_sides(given, place)
-    expect_to_scale(entering_at(drawn.ribbons, bar), left.flows + left.stub, per_pixel)
-    expect_to_scale(leaving_at(drawn.ribbons, bar), right.flows + right.stub, per_pixel)
+    expect_to_scale(entering_at(drawn.ribbons, bar), left.volumes(), per_pixel)
+    expect_to_scale(leaving_at(drawn.ribbons, bar), right.volumes(), per_pixel)
     expect_to_scale(entering_at(drawn.hatches, bar), left.hatched(), per_pixel)
     expect_to_scale(leaving_at(drawn.hatches, bar), right.hatched(), per_pixel)
     expect_to_scale(entering_at(drawn.dashes, bar), left.thin(per_pixel), per_pixel)
@@ -82,9 +93,7 @@ test "each flow and stub is drawn to scale, hatched if unaccounted, and dashed i
   }
 }
 
-fn Side.thin(self, per_pixel: Int) -> List<Int> {
-  (@flows + @stub).filter(volume => volume < per_pixel)
-}
+fn Side.thin(self, per_pixel: Int) -> List<Int> { @volumes().filter(volume => volume < per_pixel) }
 
 test "each side of a junction is one unbroken stack, as tall as the other" (
   sample: Sample,
@@ -99,7 +108,7 @@ test "each side of a junction is one unbroken stack, as tall as the other" (
     }
 
     (left, right) = expected_sides(given, place)
-    if (left.flows + left.stub).sum() > 0 and (right.flows + right.stub).sum() > 0 {
+    if left.volumes().sum() > 0 and right.volumes().sum() > 0 {
       expect entering[0].0 == leaving[0].0
       expect entering[entering.size - 1].1 == leaving[leaving.size - 1].1
     }
@@ -152,6 +161,7 @@ fn signs_of(drawn: Scene) -> List<Sign> {
     (right, bottom) = (left + line.width, top + line.style.height)
     if edit signs.last() is some(sign)
         and sign.bottom == top
+        and not ["used", "supplied", "unaccounted"].any(word => line.text.starts_with(word))
         and left < sign.right
         and sign.left < right {
       sign.words.add(" {line.text}")
@@ -184,7 +194,7 @@ fn bars_labeled(drawn: Scene, words: Str) -> List<Ribbon> {
 // Finds a place's bar by its label, which gives its name and the larger of its two totals.
 fn bar_of(drawn: Scene, given: Budget, place: Int) -> Ribbon {
   (left, right) = expected_sides(given, place)
-  amount = max(left.flows.sum(), right.flows.sum()).with_commas()
+  amount = max(left.known(), right.known()).with_commas()
   bars = bars_labeled(drawn, "{given.places[place].name} {amount}")
   expect bars.size == 1
   bars[0]
@@ -196,9 +206,24 @@ test "each bar has its own label, and so has each stub" (sample: Sample, per_pix
   for place in 0..given.places.size {
     (bar, (left, right)) = (bar_of(drawn, given, place), expected_sides(given, place))
     expect bar == drawn.bars[place] and bar.bottom.start - bar.top.start >= 4 * 256
-    expect signs_of(drawn).filter(sign => sign.is_at(bar))[1..].map(sign => sign.words)
-      == left.captions("supplied", "gain") + right.captions("used", "loss")
+    expect stub_signs(drawn, bar).map(sign => sign.words)
+      == left.stored.map(volume => "from storage {volume.with_commas()}")
+        + right.stored.map(volume => "to storage {volume.with_commas()}")
+        + left.captions("supplied", "gain")
+        + right.captions("used", "loss")
   }
+}
+
+// Returns the signs after a bar's name that are at the bar, or right under another of them.
+fn stub_signs(drawn: Scene, bar: Ribbon) -> List<Sign> {
+  var found = List<Sign>()
+  for sign in signs_of(drawn) {
+    is_next =
+      found.last() is some(upper) and upper.bottom == sign.top and sign.left < bar.left < sign.right
+    if sign.is_at(bar) or is_next { found.push(sign) }
+  }
+
+  copy found[1..]
 }
 
 fn Side.captions(self, plain: Str, unaccounted: Str) -> List<Text> {
@@ -206,7 +231,7 @@ fn Side.captions(self, plain: Str, unaccounted: Str) -> List<Text> {
   @stub.map(volume => "{words} {volume.with_commas()}")
 }
 
-test "only unaccounted water is red, and a plain stub has a shade of its place's color" (
+test "only unaccounted water is red, and a plain stub has storage's color or its place's" (
   sample: Sample,
   per_pixel: PerPixel,
 ) {
@@ -216,6 +241,11 @@ test "only unaccounted water is red, and a plain stub has a shade of its place's
   for at, place in given.places {
     (left, right) = expected_sides(given, at)
     for side in [left, right] {
+      for stored in side.stored {
+        fills.push(palette.storage.fill)
+        if stored < per_pixel { dashes.push(palette.storage.dark) }
+      }
+
       volume = side.stub.first() else continue
       own = palette.of_kind(place.kind)
       fills.push(if side.is_plain { own.shaded().fill } else { palette.stub_color })
@@ -228,6 +258,21 @@ test "only unaccounted water is red, and a plain stub has a shade of its place's
   expect drawn.ribbons.filter(is_stub).map(stub => stub.color) == fills
   expect drawn.dashes.filter(is_stub).map(stub => stub.color) == dashes
   for sign in signs_of(drawn) { expect sign.is_red == sign.words.starts_with("unaccounted") }
+}
+
+test "on each side, storage lies below the flows and above any other stub" (sample: Sample) {
+  given = sample.to_budget()
+  drawn = scene_of(given, 1)
+  stored = drawn.ribbons.filter(piece => piece.color == palette.storage.fill)
+  for place, bar in drawn.bars[..given.places.size] {
+    (left, right) = expected_sides(given, place)
+    expect entering_at(stored, bar) == left.storage_run(entering_at(drawn.ribbons, bar))
+    expect leaving_at(stored, bar) == right.storage_run(leaving_at(drawn.ribbons, bar))
+  }
+}
+
+fn Side.storage_run(self, runs: [(Int, Int)]) -> List<(Int, Int)> {
+  @stored.map(_ => (runs[0].0 + 256 * @flows.sum(), runs[0].0 + 256 * @known()))
 }
 
 // Says whether a piece is a volume's thickness at both ends, and finishes its curve between them.

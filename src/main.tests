@@ -53,6 +53,15 @@ test "a chosen scale decides what's too thin" with scenarios {
   })
 }
 
+test "the scale goes by a change in storage, and not by what's held" with scenarios {
+  with_tool(() => {
+    write_file("dam", creek + "storage: Mill: 9000000 to 8990000")
+    expect run_command("dam out.png") == CommandResult { stdout: "Scale: 1 pixel = 30 ML\n" }
+    expect run_command("dam out.png --scale 0.01")
+      == refusal(2, "at that scale, a place would be over a million pixels thick")
+  })
+}
+
 test "a scale that can't be drawn is refused" with scenarios {
   with_tool(() => {
     write_file("flood", creek + "Spring -> Mill: 8801")

@@ -93,8 +93,10 @@ test "the page keeps all of the diagram, and lists just what's too thin" (
     }
   }
 
-  for at, Account { gain, loss, supplied, used, .. } in accounts {
-    for (way, volume) in [("gain", gain), ("loss", loss), ("use", used), ("supply", supplied)] {
+  for at, Account { fall, rise, gain, loss, supplied, used, .. } in accounts {
+    stored = [("from storage", fall), ("to storage", rise)]
+    others = [("gain", gain), ("loss", loss), ("use", used), ("supply", supplied)]
+    for (way, volume) in stored[..] + others {
       if 0 < volume < per_pixel {
         thin.push("{way} at {samples.name_of(at)}: {volume.with_commas()}")
       }

@@ -7,6 +7,8 @@ pub const stub_color: Color = rgb(0xfbdcd8)
 // `fill` is for ribbons, and `dark` is for bars and dashes.
 pub data Paint { fill: Color, dark: Color }
 
+pub const storage: Paint = Paint { fill: rgb(0x968c84), dark: rgb(0x4d443d) }
+
 table colors(kind: Kind) -> (Int, Int) {
   :source           => (0x8fd3e2, 0x24788f)
   :river or :outlet => (0x6aaee0, 0x1b4f86)

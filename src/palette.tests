@@ -53,3 +53,12 @@ test "a used or supplied stub keeps its hue, and stands out from any flow and fr
   expect (hue(stub) - hue(own.fill)).abs() < 6.0
   for other in light_colors() + [own.dark] { expect stands_out(stub, other) }
 }
+
+test "storage stands out from any flow, bar or other stub" {
+  paints = Kind.all.map(kind => of_kind(kind))
+  others = light_colors()
+    + [stub_color]
+    + paints.map(own => own.dark)
+    + paints.map(own => own.shaded().fill)
+  for other in others { expect stands_out(storage.fill, other) }
+}

@@ -127,11 +127,15 @@ test "in any order of lines, each place and each drop of water is read" (
   seed: u64,
 ) {
   parsed = parse(shuffled_lines(sample, seed).join("\n"))
-  expect parsed.places.sorted_by(place => place.name[..])
-    == List.filled_by(place_count, at => Place {
+  expect parsed.places.sorted_by(place => place.name[..]) == List.filled_by(place_count, at => {
+    change = sample.storage_at(at).map(held => Int(held.end) - held.start) else 0
+    Place {
       name: samples.name_of(at),
       kind: sample.kinds[at],
-    })
+      fall: max(-change, 0),
+      rise: max(change, 0),
+    }
+  })
 
   for from, giver in parsed.places {
     for to, receiver in parsed.places {

@@ -32,17 +32,19 @@ pub fn too_thin(budget: Budget, accounts: [Account], scale: Scale) -> List<Text>
     .map(((_, line)) => line)
 }
 
-type Stub { volume: Volume, description: Text, is_unaccounted: Bool }
+type Entry { volume: Volume, description: Text, is_unaccounted: Bool }
 
 // Returns the stubs of all sorts, in the order of their places.
-fn stubs(budget: Budget, accounts: [Account]) -> List<Stub> {
-  var found = List<Stub>()
+fn stubs(budget: Budget, accounts: [Account]) -> List<Entry> {
+  var found = List<Entry>()
   for at, account in accounts {
-    Account { gain, loss, supplied, used, .. } = account
-    for (volume, way) in [(gain, "gain"), (loss, "loss"), (supplied, "supply"), (used, "use")] {
-      if volume == 0 { continue }
-      description = "{way} at {budget.places[at].name}: {budget.amount(volume)}"
-      found.push(Stub { volume, description, is_unaccounted: account.has_unaccounted() })
+    for stub in account.stubs() {
+      description = "{stub.way.noun} at {budget.places[at].name}: {budget.amount(stub.volume)}"
+      found.push(Entry {
+        volume: stub.volume,
+        description,
+        is_unaccounted: stub.way.is_unaccounted,
+      })
     }
   }
 

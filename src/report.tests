@@ -129,3 +129,30 @@ test "thin stubs of all sorts follow the thin flows, in the order of their place
 
     """
 }
+
+test "only what storage leaves over is listed as unaccounted" {
+  input = """
+    unit: ML
+    source: Hills
+    river: Road to Ruin Dam
+    river: Pool
+    wetland: Dry swamp
+    farm: Vines
+    outlet: Sea
+    Hills -> Road to Ruin Dam: 380
+    Road to Ruin Dam -> Pool: 350
+    Pool -> Sea: 300
+    storage: Road to Ruin Dam: 100 to 200
+    storage: Pool: 80 to 20
+    storage: Dry swamp: 25 to 0
+    storage: Vines: 0 to 15
+    """
+  expect report_of(input, 2) == """
+    Scale: 1 pixel = 2 ML
+    Unaccounted water:
+      gain at Road to Ruin Dam: 70 ML
+      loss at Pool: 110 ML
+      gain at Vines: 15 ML
+
+    """
+}

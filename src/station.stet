@@ -1,5 +1,5 @@
 // Works out what's drawn at each node of the network, and how much room that takes.
-import ./balance { Account, are_accounts_of }
+import ./balance { Account, Stub, are_accounts_of }
 import ./budget { Budget, Volume }
 import ./label { Label }
 import ./network as networks { Network, Node, total_in }
@@ -10,11 +10,12 @@ pub const bar_width = 8
 pub const stub_length = 48
 pub const label_gap = 4
 const wrap_width = 150
+const storage_wrap_width = 240  // Its caption is longer, and a number should keep its unit.
 
 pub type LabelSide = left | above | right
 
-// `entering` and `leaving` are the edges of the node's links and then of its stub, which may be
-// empty, in subpixels from the top of its water.
+// `entering` and `leaving` are the edges of the node's links, its storage and its other stub, in
+// subpixels from the top of its water. Either stub may be empty.
 pub data Station {
   entering: List<Int>,
   leaving: List<Int>,
@@ -57,12 +58,12 @@ fn station_at(
 
   proof networks.totals_at(network, budget, at)
   Station {
-    entering: stack(scale, entering + [account.entering_stub()]),
-    leaving: stack(scale, leaving + [account.leaving_stub()]),
+    entering: stack(scale, entering + [account.fall, account.shortfall()]),
+    leaving: stack(scale, leaving + [account.rise, account.surplus()]),
     account,
     label: name_label(budget, node, account),
     label_side: free_side(node, account),
-    stub_label: stub_label(budget, account),
+    stub_label: Label { lines: account.stubs().flat_map(stub => caption(budget, stub).lines) },
   }
 }
 
@@ -93,26 +94,37 @@ pub spec fn Station.is_for(
     and is_stack(
       @entering,
       node.entering,
+      @account.fall,
       @account.gain + @account.supplied,
       budget,
       scale,
       network,
     )
-    and is_stack(@leaving, node.leaving, @account.loss + @account.used, budget, scale, network)
+    and is_stack(
+      @leaving,
+      node.leaving,
+      @account.rise,
+      @account.loss + @account.used,
+      budget,
+      scale,
+      network,
+    )
 }
 
 // Each edge is at the thickness of all the water above it.
 pub spec fn is_stack(
   edges: [Int],
   links: [Size],
+  stored: Int,
   stub: Int,
   budget: Budget,
   scale: Scale,
   network: Network,
 ) -> Bool {
-  edges.size == links.size + 2
-    and edges[links.size + 1]
-      == exact_thickness(scale, total_in(budget.flows, network.links, links) + stub)
+  flowing = total_in(budget.flows, network.links, links)
+  edges.size == links.size + 3
+    and edges[links.size + 1] == exact_thickness(scale, flowing + stored)
+    and edges[links.size + 2] == exact_thickness(scale, flowing + stored + stub)
     and every rank in 0..=links.size {
       edges[rank] == exact_thickness(scale, total_in(budget.flows, network.links, links[..rank]))
     }
@@ -131,24 +143,20 @@ fn name_label(budget: Budget, node: Node, account: Account) -> Label {
     .with_text(budget.amount(account.throughput()), :detail, wrap_width)
 }
 
-fn stub_label(budget: Budget, account: Account) -> Label {
-  volume = account.entering_stub() + account.leaving_stub()
-  if volume == 0 { return Label {} }
-  if not account.has_unaccounted() {
-    verb = if account.supplied > 0 { "supplied" } else { "used" }
-    return Label {}.with_text("{verb} {budget.amount(volume)}", :detail, wrap_width)
+fn caption(budget: Budget, stub: Stub) -> Label {
+  words = "{stub.way.verb} {budget.amount(stub.volume)}"
+  match stub.way {
+    :from_storage | :to_storage => Label {}.with_text(words, :detail, storage_wrap_width)
+    :supplied | :used => Label {}.with_text(words, :detail, wrap_width)
+    :gain | :loss =>
+      Label {}.with_text("unaccounted", :warning, wrap_width).with_text(words, :warning, wrap_width)
   }
-
-  way = if account.gain > 0 { "gain" } else { "loss" }
-  Label {}
-    .with_text("unaccounted", :warning, wrap_width)
-    .with_text("{way} {budget.amount(volume)}", :warning, wrap_width)
 }
 
-// A label goes on a side that has no water, or else above.
+// A label goes on a side that has no water, or else above. Only then is there room for stubs.
 fn free_side(node: Node, account: Account) -> LabelSide {
-  if node.leaving.is_empty() and account.leaving_stub() == 0 { return :right }
-  if node.entering.is_empty() and account.entering_stub() == 0 { :left } else { :above }
+  if not account.stubs().is_empty() { return :above }
+  if node.leaving.is_empty() { :right } else if node.entering.is_empty() { :left } else { :above }
 }
 
 // In subpixels.

@@ -12,7 +12,8 @@ fn words(shown: Label) -> Text { shown.lines.map(line => line.text).join("|") }
 test "a stub is stacked below the ribbons, and labels go where there's no water" {
   stations = stations_of("unit: GL\nsource: A\nriver: B\nfarm: C\nA -> B: 10\nB -> C: 7")
   expect stations.map(station => station.label_side) == [:left, :above, :right]
-  expect stations[1].entering == [0, 2560, 2560] and stations[1].leaving == [0, 1792, 2560]
+  expect stations[1].entering == [0, 2560, 2560, 2560]
+  expect stations[1].leaving == [0, 1792, 1792, 2560]
   expect stations.map(station => words(station.label)) == ["A|10 GL", "B|10 GL", "C|7 GL"]
   expect stations.map(station => words(station.stub_label)) == ["", "unaccounted|loss 3 GL", ""]
 }
@@ -27,4 +28,16 @@ test "used and supplied water is captioned plainly" {
   stations = stations_of("unit: ML\nsource: A\ntown: B\nA -> B: 600\nB -> A: 1")
   expect stations[..2].map(station => words(station.stub_label))
     == ["supplied 599 ML", "used 599 ML"]
+}
+
+test "storage is stacked next to the flows, and captioned first" {
+  stations = stations_of(
+    "unit: GL\nsource: A\nriver: B\nwetland: C\nA -> B: 900\nB -> C: 2370\n"
+      + "storage: B: 1650 to 220\nstorage: C: 0 to 100"
+  )
+  expect stations[1].entering.map(edge => edge / 256) == [0, 900, 2330, 2370]
+  expect stations[2].leaving.map(edge => edge / 256) == [0, 100, 2370]
+  expect stations.map(station => words(station.label)) == ["A|900 GL", "B|2,370 GL", "C|2,370 GL"]
+  expect stations.map(station => words(station.stub_label))
+    == ["", "from storage 1,430 GL|unaccounted|gain 40 GL", "to storage 100 GL|used 2,270 GL"]
 }
