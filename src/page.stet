@@ -1,6 +1,6 @@
 // Puts the title above the diagram, and below it the scale, the key and the list of thin ribbons.
 import ./balance { Account, are_accounts_of }
-import ./band { rgb }
+import ./band { Color, rgb }
 import ./budget { Budget, Kind }
 import ./diagram
 import ./label { Caption, Label, Line }
@@ -60,10 +60,15 @@ fn add_key(edit scene: Scene, edit panel: Panel, budget: Budget, accounts: [Acco
   // An outlet has the river's own color.
   kinds =
     Kind.all.filter(kind => kind != :outlet and budget.places.any(place => place.kind == kind))
-  for at, kind in kinds {
+  var entries: List<(Str, Color)> = kinds.map(kind => (kind.name, palette.of_kind(kind).fill))
+  if accounts.any(account => account.fall > 0 or account.rise > 0) {
+    entries.push(("storage", palette.storage.fill))
+  }
+
+  for at, (name, color) in entries {
     if at > 0 and at % key_rows == 0 { panel = panel.continued() }
-    swatch = panel.add_row(edit scene, kind.name, swatch_height * subpixels)
-    scene.ribbons.push(Ribbon { ..swatch, color: palette.of_kind(kind).fill })
+    swatch = panel.add_row(edit scene, name, swatch_height * subpixels)
+    scene.ribbons.push(Ribbon { ..swatch, color })
   }
 
   if accounts.any(account => account.has_unaccounted()) {

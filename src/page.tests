@@ -1,5 +1,4 @@
 import ./balance
-import ./band { Color }
 import ./budget { Flow }
 import ./parser
 import ./samples { PerPixel, Sample }
@@ -180,6 +179,22 @@ test "the key shows each kind's color beside its name" {
     drawn.captions.first_where(caption => caption.line.text == kind.name) else panic("it's there")
   rows = drawn.paint(word.top + 12, 1)
   expect rows.get(word.left - 20, word.top + 12) == palette.of_kind(kind).fill
+}
+
+test "the key has storage just if some place's has changed" {
+  end = each(4, 5, 6)
+  given = parser.parse("source: A\ntown: B\nA -> B: 9\nstorage: B: 5 to {end}")
+  drawn = compose(given, balance.accounts(given), 1)
+  words = drawn.captions.filter(caption => caption.line.text == "storage")
+  expect words.map(word => swatch_beside(drawn, word))
+    == if end == 5 { [] } else { [List.filled(8, palette.storage.fill)] }
+  expect drawn.hatches.is_empty()
+}
+
+// Returns the pixels along a part of the swatch that's to the left of a caption.
+fn swatch_beside(drawn: Scene, caption: Caption) -> List<Color> {
+  rows = drawn.paint(caption.top + 12, 1)
+  List.filled_by(8, x => rows.get(caption.left - 30 + x, caption.top + 12))
 }
 
 test "a page with only plain stubs has no hatching, and nothing unaccounted in its key" {

@@ -11,6 +11,7 @@ RIVER = bytes.fromhex("6aaee0")
 RIVER_BAR = bytes.fromhex("1b4f86")
 FARM_STUB = bytes.fromhex("b79433")
 FARM_BAR = bytes.fromhex("8f6c0c")
+STORAGE = bytes.fromhex("968c84")
 HATCH = bytes.fromhex("b02a30")
 STUB = bytes.fromhex("fbdcd8")
 NAME = bytes.fromhex("14283c")
@@ -51,9 +52,9 @@ def run_through(pixels, x, y):
     return y, list(itertools.takewhile(lambda color: color != WHITE, (row[x] for row in pixels[y:])))
 
 
-def junction(inflows, outflows):
+def junction(inflows, outflows, *more_lines):
     """Draws one reach at 7 to a pixel, and returns the runs on the two sides of its bar."""
-    lines = ["river: Reach"]
+    lines = ["river: Reach", *more_lines]
     for at, volume in enumerate(inflows):
         lines += [f"source: S{at}", f"river: R{at}", f"S{at} -> R{at}: {volume}"]
         lines += [f"R{at} -> Reach: {volume}"]
@@ -82,6 +83,17 @@ def test_a_hatched_stub_makes_up_the_difference():
     assert (left_top, len(left)) == (right_top, len(right))
     assert set(right[1:102]) == {RIVER}
     assert HATCH in right[104:] and STUB in right[104:] and RIVER not in right[104:]
+
+
+def test_storage_lies_between_the_flows_and_the_hatching_with_no_seam():
+    for storage, outflow, side in [("300 to 100", 1400, 0), ("100 to 300", 600, 1)]:
+        sides = junction([600, 400], [outflow], f"storage: Reach: {storage}")
+        assert len({(top, len(colors)) for top, colors in sides}) == 1
+        colors = sides[side][1]
+        start, count = colors.index(STORAGE), colors.count(STORAGE)
+        assert abs(count - 200 / 7) < 2 and set(colors[start:start + count]) == {STORAGE}
+        assert set(colors[1:start - 1]) == {RIVER} and colors[start - 1][0] <= STORAGE[0]
+        assert HATCH in colors[start + count:] and STORAGE not in sides[1 - side][1]
 
 
 def test_a_plain_stub_makes_up_what_a_farm_uses():
