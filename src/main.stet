@@ -1,4 +1,4 @@
-// ribbons BUDGET PICTURE [--scale VOLUME]
+// ribbons BUDGET PICTURE [--scale VOLUME] [--shares]
 //
 // Draws a water budget as a PNG file, and prints what a reader should know about it.
 import cli
@@ -12,12 +12,14 @@ import ./parser
 import ./png
 import ./report
 import ./scale as scales { Scale }
+import ./shares { Side }
 
 // Draws a water budget as splitting and merging ribbons.
 data Options {
   budget: cli.File,   // a text file, with lines such as "town: Mill" and "Weir -> Mill: 120"
   picture: cli.File,  // the PNG file to write
   scale: Scale?,      // the volume that one pixel of thickness stands for, such as 5 or 0.25
+  shares: Bool,       // also show where the water came from, and who got what share
 }
 
 Options is cli.Cli {
@@ -60,6 +62,7 @@ fn run(options: Options) {
   scale = options.scale else scales.choose(largest)
   if not scales.can_show(scale, largest) { fail Misuse.scale_too_fine }
 
+  sides: List<Side> = if options.shares { shares.sides(budget, accounts) } else { [] }
   scene = page.compose(budget, accounts, scale)
   if max(scene.width, scene.height) > png.longest_side { fail Misuse.too_large }
   save_picture(options.picture.path(), add => {
@@ -67,7 +70,7 @@ fn run(options: Options) {
   })
 
   warn_of_missing_glyphs(budget)
-  io.write_stdout(report.text(budget, accounts, scale))
+  io.write_stdout(report.text(budget, accounts, scale, sides))
 }
 
 fn save_picture(path: Path, fill: fn(fn([u8]) fails io.Error) fails io.Error) {

@@ -53,6 +53,50 @@ test "a chosen scale decides what's too thin" with scenarios {
   })
 }
 
+test "the shares end the report, and count water from storage" with scenarios {
+  text = """
+    unit: GL
+    storage: hume  DAM: 9000 to 8700
+    source: Hills
+    river: Hume Dam
+    farm: Rice
+    outlet: Sea
+    Hills -> Hume Dam: 700
+    Hume Dam -> Rice: 400
+    Hume Dam -> Sea: 600
+    """
+  with_tool(() => {
+    write_file("dam", text)
+    expect run_command("dam out.png") == CommandResult { stdout: "Scale: 1 pixel = 3 GL\n" }
+    ended = run_command("dam out.png --shares")
+    expect ended.exit_code == 0 and ended.stdout == """
+      Scale: 1 pixel = 3 GL
+      Water in: 1,000 GL
+        sources: 700 GL (70.0%)
+        from storage: 300 GL (30.0%)
+      Water out: 1,000 GL
+        farms: 400 GL (40.0%)
+        outlets: 600 GL (60.0%)
+
+      """
+  })
+}
+
+test "a mistake in a storage line is refused, and no shares are printed" with scenarios {
+  with_tool(() => {
+    write_file(
+      "twice",
+      "source: Hills\nriver: Dam\nstorage: Dam: 10 to 20\nHills -> Dam: 10\n"
+        + "storage: DAM: 20 to 30\n",
+    )
+    write_file("sea", "source: Hills\nstorage: Sea: 10 to 20\noutlet: Sea\nHills -> Sea: 10\n")
+    expect run_command("twice out.png --shares")
+      == refusal(1, "line 5: the storage at \"DAM\" is given twice")
+    expect run_command("sea out.png --shares") == refusal(1, "line 2: an outlet can't have storage")
+    expect read_file_bytes("out.png") is none
+  })
+}
+
 test "the scale goes by a change in storage, and not by what's held" with scenarios {
   with_tool(() => {
     write_file("dam", creek + "storage: Mill: 9000000 to 8990000")

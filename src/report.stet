@@ -1,15 +1,34 @@
-// What a reader is told in words: the scale, the unaccounted water and what's too thin to draw.
+// What a reader is told in words: the scale, the unaccounted water, what's too thin to draw and the
+// shares.
 import ./balance { Account }
 import ./budget { Budget, Volume }
 import ./scale { Scale, is_too_thin }
+import ./shares { Share, Side }
 
 pub const thin_heading = "Too thin for this scale, and drawn dashed:"
 
-pub fn text(budget: Budget, accounts: [Account], scale: Scale) -> Text {
+// `sides` is empty unless the shares were asked for.
+pub fn text(budget: Budget, accounts: [Account], scale: Scale, sides: [Side] = []) -> Text {
   unaccounted = stubs(budget, accounts).filter(stub => stub.is_unaccounted)
   "Scale: {scale_statement(budget, scale)}\n"
     + section("Unaccounted water:", unaccounted.map(stub => stub.description))
     + section(thin_heading, too_thin(budget, accounts, scale))
+    + sides.map(side => side_text(budget, side)).join("")
+}
+
+// Unlike a section, a side has its heading even if there are no lines under it.
+fn side_text(budget: Budget, side: Side) -> Text {
+  lines = [side_heading(budget, side)] + side.shares.map(share => share_line(budget, share))
+  "{lines.join("\n  ")}\n"
+}
+
+pub fn side_heading(budget: Budget, side: Side) -> Text {
+  "{side.title}: {budget.amount(side.total)}"
+}
+
+pub fn share_line(budget: Budget, share: Share) -> Text {
+  line = "{share.item.title}: {budget.amount(share.volume)}"
+  if share.percent is some(percent) { "{line} ({percent}%)" } else { line }
 }
 
 fn section(heading: Str, lines: [Text]) -> Text {

@@ -156,3 +156,159 @@ test "only what storage leaves over is listed as unaccounted" {
 
     """
 }
+
+fn report_with_shares(input: Str, scale: Scale) -> Text {
+  parsed = parser.parse(input)
+  accounts = balance.accounts(parsed)
+  text(parsed, accounts, scale, shares.sides(parsed, accounts))
+}
+
+test "a dry year has every line of the shares, and its percents add up" {
+  input = """
+    title: A dry year
+    unit: GL
+    source: Hills
+    source: Aquifer
+    river: Dam
+    river: Weir
+    river: Lakes
+    town: Millbrook
+    farm: Rice
+    wetland: Marsh
+    evaporation: Air
+    outlet: Sea
+    Hills -> Dam: 900
+    Dam -> Weir: 1300
+    Dam -> Air: 70
+    Weir -> Millbrook: 100
+    Millbrook -> Lakes: 60
+    Weir -> Rice: 350
+    Aquifer -> Rice: 150
+    Weir -> Marsh: 300
+    Weir -> Lakes: 520
+    Lakes -> Air: 200
+    Lakes -> Sea: 290
+    storage: Dam: 1650 to 1220
+    storage: Aquifer: 5000 to 4910
+    storage: Marsh: 0 to 100
+    storage: Lakes: 600 to 650
+    storage: Weir: 40 to 40
+    """
+  expect report_with_shares(input, 4) == """
+    Scale: 1 pixel = 4 GL
+    Unaccounted water:
+      gain at Dam: 40 GL
+      loss at Weir: 30 GL
+      loss at Lakes: 40 GL
+    Water in: 1,520 GL
+      sources: 960 GL (63.2%)
+      from storage: 520 GL (34.2%)
+      unaccounted gains: 40 GL (2.6%)
+    Water out: 1,520 GL
+      towns: 40 GL (2.6%)
+      farms: 500 GL (32.9%)
+      wetlands: 200 GL (13.1%)
+      evaporation: 270 GL (17.8%)
+      outlets: 290 GL (19.1%)
+      to storage: 150 GL (9.9%)
+      unaccounted losses: 70 GL (4.6%)
+
+    """
+}
+
+test "thin storage is listed before its place's other stub, and before the shares" {
+  input = """
+    unit: ML
+    source: Hills
+    river: Dam
+    wetland: Marsh
+    town: Camp
+    river: Pool
+    outlet: Sea
+    Hills -> Dam: 1000
+    Dam -> Marsh: 6
+    Dam -> Camp: 1
+    Dam -> Pool: 998
+    Pool -> Sea: 993
+    storage: Pool: 10 to 15
+    storage: Marsh: 7 to 11
+    storage: Dam: 503 to 500
+    """
+  expect report_with_shares(input, 5) == """
+    Scale: 1 pixel = 5 ML
+    Unaccounted water:
+      gain at Dam: 2 ML
+    Too thin for this scale, and drawn dashed:
+      Dam -> Camp: 1 ML
+      from storage at Dam: 3 ML
+      gain at Dam: 2 ML
+      to storage at Marsh: 4 ML
+      use at Marsh: 2 ML
+    Water in: 1,005 ML
+      sources: 1,000 ML (99.5%)
+      from storage: 3 ML (0.3%)
+      unaccounted gains: 2 ML (0.2%)
+    Water out: 1,005 ML
+      towns: 1 ML (0.1%)
+      wetlands: 2 ML (0.2%)
+      outlets: 993 ML (98.8%)
+      to storage: 9 ML (0.9%)
+
+    """
+}
+
+test "huge shares are exact, and a tie goes to the earlier line" {
+  input = """
+    source: Hills
+    river: Weir
+    outlet: Sea
+    wetland: Marsh
+    farm: Rice
+    town: Ghost town
+    Hills -> Weir: 1500000000000000000
+    Weir -> Sea: 500000000000000000
+    Weir -> Marsh: 500000000000000000
+    Weir -> Rice: 700000000000000000
+    Rice -> Weir: 200000000000000000
+    storage: Weir: 9000000000000000000 to 9000000000000000000
+    """
+  expect report_with_shares(input, 5_000_000_000_000_000) == """
+    Scale: 1 pixel = 5,000,000,000,000,000
+    Water in: 1,500,000,000,000,000,000
+      sources: 1,500,000,000,000,000,000 (100.0%)
+    Water out: 1,500,000,000,000,000,000
+      towns: 0 (0.0%)
+      farms: 500,000,000,000,000,000 (33.4%)
+      wetlands: 500,000,000,000,000,000 (33.3%)
+      outlets: 500,000,000,000,000,000 (33.3%)
+
+    """
+}
+
+test "if the total is 0, the shares have no percents" {
+  input = """
+    unit: ML
+    source: Hills
+    river: Upper
+    river: Lower
+    wetland: Marsh
+    Hills -> Upper: 0
+    Upper -> Lower: 40
+    Lower -> Upper: 40
+    """
+  expect report_with_shares(input, 0.1) == """
+    Scale: 1 pixel = 0.1 ML
+    Too thin for this scale, and drawn dashed:
+      Hills -> Upper: 0 ML
+    Water in: 0 ML
+      sources: 0 ML
+    Water out: 0 ML
+      wetlands: 0 ML
+
+    """
+}
+
+test "a side with no lines still has its total" {
+  expect report_with_shares("river: A\nriver: B\nA -> B: 5\nB -> A: 5", 1)
+    == "Scale: 1 pixel = 1\nWater in: 0\nWater out: 0\n"
+}
