@@ -25,7 +25,9 @@ test "a budget becomes a picture and a report" with scenarios {
 test "the file has the page for the whole budget, at the chosen scale" with scenarios {
   text = "title: Dry\nriver: Pool\n{creek}Spring -> Pool: 7"
   given = parser.parse(text)
-  drawn = page.compose(given, balance.accounts(given), 40)
+  (accounts, has_shares) = (balance.accounts(given), each(false, true))
+  sides: List<Side> = if has_shares { shares.sides(given, accounts) } else { [] }
+  drawn = page.compose(given, accounts, 40, sides)
   var expected = List<u8>()
   png.write(
     drawn.width,
@@ -36,7 +38,9 @@ test "the file has the page for the whole budget, at the chosen scale" with scen
 
   with_tool(() => {
     write_file("dry", text)
-    expect run_command("dry out.png --scale 40").exit_code == 0
+    expect run_command(
+      "dry out.png --scale 40" + if has_shares { " --shares" } else { "" }
+    ).exit_code == 0
     expect read_file_bytes("out.png") == expected
   })
 }

@@ -1,4 +1,5 @@
-// Puts the title above the diagram, and below it the scale, the key and the list of thin ribbons.
+// Puts the title above the diagram, and below it the scale, the key, the list of thin ribbons and
+// the shares.
 import ./balance { Account, are_accounts_of }
 import ./band { Color, rgb }
 import ./budget { Budget, Kind }
@@ -9,6 +10,7 @@ import ./report
 import ./ribbon { Ribbon }
 import ./scale { Scale, round_volume, subpixels, thickness }
 import ./scene { Scene, hatch_color }
+import ./shares { Side }
 
 const key_rows = 3
 
@@ -22,7 +24,8 @@ const column_gap = 18
 const title_width = 1200
 const thickest_scale_bar = 80
 
-pub fn compose(budget: Budget, accounts: [Account], scale: Scale) -> Scene {
+// `sides` is empty unless the shares were asked for.
+pub fn compose(budget: Budget, accounts: [Account], scale: Scale, sides: [Side] = []) -> Scene {
   proved require budget.is_well_formed() and are_accounts_of(budget, accounts)
 
   title = if budget.title.is_empty() {
@@ -41,6 +44,12 @@ pub fn compose(budget: Budget, accounts: [Account], scale: Scale) -> Scene {
   add_key(edit scene, edit panel, budget, accounts)
   panel = panel.next()
   add_thin_list(edit scene, edit panel, report.too_thin(budget, accounts, scale))
+
+  panel = Panel.new(margin, scene.height + margin)
+  for side in sides {
+    add_shares(edit scene, edit panel, budget, side)
+    panel = panel.next()
+  }
 
   scene.width += margin
   scene.height += margin
@@ -67,14 +76,25 @@ fn add_key(edit scene: Scene, edit panel: Panel, budget: Budget, accounts: [Acco
 
   for at, (name, color) in entries {
     if at > 0 and at % key_rows == 0 { panel = panel.continued() }
-    swatch = panel.add_row(edit scene, name, swatch_height * subpixels)
-    scene.ribbons.push(Ribbon { ..swatch, color })
+    panel.add_plain_row(edit scene, name, color)
   }
 
   if accounts.any(account => account.has_unaccounted()) {
-    swatch = panel.add_row(edit scene, "unaccounted", swatch_height * subpixels)
-    scene.ribbons.push(Ribbon { ..swatch, color: palette.stub_color })
-    scene.hatches.push(Ribbon { ..swatch, color: hatch_color })
+    panel.add_hatched_row(edit scene, "unaccounted")
+  }
+}
+
+fn add_shares(edit scene: Scene, edit panel: Panel, budget: Budget, side: Side) {
+  panel.add_heading(edit scene, report.side_heading(budget, side))
+  for share in side.shares {
+    text = report.share_line(budget, share)
+    if share.item.kind is some(kind) {
+      panel.add_plain_row(edit scene, text, palette.of_kind(kind).fill)
+    } else if share.item is :gains | :losses {
+      panel.add_hatched_row(edit scene, text)
+    } else {
+      panel.add_plain_row(edit scene, text, palette.storage.fill)
+    }
   }
 }
 
@@ -108,6 +128,17 @@ fn Panel.continued(self) -> Panel {
 
 fn Panel.add_heading(edit self, edit scene: Scene, text: Str) {
   @add_line(edit scene, Line(text, :name), @left, row_height)
+}
+
+fn Panel.add_plain_row(edit self, edit scene: Scene, text: Str, color: Color) {
+  swatch = @add_row(edit scene, text, swatch_height * subpixels)
+  scene.ribbons.push(Ribbon { ..swatch, color })
+}
+
+fn Panel.add_hatched_row(edit self, edit scene: Scene, text: Str) {
+  swatch = @add_row(edit scene, text, swatch_height * subpixels)
+  scene.ribbons.push(Ribbon { ..swatch, color: palette.stub_color })
+  scene.hatches.push(Ribbon { ..swatch, color: hatch_color })
 }
 
 // Adds a line of text, and returns the swatch that belongs beside it.

@@ -20,9 +20,14 @@ test "the page has the title, a scale bar that's to scale, a key and the thin fl
   expect drawn.ribbons[2].bottom.start - drawn.ribbons[2].top.start == 200 * 256 / 3
 }
 
+fn with_shares(given: Budget, scale: Scale) -> Scene {
+  accounts = balance.accounts(given)
+  compose(given, accounts, scale, shares.sides(given, accounts))
+}
+
 test "everything is on the page" (sample: Sample) {
   given = sample.to_budget()
-  drawn = compose(given, balance.accounts(given), 100)
+  drawn = each(compose(given, balance.accounts(given), 100), with_shares(given, 100))
   for shape in drawn.ribbons + drawn.dashes + drawn.bars {
     (top, bottom) = shape.extent(shape.left, shape.right)
     expect 0 < shape.left < shape.right < drawn.width and 0 < top <= bottom < drawn.height * 256
@@ -56,7 +61,8 @@ fn pixels_of(drawn: Scene, caption: Caption) -> List<Color> {
   )
 }
 
-// Unlike the diagram's test of boxes, this sees the title, the key, the list and the dashes' width.
+// Unlike the diagram's test of boxes, this sees the title, the key, the lists and the dashes'
+// width.
 test "each line of words is painted, with nothing under it or over it" (
   sample: Sample,
   per_pixel: PerPixel,
@@ -64,7 +70,7 @@ test "each line of words is painted, with nothing under it or over it" (
 ) {
   set_time_limit(120s)
   given = Budget { ..sample.to_budget(), title: "Dry year ".repeat(title_words % 20).trim() }
-  drawn = compose(given, balance.accounts(given), Scale.units(100 * per_pixel))
+  drawn = with_shares(given, Scale.units(100 * per_pixel))
   for caption in drawn.captions {
     alone = pixels_of(Scene { width: drawn.width, captions: [caption] }, caption)
     expect alone.any(pixel => pixel.green < 128)
@@ -221,4 +227,56 @@ test "the ribbon to the last of a canal's 120 farms has no break in it" {
   for y in halfway..halfway + 8 {
     expect List.filled_by(right - left, x => rows.get(left + x, y)).any(pixel => pixel.blue < 235)
   }
+}
+
+test "the report's shares are added below the page, which is otherwise the same" (
+  sample: Sample,
+  per_pixel: PerPixel,
+) {
+  given = sample.to_budget()
+  (accounts, scale) = (balance.accounts(given), Scale.units(100 * per_pixel))
+  (drawn, plain) = (with_shares(given, scale), compose(given, accounts, scale))
+  expect drawn.bars == plain.bars and drawn.dashes == plain.dashes
+  expect drawn.ribbons[..plain.ribbons.size] == plain.ribbons
+  expect drawn.hatches[..plain.hatches.size] == plain.hatches
+  expect drawn.captions[..plain.captions.size] == plain.captions
+
+  added = drawn.captions[plain.captions.size..]
+  expect added.all(caption => caption.top >= plain.height)
+  expect report.text(given, accounts, scale, shares.sides(given, accounts))
+    == report.text(given, accounts, scale)
+      + added
+        .map(one => "{if one.line.style == :name { "" } else { "  " }}{one.line.text}\n")
+        .join("")
+}
+
+test "each share is beside a swatch of its color, and only unaccounted ones are hatched" {
+  var text = "source: S\nriver: Up\nriver: Down\nS -> Up: 10\nS -> Down: 10\n"
+    + "storage: Up: 1 to 0\nstorage: Down: 0 to 1\n"
+  for kind in ["town", "farm", "wetland", "evaporation", "outlet"] {
+    text.add("{kind}: {kind}\nUp -> {kind}: 3\n")
+  }
+
+  drawn = with_shares(parser.parse(text), 1)
+  fills: [(Str, Color); 8] = [
+    ("sources", palette.of_kind(:source).fill),
+    ("towns", palette.of_kind(:town).fill),
+    ("farms", palette.of_kind(:farm).fill),
+    ("wetlands", palette.of_kind(:wetland).fill),
+    ("evaporation", palette.of_kind(:evaporation).fill),
+    ("outlets", palette.of_kind(:river).fill),
+    ("from storage", palette.storage.fill),
+    ("to storage", palette.storage.fill),
+  ]
+  for (title, color) in fills { expect share_swatch(drawn, title) == List.filled(8, color) }
+  for title in ["unaccounted gains", "unaccounted losses"] {
+    swatch = share_swatch(drawn, title)
+    expect swatch.has(hatch_color) and swatch.has(palette.stub_color)
+  }
+}
+
+fn share_swatch(drawn: Scene, title: Str) -> List<Color> {
+  line = drawn.captions.first_where(caption => caption.line.text.starts_with("{title}: "))
+    else panic("it's there")
+  swatch_beside(drawn, line)
 }

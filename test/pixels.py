@@ -183,6 +183,20 @@ def test_the_largest_and_smallest_volumes():
         assert report.endswith(f"B: {volume:,}\n")
 
 
+def test_the_largest_change_in_storage():
+    most = 2**63 - 1
+    for levels, line in [(f"{most} to 1", "from storage"), (f"1 to {most}", "to storage")]:
+        report, _ = draw(["source: A", "river: B", "A -> B: 1", f"storage: B: {levels}"], "--shares")
+        assert f"  {line}: {most - 1:,} (100.0%)\n" in report
+
+
+def test_the_shares_leave_the_rest_of_the_picture_alone():
+    lines = ["source: A", "river: B", "farm: C", "A -> B: 700", "B -> C: 900", "storage: B: 300 to 0"]
+    plain, shared = ([unfilter(row) for row in draw(lines, *more)[1]] for more in ([], ["--shares"]))
+    assert [row[:len(plain[0])] for row in shared[:len(plain)]] == plain
+    assert {STORAGE, HATCH} <= {color for row in shared[len(plain):] for color in row}
+
+
 def test_a_long_river():
     lines = ["source: R0", "evaporation: Sky"]
     for at in range(200):
