@@ -1,6 +1,8 @@
 // The basin's water account: where its water came from, and who got what share.
+part proofs/shares
+
 import ./balance { Account, are_accounts_of, given, received }
-import ./budget { Budget, Kind, Volume }
+import ./budget { Budget, Flow, Kind, Volume }
 
 // A line of the account. Those with no kind add up stubs, at places of any kind.
 pub table Item | title: Str           | kind: Kind? {
@@ -39,30 +41,73 @@ pub data Side { title: Text, total: Volume, shares: List<Share> }
 
 // Returns the water in, and then the water out.
 pub fn sides(budget: Budget, accounts: [Account]) -> [Side; 2] {
+  proved require budget.is_well_formed() and are_accounts_of(budget, accounts)
+  claim result[0].total == result[1].total
+  claim result[0].adds_up() and result[1].adds_up()
+  claim result[0].is_of(items_in, budget) and result[1].is_of(items_out, budget)
+
+  proof basin_balances(budget)
   [side("Water in", items_in, budget, accounts), side("Water out", items_out, budget, accounts)]
 }
 
 fn side(title: Str, items: [Item], budget: Budget, accounts: [Account]) -> Side {
+  proved require are_accounts_of(budget, accounts)
+  claim result.adds_up() and result.is_of(items, budget)
+
   var shares = List<Share>()
-  for item in items {
+  for done, item in items {
+    invariant shares.sum(share => share.volume)
+      == items[..done].sum(each => due(each, budget, budget.places.size))
+    invariant every share in shares {
+      share.volume == due(share.item, budget, budget.places.size) and share.percent is none
+    }
+
     volume = add_up(item, budget, accounts)
     if volume > 0 or budget.places.any(place => item.kind == place.kind) {
       shares.push(Share { item, volume, percent: none })
     }
   }
 
-  // This is the largest remainder method, with ties going to the earlier line.
-  volumes: List<Int> = shares.map(share => Int(share.volume))
-  if whole.split_by_weights(volumes) is some(percents) {
-    for at, percent in percents { shares[at].percent = percent }
+  Side { title, total: shares.sum(share => share.volume), shares }.with_percents()
+}
+
+// This is the largest remainder method, with ties going to the earlier line.
+fn Side.with_percents(self) -> Side {
+  proved require @total == @shares.sum(share => share.volume)
+    and every share in @shares { share.percent is none }
+  claim result.adds_up() and result.total == @total and result.shares.size == @shares.size
+  claim every at, share in result.shares {
+    share.item == @shares[at].item and share.volume == @shares[at].volume
   }
 
-  Side { title, total: volumes.sum(), shares }
+  percents = whole.split_by_weights(@shares.map(share => Int(share.volume))) else return self
+  var shares = List<Share>()
+  for at, share in @shares {
+    invariant shares.size == at
+    invariant every done, one in shares {
+      one == Share { ..@shares[done], percent: percents[done] }
+    }
+
+    invariant shares.sum(one => one.volume) == @shares[..at].sum(one => one.volume)
+    invariant shares.sum(one => one.percent?.units else 0) == percents[..at].sum(one => one.units)
+
+    shares.push(Share { ..share, percent: percents[at] })
+  }
+
+  Side { ..self, shares }
 }
 
 fn add_up(item: Item, budget: Budget, accounts: [Account]) -> Volume {
+  proved require are_accounts_of(budget, accounts)
+  claim result == due(item, budget, budget.places.size)
+
   var total: Volume = 0
-  for at, account in accounts { total += counted(item, budget.places[at].kind, account) }
+  for at, account in accounts {
+    invariant total == due(item, budget, at)
+
+    total += counted(item, budget.places[at].kind, account)
+  }
+
   total
 }
 
@@ -77,5 +122,52 @@ fn counted(item: Item, kind: Kind, account: Account) -> Volume {
     :to_storage => account.rise
     :gains => account.gain
     :losses => account.loss
+  }
+}
+
+// The rest of this file defines the terms in the claims on `sides`.
+
+// The volumes make up the total. The percents make up 100.0, and each is under a tenth from exact.
+pub spec fn Side.adds_up(self) -> Bool {
+  @total == @shares.sum(share => share.volume)
+    and if @total == 0 {
+      every share in @shares { share.percent is none }
+    } else {
+      @shares.sum(share => share.percent?.units else 0) == 1000 and every share in @shares {
+        share.percent is some(percent)
+          and (percent.units * @total - share.volume * 1000).abs() < @total
+      }
+    }
+}
+
+// Each line has the water that's due to it, and none that's due to any of `items` is left out.
+pub spec fn Side.is_of(self, items: [Item], budget: Budget) -> Bool {
+  @total == items.sum(item => due(item, budget, budget.places.size))
+    and every share in @shares { share.volume == due(share.item, budget, budget.places.size) }
+}
+
+// What the first `count` places add to a line.
+pub spec fn due(item: Item, budget: Budget, count: Int) -> Int {
+  if count <= 0 {
+    0
+  } else {
+    due(item, budget, count - 1) + due_from(item, budget, count - 1)
+  }
+}
+
+// This goes back to the budget, and relies on neither the accounts nor the table of items.
+pub spec fn due_from(item: Item, budget: Budget, at: Int) -> Int {
+  place = budget.places.get(at) else return 0
+  (gets, gives) = (received(budget.flows, at) + place.fall, given(budget.flows, at) + place.rise)
+  match (item, place.kind) {
+    (:from_storage, _) => place.fall
+    (:to_storage, _) => place.rise
+    (:sources, :source) => max(gives - gets, 0)
+    (:gains, kind) if kind != :source => max(gives - gets, 0)
+    (:towns, :town) | (:farms, :farm) | (:wetlands, :wetland) => max(gets - gives, 0)
+    (:evaporation, :evaporation) | (:outlets, :outlet) if gives == 0 => gets
+    (:losses, :evaporation | :outlet) if gives > 0 => max(gets - gives, 0)
+    (:losses, :source | :river) => max(gets - gives, 0)
+    else => 0
   }
 }

@@ -1,5 +1,5 @@
 import ./balance
-import ./budget { Flow, Place }
+import ./budget { Place }
 import ./parser
 import ./samples { Sample }
 
