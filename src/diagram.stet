@@ -99,6 +99,7 @@ fn Diagram.to_scene(self, left: Int) -> Scene {
   prove @has_links(scene.ribbons)
   spec linked = scene
   for node in 0..@stations.size {
+    // A node adds just its own stubs, and leaves the links as they are.
     invariant adds_stubs(linked, scene, @stubs_before(node), @unaccounted_before(node))
 
     @add_node(edit scene, node, @bar(node, strips))

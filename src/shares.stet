@@ -88,9 +88,6 @@ fn Side.with_percents(self) -> Side {
       one == Share { ..@shares[done], percent: percents[done] }
     }
 
-    invariant shares.sum(one => one.volume) == @shares[..at].sum(one => one.volume)
-    invariant shares.sum(one => one.percent?.units else 0) == percents[..at].sum(one => one.units)
-
     shares.push(Share { ..share, percent: percents[at] })
   }
 

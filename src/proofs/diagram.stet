@@ -46,6 +46,7 @@ proof fn keeps_its_thickness(diagram: Diagram, ribbons: [Ribbon], link: Int) {
   prove every progress: Progress {
     0 <= ribbons[link].bottom.height(progress) - ribbons[link].top.height(progress) - wanted <= 1
   } by {
+    // A ribbon's thickness stays between those of its two ends.
     spacing_is_kept(ribbons[link].top, ribbons[link].bottom, progress)
   }
 }

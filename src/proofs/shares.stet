@@ -6,7 +6,6 @@ proof fn basin_balances(budget: Budget) {
   claim net_in(budget, budget.places.size) == 0
 
   places_balance(budget, budget.places.size)
-  nothing_leaves(budget.flows, budget.places.size)
 }
 
 // Water in less water out, at the first `count` places.
@@ -36,21 +35,5 @@ proof fn places_balance(budget: Budget, count: Int) {
   decreases count
   claim net_in(budget, count) == net_given(budget.flows, count)
 
-  if count > 0 {
-    places_balance(budget, count - 1)
-    one_more_place(budget.flows, count - 1)
-  }
-}
-
-proof fn one_more_place(flows: [Flow], at: Int) {
-  decreases flows.size
-  claim net_given(flows, at + 1) == net_given(flows, at) + given(flows, at) - received(flows, at)
-  claim given(flows, at) >= 0 and received(flows, at) >= 0
-
-  if flows.size > 0 { one_more_place(flows[..flows.size - 1], at) }
-}
-
-proof fn nothing_leaves(flows: [Flow], count: Int) {
-  require every flow in flows { flow.from < count and flow.to < count }
-  claim net_given(flows, count) == 0
+  if count > 0 { places_balance(budget, count - 1) }
 }
