@@ -39,7 +39,7 @@
   other stub, as in `from storage at Hume Dam: 3 GL`.
 - On its side of a bar, storage lies just below the flows, and any other stub lies below that. Their
   captions are under the bar, with storage's first. A place with any stub has its name above it.
-- Storage is gray, and is in the key only if some place has a storage stub.
+- Storage is in the key only if some place has a storage stub.
 - A used or supplied stub has its place's hue, in a shade between that of its ribbons and its bar's.
 - Stored, used and supplied water is captioned in gray. Used and supplied water isn't in the key. The
   report lists such a stub only if it's thin.
