@@ -155,6 +155,8 @@ fn Reader.find_place(self, name: Str) -> Size {
 }
 
 fn Reader.add_flow(edit self, line: Str) {
+  claim if succeeds { not @budget.flows.is_empty() }
+
   (ends, some(digits)) = line.cut(':') else fail Problem.unknown_line
   (giver, some(receiver)) = ends.cut_text("->") else fail Problem.unknown_line
   from = @find_place(giver.trim())
