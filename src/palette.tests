@@ -1,4 +1,3 @@
-import arrays
 import ./budget { Flow, Place }
 
 test "a flow has the color of the user that it goes to, or else of the place that it comes from" {
@@ -12,12 +11,11 @@ test "a flow has the color of the user that it goes to, or else of the place tha
   expect of_flow(given, 0) == of_kind(if is_user { receiver } else { giver })
 }
 
+fn light(level: u8) -> F64 { ((F64(level) / 255.0 + 0.055) / 1.055).pow(2.4) }
+
 // Returns a color's lightness, from 0 to 100, and its two other coordinates in CIELAB.
 fn lab(color: Color) -> (F64, F64, F64) {
-  [r, g, b] = arrays.map([color.red, color.green, color.blue], level => {
-    ((F64(level) / 255.0 + 0.055) / 1.055).pow(2.4)
-  })
-
+  (r, g, b) = (light(color.red), light(color.green), light(color.blue))
   x = (0.4339 * r + 0.3762 * g + 0.1899 * b).pow(1.0 / 3.0)
   y = (0.2126 * r + 0.7152 * g + 0.0722 * b).pow(1.0 / 3.0)
   z = (0.0177 * r + 0.1095 * g + 0.8728 * b).pow(1.0 / 3.0)
