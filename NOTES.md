@@ -1,14 +1,15 @@
 # Notes
 
 ## Open questions
-- May a place hold more than fits in 63 bits? What's held doesn't count toward the budget's total, but
-  volumes follow the old rules, and none could be that large. For now, it's a mistake on that line.
+- Should the shares leave out differences that are within tolerance? Their lines are also called
+  "unaccounted gains" and "unaccounted losses", but without that water, water in wouldn't equal water
+  out (rule 10). For now, the shares count it all, and `--tolerance` doesn't change them.
 
 ## Rules that must always hold
 1. At every junction, the water drawn going in equals the water drawn coming out, counting all its
    stubs, plain and hatched.
 2. Water that my budget doesn't account for is shown as a hatched stub, and no other water is.
-   So storage is never hatched.
+   So storage is never hatched, and a difference that's within tolerance still is.
 3. Every ribbon is drawn to the same scale, along its whole length.
 4. No flow vanishes: one that's too thin for the scale is dashed and listed.
 5. Background never shows between ribbons that run side by side.
@@ -18,6 +19,8 @@
 9. A flow is cut only if it's a smallest flow of some loop.
 10. In the shares, water in equals water out exactly. Each side's percents add up to 100.0, unless the
     total is 0.
+11. A gain or loss beyond the tolerance is always reported and captioned in full.
+12. Without `--tolerance`, every gain and loss is reported and captioned, and no tolerance is stated.
 
 ## Other rules
 - A budget's lines may come in any order, though that decides which of a loop's equal flows is cut.
@@ -25,7 +28,8 @@
 - Lines end with LF or CR LF. Any other line break between words, such as a bare CR, is a mistake.
 - Names match whatever their case and spacing, and can't contain `:` or `->`, or start with `#`.
 - A volume is digits alone, since "1,500" means different things in different countries. All the
-  flows and changes in storage together have to fit in 63 bits. What a place holds isn't added in.
+  flows and changes in storage together have to fit in 63 bits. What a place holds isn't added in,
+  but has to fit in 63 bits too, or it's a mistake on that line.
 - A storage line's `storage` and `to` may be in any case. A place's second storage line is a mistake,
   and so is one at an evaporation or an outlet, even if it gives no change.
 - Lines with the same giver and receiver are added into one ribbon. A place can't flow to itself.
@@ -50,6 +54,10 @@
 - A ribbon has the color of the town, farm, wetland or evaporation that it goes to, or else of the
   place that it comes from. Where ribbons cross, their colors are mixed and darkened.
 - `--scale` has at most two decimal places.
+- `--tolerance` is digits, with at most two after a point. So `2.500`, `+2` and `1e1` are wrong options.
+- A stub that's within tolerance has no caption at all, and no room is kept for one. It still puts
+  "unaccounted" in the key.
+- In the picture, the tolerance is stated under the scale bar.
 - In the picture, the shares come last, below the key. Each has the color of its kind's ribbons or of
   storage, or is hatched if it's unaccounted. Outlets have the river's color.
 - A picture that would be over a million pixels wide or tall is refused, since common PNG readers
