@@ -1,4 +1,4 @@
-// ribbons BUDGET PICTURE [--scale VOLUME] [--shares]
+// ribbons BUDGET PICTURE [--scale VOLUME] [--shares] [--tolerance PERCENT]
 //
 // Draws a water budget as a PNG file, and prints what a reader should know about it.
 import cli
@@ -13,17 +13,22 @@ import ./png
 import ./report
 import ./scale as scales { Scale }
 import ./shares { Side }
+import ./tolerance { Tolerance }
 
 // Draws a water budget as splitting and merging ribbons.
 data Options {
-  budget: cli.File,   // a text file, with lines such as "town: Mill" and "Weir -> Mill: 120"
-  picture: cli.File,  // the PNG file to write
-  scale: Scale?,      // the volume that one pixel of thickness stands for, such as 5 or 0.25
-  shares: Bool,       // also show where the water came from, and who got what share
+  budget: cli.File,       // a text file, with lines such as "town: Mill" and "Weir -> Mill: 120"
+  picture: cli.File,      // the PNG file to write
+  scale: Scale?,          // the volume that one pixel of thickness stands for, such as 5 or 0.25
+  shares: Bool,           // also show where the water came from, and who got what share
+  tolerance: Tolerance?,  // raise no alarm for a place that's out by at most this percent
 }
 
 Options is cli.Cli {
-  budget as "BUDGET", picture as "PICTURE", scale as "--scale VOLUME"
+  budget as "BUDGET",
+  picture as "PICTURE",
+  scale as "--scale VOLUME",
+  tolerance as "--tolerance PERCENT"
 }
 
 table Misuse     | message: Str {
@@ -70,7 +75,7 @@ fn run(options: Options) {
   })
 
   warn_of_missing_glyphs(budget)
-  io.write_stdout(report.text(budget, accounts, scale, sides))
+  io.write_stdout(report.text(budget, accounts, scale, sides, options.tolerance))
 }
 
 fn save_picture(path: Path, fill: fn(fn([u8]) fails io.Error) fails io.Error) {

@@ -224,3 +224,206 @@ test "a budget that's saved while the picture is being painted is kept"
 
   expect io.read_text("out") == creek and io.list_names(".") == ["out"]
 }
+
+const gauged_reaches = """
+  title: Gauged reaches
+  unit: GL
+  source: Hills
+  river: Weir
+  river: Anabranch
+  river: Plains
+  farm: Rice
+  outlet: Sea
+  Hills -> Weir: 1000
+  Weir -> Anabranch: 200
+  Weir -> Rice: 185
+  Weir -> Plains: 600
+  Anabranch -> Plains: 172
+  Plains -> Sea: 781
+  """
+
+fn expect_report(text: Str, options: Str, expected: Str) {
+  with_tool(() => {
+    write_file("b.txt", text)
+    expect run_command("b.txt b.png {options}") == CommandResult { stdout: expected }
+  })
+}
+
+test "only a difference beyond the tolerance is reported, and in full" with scenarios {
+  expected = """
+    Scale: 1 pixel = 3 GL
+    Tolerance: 2%
+    Unaccounted water:
+      loss at Anabranch: 28 GL
+
+    """
+  expect_report(gauged_reaches, "--tolerance 2", expected)
+}
+
+test "a gain or a loss may be just the tolerance, of the larger side" with scenarios {
+  text = """
+    unit: ML
+    source: Hills
+    river: A
+    river: B
+    river: C
+    river: D
+    outlet: Sea
+    Hills -> A: 500
+    A -> Sea: 490
+    Hills -> B: 500
+    B -> Sea: 489
+    Hills -> C: 490
+    C -> Sea: 500
+    Hills -> D: 489
+    D -> Sea: 500
+    """
+  expected = """
+    Scale: 1 pixel = 5 ML
+    Tolerance: 2%
+    Unaccounted water:
+      loss at B: 11 ML
+      gain at D: 11 ML
+
+    """
+  expect_report(text, "--tolerance 2", expected)
+}
+
+test "with nothing beyond tolerance the heading goes, but a thin stub is listed" with scenarios {
+  text = """
+    unit: ML
+    source: Hills
+    river: Weir
+    river: Pool
+    outlet: Sea
+    Hills -> Weir: 1000
+    Weir -> Pool: 975
+    Pool -> Sea: 978
+    """
+  expected = """
+    Scale: 1 pixel = 5 ML
+    Tolerance: 2.5%
+    Too thin for this scale, and drawn dashed:
+      gain at Pool: 3 ML
+
+    """
+  expect_report(text, "--tolerance 2.50 --scale 5", expected)
+}
+
+test "the tolerance goes by a volume that counts storage" with scenarios {
+  text = """
+    unit: GL
+    source: Hills
+    river: Dam
+    river: Lake
+    town: Millbrook
+    outlet: Sea
+    storage: Dam: 1650 to 750
+    storage: Lake: 100 to 110
+    Hills -> Dam: 100
+    Dam -> Millbrook: 400
+    Millbrook -> Lake: 392
+    Dam -> Lake: 570
+    Lake -> Sea: 900
+    """
+  expected = """
+    Scale: 1 pixel = 3 GL
+    Tolerance: 3%
+    Unaccounted water:
+      loss at Lake: 52 GL
+
+    """
+  expect_report(text, "--tolerance 3", expected)
+}
+
+test "huge volumes are judged exactly" with scenarios {
+  text = """
+    source: Hills
+    river: A
+    river: B
+    outlet: Sea
+    Hills -> A: 2000000000000000000
+    A -> Sea: 1999800000000000000
+    Hills -> B: 2000000000000000000
+    B -> Sea: 1999799999999999999
+    """
+  expected = """
+    Scale: 1 pixel = 10,000,000,000,000,000
+    Tolerance: 0.01%
+    Unaccounted water:
+      loss at B: 200,000,000,000,001
+    Too thin for this scale, and drawn dashed:
+      loss at A: 200,000,000,000,000
+      loss at B: 200,000,000,000,001
+
+    """
+  expect_report(text, "--tolerance 0.01", expected)
+}
+
+test "a tolerance of 0 is stated, and leaves nothing out" with scenarios {
+  expected = """
+    Scale: 1 pixel = 3 GL
+    Tolerance: 0%
+    Unaccounted water:
+      loss at Weir: 15 GL
+      loss at Anabranch: 28 GL
+      gain at Plains: 9 GL
+    Water in: 1,009 GL
+      sources: 1,000 GL (99.1%)
+      unaccounted gains: 9 GL (0.9%)
+    Water out: 1,009 GL
+      farms: 185 GL (18.3%)
+      outlets: 781 GL (77.4%)
+      unaccounted losses: 43 GL (4.3%)
+
+    """
+  expect_report(gauged_reaches, "--tolerance 0 --shares", expected)
+}
+
+test "a tolerance of 100 allows a place to lose or gain all of its water" with scenarios {
+  text = """
+    unit: ML
+    source: Hills
+    river: Dead end
+    farm: Vines
+    outlet: Sea
+    Hills -> Dead end: 300
+    Vines -> Sea: 40
+    """
+  expected = """
+    Scale: 1 pixel = 0.8 ML
+    Tolerance: 100%
+
+    """
+  expect_report(text, "--tolerance 100", expected)
+}
+
+test "the shares still count what's within tolerance, so that they balance" with scenarios {
+  expected = """
+    Scale: 1 pixel = 3 GL
+    Tolerance: 2%
+    Unaccounted water:
+      loss at Anabranch: 28 GL
+    Water in: 1,009 GL
+      sources: 1,000 GL (99.1%)
+      unaccounted gains: 9 GL (0.9%)
+    Water out: 1,009 GL
+      farms: 185 GL (18.3%)
+      outlets: 781 GL (77.4%)
+      unaccounted losses: 43 GL (4.3%)
+
+    """
+  expect_report(gauged_reaches, "--shares --tolerance 2", expected)
+}
+
+test "a wrong tolerance is refused, and no picture is saved" with scenarios {
+  with_tool(() => {
+    write_file("b.txt", gauged_reaches)
+    for wrong in ["100.01", "-1", "2.555", "2%", "x", ""] {
+      ended = run_command("b.txt b.png --tolerance {wrong}")
+      expect ended.exit_code == 2 and ended.stdout == "" and ended.stderr.contains("--tolerance")
+    }
+
+    expect read_file_bytes("b.png") is none
+  })
+}

@@ -1,17 +1,24 @@
-// What a reader is told in words: the scale, the unaccounted water, what's too thin to draw and the
-// shares.
-import ./balance { Account }
-import ./budget { Budget, Volume }
+// What a reader is told in words: the scale, the tolerance, the unaccounted water, what's too thin
+// to draw and the shares.
+import ./balance { Account, Stub }
+import ./budget { Budget }
 import ./scale { Scale, is_too_thin }
 import ./shares { Share, Side }
+import ./tolerance { Tolerance, is_tolerated }
 
 pub const thin_heading = "Too thin for this scale, and drawn dashed:"
 
 // `sides` is empty unless the shares were asked for.
-pub fn text(budget: Budget, accounts: [Account], scale: Scale, sides: [Side] = []) -> Text {
-  unaccounted = stubs(budget, accounts).filter(stub => stub.is_unaccounted)
+pub fn text(
+  budget: Budget,
+  accounts: [Account],
+  scale: Scale,
+  sides: [Side] = [],
+  tolerance: Tolerance? = none,
+) -> Text {
   "Scale: {scale_statement(budget, scale)}\n"
-    + section("Unaccounted water:", unaccounted.map(stub => stub.description))
+    + (if tolerance is some(allowed) { "{tolerance_line(allowed)}\n" } else { "" })
+    + section("Unaccounted water:", unaccounted(budget, accounts, tolerance))
     + section(thin_heading, too_thin(budget, accounts, scale))
     + sides.map(side => side_text(budget, side)).join("")
 }
@@ -39,6 +46,18 @@ fn scale_statement(budget: Budget, scale: Scale) -> Text {
   "1 pixel = {budget.with_unit(scale.text().without_trailing_zeros().with_commas())}"
 }
 
+pub fn tolerance_line(tolerance: Tolerance) -> Text { "Tolerance: {tolerance}%" }
+
+// Describes each gain and loss that isn't within tolerance.
+fn unaccounted(budget: Budget, accounts: [Account], tolerance: Tolerance?) -> List<Text> {
+  stubs(budget, accounts)
+    .filter(
+      entry => entry.stub.way.is_unaccounted
+        and not is_tolerated(entry.stub, entry.account, tolerance)
+    )
+    .map(entry => entry.description)
+}
+
 // Describes each flow and stub that's too thin for the scale.
 pub fn too_thin(budget: Budget, accounts: [Account], scale: Scale) -> List<Text> {
   claim every flow in budget.flows {
@@ -46,12 +65,12 @@ pub fn too_thin(budget: Budget, accounts: [Account], scale: Scale) -> List<Text>
   }
 
   flows = budget.flows.map(flow => (flow.volume, budget.describe(flow)))
-  (flows + stubs(budget, accounts).map(stub => (stub.volume, stub.description)))
+  (flows + stubs(budget, accounts).map(entry => (entry.stub.volume, entry.description)))
     .filter(((volume, _)) => is_too_thin(scale, volume))
     .map(((_, line)) => line)
 }
 
-type Entry { volume: Volume, description: Text, is_unaccounted: Bool }
+type Entry { stub: Stub, account: Account, description: Text }
 
 // Returns the stubs of all sorts, in the order of their places.
 fn stubs(budget: Budget, accounts: [Account]) -> List<Entry> {
@@ -59,11 +78,7 @@ fn stubs(budget: Budget, accounts: [Account]) -> List<Entry> {
   for at, account in accounts {
     for stub in account.stubs() {
       description = "{stub.way.noun} at {budget.places[at].name}: {budget.amount(stub.volume)}"
-      found.push(Entry {
-        volume: stub.volume,
-        description,
-        is_unaccounted: stub.way.is_unaccounted,
-      })
+      found.push(Entry { stub, account, description })
     }
   }
 

@@ -7,11 +7,11 @@ pub type Percent = Hundredths where 0 <= it <= 100
 // A percent of the volume in a place's label.
 pub data Tolerance { percent: Percent }
 
-Tolerance is Shown {
+pub Tolerance is Shown {
   fn text(self) -> Text { @percent.text().without_trailing_zeros() }
 }
 
-Tolerance is FromText {
+pub Tolerance is FromText {
   misfit = "must be a number from 0 to 100, with at most two decimal places and no % sign"
 
   // A Decimal alone would also take a sign, an exponent or more places, as in "2.500".
