@@ -15,6 +15,7 @@ import ./ribbon { Bend, Edge, Progress, Ribbon, spacing_is_kept }
 import ./scale { Scale, exact_thickness, is_too_thin, subpixels }
 import ./scene { Scene, hatch_color }
 import ./station as stations { Station, bar_width, label_gap, stub_length }
+import ./tolerance { Tolerance }
 
 // A bend is as wide as its steepest ribbon needs, within these bounds, in pixels.
 const narrowest_bend = 110
@@ -39,12 +40,19 @@ type Diagram {
   }
 
 // Returns a scene that starts `left` and `top` pixels in, and ends where the diagram does.
-pub fn draw(budget: Budget, accounts: [Account], scale: Scale, left: Int, top: Int) -> Scene {
+pub fn draw(
+  budget: Budget,
+  accounts: [Account],
+  scale: Scale,
+  tolerance: Tolerance?,
+  left: Int,
+  top: Int,
+) -> Scene {
   proved require budget.is_well_formed() and are_accounts_of(budget, accounts)
 
   var network = networks.build(budget)
   ordering.reduce_crossings(edit network)
-  sized = stations.build(budget, accounts, scale, network)
+  sized = stations.build(budget, accounts, scale, tolerance, network)
   tops = placement.tops(budget, network, sized).map(y => y + top * subpixels)
   Diagram { budget, scale, network, stations: sized, tops }.to_scene(left)
 }

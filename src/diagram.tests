@@ -4,8 +4,8 @@ import ./budget { Flow, Place }
 import ./label { Caption }
 import ./samples { PerPixel, Sample }
 
-fn scene_of(given: Budget, per_pixel: PerPixel) -> Scene {
-  draw(given, balance.accounts(given), Scale.units(100 * per_pixel), 10, 10)
+fn scene_of(given: Budget, per_pixel: PerPixel, tolerance: Tolerance? = none) -> Scene {
+  draw(given, balance.accounts(given), Scale.units(100 * per_pixel), tolerance, 10, 10)
 }
 
 // Returns the top and bottom of each ribbon that ends at a bar, from the highest down.
@@ -79,9 +79,10 @@ fn expect_to_scale(runs: [(Int, Int)], volumes: [Int], per_pixel: Int) {
 test "each flow and stub is drawn to scale, hatched if unaccounted, and dashed if thin" (
   sample: Sample,
   per_pixel: PerPixel,
+  tolerance: Tolerance,
 ) {
   given = sample.to_budget()
-  drawn = scene_of(given, per_pixel)
+  drawn = scene_of(given, per_pixel, each(none, some(tolerance)))
   for place, bar in drawn.bars[..given.places.size] {
     (left, right) = expected_sides(given, place)
     expect_to_scale(entering_at(drawn.ribbons, bar), left.volumes(), per_pixel)
@@ -138,9 +139,13 @@ fn overlaps(box: Ribbon, other: Ribbon) -> Bool {
   left < right and top < box.bottom.start and box.top.start < bottom
 }
 
-test "every place is labeled, and no label covers anything" (sample: Sample, per_pixel: PerPixel) {
+test "every place is labeled, and no label covers anything" (
+  sample: Sample,
+  per_pixel: PerPixel,
+  tolerance: Tolerance,
+) {
   given = sample.to_budget()
-  drawn = scene_of(given, per_pixel)
+  drawn = scene_of(given, per_pixel, each(none, some(tolerance)))
   words =
     drawn.captions.filter(caption => caption.line.style == :name).map(caption => caption.line.text)
   expect words.join(" ") == given.places.map(place => place.name).join(" ")
@@ -211,6 +216,24 @@ test "each bar has its own label, and so has each stub" (sample: Sample, per_pix
         + right.stored.map(volume => "to storage {volume.with_commas()}")
         + left.captions("supplied", "gain")
         + right.captions("used", "loss")
+  }
+}
+
+test "a gain or a loss is captioned in red just if it's beyond tolerance, and other stubs always" (
+  sample: Sample,
+  per_pixel: PerPixel,
+  tolerance: Tolerance,
+) {
+  given = sample.to_budget()
+  (drawn, strict) = (scene_of(given, per_pixel, tolerance), scene_of(given, per_pixel))
+  for place in 0..given.places.size {
+    (left, right) = expected_sides(given, place)
+    allowance = max(left.known(), right.known()) * tolerance.percent.units / 10_000
+    is_beyond = (left.known() - right.known()).abs() > allowance
+    kept =
+      stub_signs(strict, bar_of(strict, given, place)).filter(sign => is_beyond or not sign.is_red)
+    expect stub_signs(drawn, bar_of(drawn, given, place)).map(sign => (sign.words, sign.is_red))
+      == kept.map(sign => (sign.words, sign.is_red))
   }
 }
 

@@ -27,7 +27,8 @@ test "the file has the page for the whole budget, at the chosen scale" with scen
   given = parser.parse(text)
   (accounts, has_shares) = (balance.accounts(given), each(false, true))
   sides: List<Side> = if has_shares { shares.sides(given, accounts) } else { [] }
-  drawn = page.compose(given, accounts, 40, sides)
+  tolerance = each(none, some(Tolerance { percent: 100 }))
+  drawn = page.compose(given, accounts, 40, sides, tolerance)
   var expected = List<u8>()
   png.write(
     drawn.width,
@@ -39,7 +40,9 @@ test "the file has the page for the whole budget, at the chosen scale" with scen
   with_tool(() => {
     write_file("dry", text)
     expect run_command(
-      "dry out.png --scale 40" + if has_shares { " --shares" } else { "" }
+      "dry out.png --scale 40"
+        + (if has_shares { " --shares" } else { "" })
+        + (if tolerance is none { "" } else { " --tolerance 100" })
     ).exit_code == 0
     expect read_file_bytes("out.png") == expected
   })

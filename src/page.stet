@@ -11,6 +11,7 @@ import ./ribbon { Ribbon }
 import ./scale { Scale, round_volume, subpixels, thickness }
 import ./scene { Scene, hatch_color }
 import ./shares { Side }
+import ./tolerance { Tolerance }
 
 const key_rows = 3
 
@@ -25,7 +26,13 @@ const title_width = 1200
 const thickest_scale_bar = 80
 
 // `sides` is empty unless the shares were asked for.
-pub fn compose(budget: Budget, accounts: [Account], scale: Scale, sides: [Side] = []) -> Scene {
+pub fn compose(
+  budget: Budget,
+  accounts: [Account],
+  scale: Scale,
+  sides: [Side] = [],
+  tolerance: Tolerance? = none,
+) -> Scene {
   proved require budget.is_well_formed() and are_accounts_of(budget, accounts)
 
   title = if budget.title.is_empty() {
@@ -34,7 +41,7 @@ pub fn compose(budget: Budget, accounts: [Account], scale: Scale, sides: [Side] 
     Label {}.with_text(budget.title, :title, title_width)
   }
 
-  var scene = diagram.draw(budget, accounts, scale, margin, margin + title.height())
+  var scene = diagram.draw(budget, accounts, scale, tolerance, margin, margin + title.height())
   scene.captions.append(title.place(margin, margin / 2, :left))
   scene.width = max(scene.width, margin + title.width())
 

@@ -85,7 +85,7 @@ test "the page keeps all of the diagram, and lists just what's too thin" (
   given = sample.to_budget()
   (accounts, scale) = (balance.accounts(given), Scale.units(100 * per_pixel))
   (drawn, alone) =
-    (compose(given, accounts, scale), diagram.draw(given, accounts, scale, margin, margin))
+    (compose(given, accounts, scale), diagram.draw(given, accounts, scale, none, margin, margin))
   expect drawn.ribbons[..alone.ribbons.size] == alone.ribbons and drawn.bars == alone.bars
   expect drawn.hatches[..alone.hatches.size] == alone.hatches
   expect drawn.dashes[..alone.dashes.size] == alone.dashes

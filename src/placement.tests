@@ -6,7 +6,7 @@ import ./station as stations
 
 fn arranged(given: Budget) -> (Network, List<Station>, List<Int>) {
   built = networks.build(given)
-  sized = stations.build(given, balance.accounts(given), 7, built)
+  sized = stations.build(given, balance.accounts(given), 7, none, built)
   (built, sized, tops(given, built, sized))
 }
 

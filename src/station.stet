@@ -4,6 +4,7 @@ import ./budget { Budget, Volume }
 import ./label { Label }
 import ./network as networks { Network, Node, total_in }
 import ./scale { Scale, exact_thickness, stack, subpixels }
+import ./tolerance { Tolerance, is_tolerated }
 
 // These are in pixels.
 pub const bar_width = 8
@@ -25,14 +26,23 @@ pub data Station {
   stub_label: Label,
 }
 
-pub fn build(budget: Budget, accounts: [Account], scale: Scale, network: Network) -> List<Station> {
+pub fn build(
+  budget: Budget,
+  accounts: [Account],
+  scale: Scale,
+  tolerance: Tolerance?,
+  network: Network,
+) -> List<Station> {
   proved require are_accounts_of(budget, accounts)
     and network.is_wired()
     and network.carries(budget)
   claim result.size == network.nodes.size
   claim every at, station in result { station.is_for(network.nodes[at], budget, scale, network) }
 
-  List.filled_by(network.nodes.size, at => station_at(at, budget, accounts, scale, network))
+  List.filled_by(
+    network.nodes.size,
+    at => station_at(at, budget, accounts, scale, tolerance, network),
+  )
 }
 
 fn station_at(
@@ -40,6 +50,7 @@ fn station_at(
   budget: Budget,
   accounts: [Account],
   scale: Scale,
+  tolerance: Tolerance?,
   network: Network,
 ) -> Station {
   proved require are_accounts_of(budget, accounts)
@@ -63,7 +74,7 @@ fn station_at(
     account,
     label: name_label(budget, node, account),
     label_side: free_side(node, account),
-    stub_label: Label { lines: account.stubs().flat_map(stub => caption(budget, stub).lines) },
+    stub_label: stub_label(budget, account, tolerance),
   }
 }
 
@@ -141,6 +152,11 @@ fn name_label(budget: Budget, node: Node, account: Account) -> Label {
   Label {}
     .with_text(name, if node.role is :place(_) { :name } else { :detail }, wrap_width)
     .with_text(budget.amount(account.throughput()), :detail, wrap_width)
+}
+
+fn stub_label(budget: Budget, account: Account, tolerance: Tolerance?) -> Label {
+  captioned = account.stubs().filter(stub => not is_tolerated(stub, account, tolerance))
+  Label { lines: captioned.flat_map(stub => caption(budget, stub).lines) }
 }
 
 fn caption(budget: Budget, stub: Stub) -> Label {

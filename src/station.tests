@@ -2,9 +2,9 @@ import ./balance
 import ./network as networks
 import ./parser
 
-fn stations_of(text: Str) -> List<Station> {
+fn stations_of(text: Str, tolerance: Tolerance? = none) -> List<Station> {
   parsed = parser.parse(text)
-  build(parsed, balance.accounts(parsed), 1, networks.build(parsed))
+  build(parsed, balance.accounts(parsed), 1, tolerance, networks.build(parsed))
 }
 
 fn words(shown: Label) -> Text { shown.lines.map(line => line.text).join("|") }
@@ -40,4 +40,14 @@ test "storage is stacked next to the flows, and captioned first" {
   expect stations.map(station => words(station.label)) == ["A|900 GL", "B|2,370 GL", "C|2,370 GL"]
   expect stations.map(station => words(station.stub_label))
     == ["", "from storage 1,430 GL|unaccounted|gain 40 GL", "to storage 100 GL|used 2,270 GL"]
+}
+
+test "only a gain or a loss that's within tolerance loses its caption" {
+  text = "source: A\nriver: B\nriver: C\ntown: D\n"
+    + "A -> B: 500\nB -> C: 489\nC -> D: 478\nD -> A: 477\nstorage: B: 0 to 1\n"
+  expect stations_of(text, Tolerance { percent: 2 })[..4].map(station => words(station.stub_label))
+    == ["supplied 23", "to storage 1", "unaccounted|loss 11", "used 1"]
+  expect stations_of(text, Tolerance { percent: 100 })[..4]
+      .map(station => words(station.stub_label))
+    == ["supplied 23", "to storage 1", "", "used 1"]
 }

@@ -1,7 +1,7 @@
 // How far a place may be out of balance before that raises an alarm.
 import ./balance { Account, Stub }
 
-type Hundredths = Decimal(2)
+pub type Hundredths = Decimal(2)
 pub type Percent = Hundredths where 0 <= it <= 100
 
 // A percent of the volume in a place's label.
