@@ -1,5 +1,5 @@
-// Puts the title above the diagram, and below it the scale, the key, the list of thin ribbons and
-// the shares.
+// Puts the title above the diagram, and below it the scale, the tolerance, the key, the list of
+// thin ribbons and the shares.
 import ./balance { Account, are_accounts_of }
 import ./band { Color, rgb }
 import ./budget { Budget, Kind }
@@ -47,6 +47,7 @@ pub fn compose(
 
   var panel = Panel.new(margin, scene.height + margin)
   add_scale(edit scene, edit panel, budget, scale)
+  if tolerance is some(allowed) { panel.add_note(edit scene, report.tolerance_line(allowed)) }
   panel = panel.next()
   add_key(edit scene, edit panel, budget, accounts)
   panel = panel.next()
@@ -135,6 +136,10 @@ fn Panel.continued(self) -> Panel {
 
 fn Panel.add_heading(edit self, edit scene: Scene, text: Str) {
   @add_line(edit scene, Line(text, :name), @left, row_height)
+}
+
+fn Panel.add_note(edit self, edit scene: Scene, text: Str) {
+  @add_line(edit scene, Line(text, :detail), @left, row_height)
 }
 
 fn Panel.add_plain_row(edit self, edit scene: Scene, text: Str, color: Color) {

@@ -20,14 +20,18 @@ test "the page has the title, a scale bar that's to scale, a key and the thin fl
   expect drawn.ribbons[2].bottom.start - drawn.ribbons[2].top.start == 200 * 256 / 3
 }
 
-fn with_shares(given: Budget, scale: Scale) -> Scene {
+fn with_shares(given: Budget, scale: Scale, tolerance: Tolerance? = none) -> Scene {
   accounts = balance.accounts(given)
-  compose(given, accounts, scale, shares.sides(given, accounts))
+  compose(given, accounts, scale, shares.sides(given, accounts), tolerance)
 }
 
-test "everything is on the page" (sample: Sample) {
+test "everything is on the page" (sample: Sample, tolerance: Tolerance) {
   given = sample.to_budget()
-  drawn = each(compose(given, balance.accounts(given), 100), with_shares(given, 100))
+  drawn = each(
+    compose(given, balance.accounts(given), 100),
+    with_shares(given, 100),
+    with_shares(given, 100, tolerance),
+  )
   for shape in drawn.ribbons + drawn.dashes + drawn.bars {
     (top, bottom) = shape.extent(shape.left, shape.right)
     expect 0 < shape.left < shape.right < drawn.width and 0 < top <= bottom < drawn.height * 256
@@ -67,10 +71,11 @@ test "each line of words is painted, with nothing under it or over it" (
   sample: Sample,
   per_pixel: PerPixel,
   title_words: u8,
+  tolerance: Tolerance?,
 ) {
   set_time_limit(120s)
   given = Budget { ..sample.to_budget(), title: "Dry year ".repeat(title_words % 20).trim() }
-  drawn = with_shares(given, Scale.units(100 * per_pixel))
+  drawn = with_shares(given, Scale.units(100 * per_pixel), tolerance)
   for caption in drawn.captions {
     alone = pixels_of(Scene { width: drawn.width, captions: [caption] }, caption)
     expect alone.any(pixel => pixel.green < 128)
@@ -279,4 +284,42 @@ fn share_swatch(drawn: Scene, title: Str) -> List<Color> {
   line = drawn.captions.first_where(caption => caption.line.text.starts_with("{title}: "))
     else panic("it's there")
   swatch_beside(drawn, line)
+}
+
+test "the page states the tolerance, and keeps a tolerated stub in its key and its list" {
+  given = parser.parse("source: A\nriver: B\ntown: C\nA -> B: 900\nB -> C: 898")
+  drawn = compose(given, balance.accounts(given), 3, tolerance: Tolerance { percent: 2.5 })
+  expect drawn.captions[6..].map(caption => caption.line.text) == [
+    "Scale",
+    "200",
+    "Tolerance: 2.5%",
+    "Key",
+    "source",
+    "river",
+    "town",
+    "unaccounted",
+    report.thin_heading,
+    "loss at B: 2",
+  ]
+}
+
+test "the report's second line is below the diagram, and the red captions are what it lists" (
+  sample: Sample,
+  tolerance: Tolerance,
+) {
+  given = sample.to_budget()
+  accounts = balance.accounts(given)
+  drawn = compose(given, accounts, 1, tolerance: tolerance)
+  printed = report.text(given, accounts, 1, tolerance: tolerance)
+  stated = drawn.captions.filter(caption => caption.line.text.starts_with("Tolerance"))
+  expect stated.map(caption => caption.line.text) == ["{printed.lines()[1]}"]
+  expect stated[0].top > diagram.draw(given, accounts, 1, tolerance, margin, margin).height
+
+  // At this scale no stub is thin, so these lines are all under "Unaccounted water:".
+  listed = printed.lines().filter(line => line.contains(" at "))
+  red = drawn.captions.filter(caption => caption.line.style == :warning)
+  expect red.map(caption => caption.line.text).join(" ")
+    == listed
+      .map(line => "unaccounted {line.trim().cut(' ').0} {line.cut_last(' ').1 else ""}")
+      .join(" ")
 }

@@ -197,6 +197,22 @@ def test_the_shares_leave_the_rest_of_the_picture_alone():
     assert {STORAGE, HATCH} <= {color for row in shared[len(plain):] for color in row}
 
 
+def test_a_tolerated_loss_keeps_its_hatching_and_loses_its_red_caption():
+    def red_rows(*options):
+        """Returns the rows of the diagram's hatched stub, and the rows of red ink below it."""
+        name = "Murrumbidgee"  # It's wider than the caption, so the stub stays where it is.
+        lines = ["source: A", f"river: {name}", "outlet: C", f"A -> {name}: 1000", f"{name} -> C: 860"]
+        pixels = [unfilter(row) for row in draw(lines, "--scale", "7", *options)[1]]
+        bars = [y for y, row in enumerate(pixels) if RIVER_BAR in row]
+        below = pixels[bars[-1] + 2:bars[-1] + 50]
+        return [pixels[y].count(STUB) for y in bars], sum(HATCH in row for row in below)
+
+    stub, caption = red_rows()
+    assert sum(count > 0 for count in stub) >= 140 // 7 - 1 and caption > 10
+    assert red_rows("--tolerance", "13.99") == (stub, caption)
+    assert red_rows("--tolerance", "14") == (stub, 0)
+
+
 def test_a_long_river():
     lines = ["source: R0", "evaporation: Sky"]
     for at in range(200):
