@@ -42,6 +42,8 @@ pub data Stub { way: Way, volume: Volume }
 
 // Returns a place's stubs, with storage first.
 pub fn Account.stubs(self) -> List<Stub> {
+  claim every stub: Stub { result.has(stub) == @has_stub(stub) }
+
   [
     Stub { way: :from_storage, volume: @fall },
     Stub { way: :to_storage, volume: @rise },
@@ -112,6 +114,18 @@ pub spec fn Account.has_right_stubs(self, kind: Kind) -> Bool {
 
 spec fn Account.has_no_difference(self) -> Bool {
   @gain == 0 and @loss == 0 and @supplied == 0 and @used == 0
+}
+
+pub spec fn Account.has_stub(self, stub: Stub) -> Bool {
+  stub.volume > 0
+    and stub.volume == match stub.way {
+      :from_storage => @fall
+      :to_storage => @rise
+      :gain => @gain
+      :loss => @loss
+      :supplied => @supplied
+      :used => @used
+    }
 }
 
 pub spec fn Account.has_no_stub(self) -> Bool { @fall == 0 and @rise == 0 and @has_no_difference() }

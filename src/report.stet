@@ -1,10 +1,10 @@
 // What a reader is told in words: the scale, the tolerance, the unaccounted water, what's too thin
 // to draw and the shares.
 import ./balance { Account, Stub }
-import ./budget { Budget }
+import ./budget { Budget, Volume }
 import ./scale { Scale, is_too_thin }
 import ./shares { Share, Side }
-import ./tolerance { Tolerance, is_tolerated }
+import ./tolerance { Tolerance, is_within, stubs_to_remark }
 
 pub const thin_heading = "Too thin for this scale, and drawn dashed:"
 
@@ -50,12 +50,41 @@ pub fn tolerance_line(tolerance: Tolerance) -> Text { "Tolerance: {tolerance}%" 
 
 // Describes each gain and loss that isn't within tolerance.
 fn unaccounted(budget: Budget, accounts: [Account], tolerance: Tolerance?) -> List<Text> {
-  stubs(budget, accounts)
-    .filter(
-      entry => entry.stub.way.is_unaccounted
-        and not is_tolerated(entry.stub, entry.account, tolerance)
-    )
-    .map(entry => entry.description)
+  // No alarm is missed or understated.
+  claim every at, account in accounts {
+    every stub: Stub {
+      if is_alarming(stub, account, tolerance) { result.has(describe(budget, at, stub)) }
+    }
+  }
+
+  // And there's no false alarm.
+  claim every line in result {
+    any at, account in accounts {
+      any stub: Stub {
+        is_alarming(stub, account, tolerance) and line == describe(budget, at, stub)
+      }
+    }
+  }
+
+  var lines = List<Text>()
+  for at, account in accounts {
+    invariant every done in 0..at {
+      every stub: Stub {
+        if is_alarming(stub, accounts[done], tolerance) { lines.has(describe(budget, done, stub)) }
+      }
+    }
+
+    alarms = stubs_to_remark(account, tolerance).filter(stub => stub.way.is_unaccounted)
+    lines.append(alarms.map(stub => describe(budget, at, stub)))
+  }
+
+  lines
+}
+
+spec fn is_alarming(stub: Stub, account: Account, tolerance: Tolerance?) -> Bool {
+  account.has_stub(stub)
+    and stub.way is :gain | :loss
+    and not is_within(stub.volume, account, tolerance)
 }
 
 // Describes each flow and stub that's too thin for the scale.
@@ -65,22 +94,25 @@ pub fn too_thin(budget: Budget, accounts: [Account], scale: Scale) -> List<Text>
   }
 
   flows = budget.flows.map(flow => (flow.volume, budget.describe(flow)))
-  (flows + stubs(budget, accounts).map(entry => (entry.stub.volume, entry.description)))
+  (flows + stubs(budget, accounts).map(stub => (stub.volume, stub.description)))
     .filter(((volume, _)) => is_too_thin(scale, volume))
     .map(((_, line)) => line)
 }
 
-type Entry { stub: Stub, account: Account, description: Text }
+type Entry { volume: Volume, description: Text }
 
 // Returns the stubs of all sorts, in the order of their places.
 fn stubs(budget: Budget, accounts: [Account]) -> List<Entry> {
   var found = List<Entry>()
   for at, account in accounts {
     for stub in account.stubs() {
-      description = "{stub.way.noun} at {budget.places[at].name}: {budget.amount(stub.volume)}"
-      found.push(Entry { stub, account, description })
+      found.push(Entry { volume: stub.volume, description: describe(budget, at, stub) })
     }
   }
 
   found
+}
+
+fn describe(budget: Budget, place: Size, stub: Stub) -> Text {
+  "{stub.way.noun} at {budget.places[place].name}: {budget.amount(stub.volume)}"
 }

@@ -4,7 +4,7 @@ import ./budget { Budget, Volume }
 import ./label { Label }
 import ./network as networks { Network, Node, total_in }
 import ./scale { Scale, exact_thickness, stack, subpixels }
-import ./tolerance { Tolerance, is_tolerated }
+import ./tolerance { Tolerance, stubs_to_remark }
 
 // These are in pixels.
 pub const bar_width = 8
@@ -155,8 +155,11 @@ fn name_label(budget: Budget, node: Node, account: Account) -> Label {
 }
 
 fn stub_label(budget: Budget, account: Account, tolerance: Tolerance?) -> Label {
-  captioned = account.stubs().filter(stub => not is_tolerated(stub, account, tolerance))
-  Label { lines: captioned.flat_map(stub => caption(budget, stub).lines) }
+  claim every stub in stubs_to_remark(account, tolerance) {
+    every line in caption(budget, stub).lines { result.lines.has(line) }
+  }
+
+  Label { lines: stubs_to_remark(account, tolerance).flat_map(stub => caption(budget, stub).lines) }
 }
 
 fn caption(budget: Budget, stub: Stub) -> Label {

@@ -22,9 +22,35 @@ pub Tolerance is FromText {
   }
 }
 
+// Returns the stubs that a reader is told of.
+pub fn stubs_to_remark(account: Account, tolerance: Tolerance?) -> List<Stub> {
+  // Each is whole, and only a gain or a loss that's within tolerance is missing.
+  claim every stub: Stub {
+    result.has(stub)
+      == (account.has_stub(stub)
+        and not (stub.way is :gain | :loss and is_within(stub.volume, account, tolerance)))
+  }
+
+  account.stubs().filter(stub => not is_tolerated(stub, account, tolerance))
+}
+
 // Says whether one of a place's stubs is a gain or a loss that's small enough to go unremarked.
-pub fn is_tolerated(stub: Stub, account: Account, tolerance: Tolerance?) -> Bool {
+fn is_tolerated(stub: Stub, account: Account, tolerance: Tolerance?) -> Bool {
+  claim result == (stub.way is :gain | :loss and is_within(stub.volume, account, tolerance))
+
+  // A tolerance of 0 hides nothing, and nor does one under 100 hide the loss of all a place's
+  // water.
+  claim if tolerance is some(given) and stub.volume > 0 and result {
+    given.percent > 0 and (given.percent == 100 or stub.volume < account.throughput())
+  }
+
   allowed = tolerance else return false
   stub.way.is_unaccounted
     and i128(stub.volume) * 10_000 <= i128(account.throughput()) * allowed.percent.units
+}
+
+// Says whether a volume is at most that percent of the larger of a place's two sides.
+pub spec fn is_within(volume: Int, account: Account, tolerance: Tolerance?) -> Bool {
+  labeled = max(account.inflow + account.fall, account.outflow + account.rise)
+  tolerance is some(allowed) and volume <= labeled * allowed.percent.units / 10_000
 }
