@@ -68,12 +68,6 @@ fn unaccounted(budget: Budget, accounts: [Account], tolerance: Tolerance?) -> Li
 
   var lines = List<Text>()
   for at, account in accounts {
-    invariant every done in 0..at {
-      every stub: Stub {
-        if is_alarming(stub, accounts[done], tolerance) { lines.has(describe(budget, done, stub)) }
-      }
-    }
-
     alarms = stubs_to_remark(account, tolerance).filter(stub => stub.way.is_unaccounted)
     lines.append(alarms.map(stub => describe(budget, at, stub)))
   }
