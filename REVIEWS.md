@@ -35,3 +35,39 @@ Each of these follows a rule or a limit that's written down, but could hurt a us
 5. **A very long river takes minutes.** With a farm, rain, seepage and evaporation at each reach, 300
    reaches took 14 s, 600 took 51 s, and 1,000 took 156 s and made a PNG of 830 MB. Each was timed once.
    Should a picture that large get a warning before it's painted?
+
+## 2027-01-08, a second review, at 1347987
+
+**No bug was found.**
+
+### What was tried
+- The pixels of 1,500 random pictures, with loops, storage, thin flows and long names. Each place's bar
+  was to scale within 0.03 of a pixel. The water on its two sides, its hatching and its storage were
+  within a few pixels. No name or gray caption touched the water, and no ink was at the page's edge.
+- Seams, in the 1,000 of those with no thin flows. No level sliver ran for 60 pixels. Eight shorter
+  ones were looked at closely, and each was the tip of a fork.
+- 180 runs without `--tolerance`, against a build of 46aca23. Reports and pictures were the same bytes.
+- Crossings, in 320 trees that need none. Two had some, both with tributaries and offtakes.
+- Every glyph, by eye, and names with invisible characters or stray accents.
+- Odd paths, a full or closed standard output, and two runs that save one picture at once. A run that's
+  interrupted keeps the old picture, and leaves a hidden file that the next save removes.
+- Dense budgets: 50 districts that all trade, 100 sources by 100 farms, 3 sources by 2,000 farms, and a
+  million repeated lines. Each took under 10 s.
+
+### For the owner to decide
+These also follow written rules or limits, and are numbered on from the first review's.
+
+6. **A wetland that got nothing and dried out is shown with a large share.** With `Hills -> Sea: 1000`,
+   `Hills -> Marsh: 0` and `storage: Marsh: 300 to 0`, `--shares` says `wetlands: 300 (23.1%)`. A reader
+   could take that for water that was delivered. Should the shares say how much of it was the wetlands'
+   own storage?
+7. **Water that goes round a loop widens the tolerance.** A dam gets 1,000 and lets 800 go. It also pumps
+   9,000 to a pond, and gets it all back. Its label is then 10,000, so `--tolerance 2` lets off the loss
+   of 200, which is a fifth of the river. Should water that comes back count toward the tolerance?
+8. **A trickle out of an outlet makes all the rest of its water unaccounted.** With
+   `Hills -> Estuary: 1000` and `Estuary -> Air: 5`, the report has `loss at Estuary: 995`, and the shares
+   have `outlets: 0 (0.0%)`. Should an outlet keep what it doesn't pass on, as a wetland does?
+9. **A river that's too wide to draw can take 7 GB to be refused.** 5,000 reaches in a row are refused in
+   0.1 s. If each also has a flow to one evaporation, the same refusal takes 98 s and 6.9 GB. That was
+   measured once, and isn't counted as a bug because few budgets could be that long. Should such a
+   river be refused at once?
