@@ -430,3 +430,62 @@ test "a wrong tolerance is refused, and no picture is saved" with scenarios {
     expect read_file_bytes("b.png") is none
   })
 }
+
+test "twenty losses that are each within tolerance are added up" with scenarios {
+  var text = "unit: ML\nsource: R0\noutlet: R21\n", volume = 10_000
+  for at in 0..=20 {
+    if at > 0 { text.add("river: R{at}\n") }
+    text.add("R{at} -> R{at + 1}: {volume}\n")
+    volume -= volume / 50
+  }
+
+  expected = """
+    Scale: 1 pixel = 30 ML
+    Tolerance: 2%
+    Within tolerance:
+      losses: 3,317 ML
+
+    """
+  expect_report(text, "--tolerance 2", expected)
+}
+
+test "what's within tolerance comes between what's unaccounted and what's thin" with scenarios {
+  text = """
+    unit: GL
+    source: Hills
+    river: Weir
+    river: Pool
+    river: Plains
+    river: Lakes
+    town: Millbrook
+    outlet: Sea
+    Hills -> Weir: 1000
+    Weir -> Millbrook: 100
+    Millbrook -> Pool: 99
+    Weir -> Pool: 885
+    Pool -> Plains: 999
+    Plains -> Lakes: 900
+    Lakes -> Sea: 898
+    """
+  expected = """
+    Scale: 1 pixel = 3 GL
+    Tolerance: 2%
+    Unaccounted water:
+      loss at Plains: 99 GL
+    Within tolerance:
+      gains: 15 GL
+      losses: 17 GL
+    Too thin for this scale, and drawn dashed:
+      loss at Lakes: 2 GL
+      use at Millbrook: 1 GL
+    Water in: 1,015 GL
+      sources: 1,000 GL (98.5%)
+      unaccounted gains: 15 GL (1.5%)
+    Water out: 1,015 GL
+      towns: 1 GL (0.1%)
+      outlets: 898 GL (88.5%)
+      unaccounted losses: 116 GL (11.4%)
+
+    """
+  expect_report(text, "--tolerance 2 --shares", expected)
+}
