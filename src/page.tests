@@ -323,3 +323,24 @@ test "the report's second line is below the diagram, and the red captions are wh
       .map(line => "unaccounted {line.trim().cut(' ').0} {line.cut_last(' ').1 else ""}")
       .join(" ")
 }
+
+test "the page has the report's words on what's within tolerance, under its tolerance line" (
+  sample: Sample,
+  tolerance: Tolerance,
+) {
+  given = sample.to_budget()
+  accounts = balance.accounts(given)
+  captions = compose(given, accounts, 1, tolerance: tolerance).captions
+  stated = captions.first_where(caption => caption.line.text.starts_with("Tolerance"))
+    else panic("it's there")
+  key = captions.first_where(caption => caption.line.text == "Key") else panic("it's there")
+  under = captions
+    .filter(caption => caption.top > stated.top and caption.left < key.left)
+    .sorted_by(caption => caption.top)
+
+  printed = report.text(given, accounts, 1, tolerance: tolerance).lines().map(line => "{line}")
+  expect under.map(caption => caption.line.text)
+    == printed
+      .filter(line => ["Within", "  gains", "  losses"].any(start => line.starts_with(start)))
+      .map(line => "{line.trim()}")
+}

@@ -1,5 +1,6 @@
 import ./balance
 import ./parser
+import ./samples { Sample }
 
 fn report_of(input: Str, scale: Scale) -> Text {
   parsed = parser.parse(input)
@@ -311,4 +312,40 @@ test "if the total is 0, the shares have no percents" {
 test "a side with no lines still has its total" {
   expect report_with_shares("river: A\nriver: B\nA -> B: 5\nB -> A: 5", 1)
     == "Scale: 1 pixel = 1\nWater in: 0\nWater out: 0\n"
+}
+
+// Returns the lines under one of a report's headings, or none if it doesn't have that heading.
+fn lines_under(printed: Str, heading: Str) -> List<Text>? {
+  lines = printed.lines()
+  var found = List<Text>()
+  for line in lines[(try lines.find(heading)) + 1..] {
+    found.push(line.strip_prefix("  ") else break)
+  }
+
+  found
+}
+
+// Adds up the volumes in the lines that begin with a word.
+fn total_of(lines: [Text], word: Str) -> Int {
+  lines.filter(line => line.starts_with(word)).sum(line => {
+    line.cut_last(' ').1?.replace(",", "").to_int() else panic("a line ends with a volume")
+  })
+}
+
+test "every gain and loss counts once, as unaccounted or as within tolerance" (
+  sample: Sample,
+  tolerance: Tolerance,
+) {
+  given = sample.to_budget()
+  accounts = balance.accounts(given)
+  printed = text(given, accounts, 1, tolerance: each(none, some(tolerance)))
+  listed = lines_under(printed, "Unaccounted water:") else []
+  left_over = [
+    ("gains", accounts.sum(account => account.gain) - total_of(listed, "gain at ")),
+    ("losses", accounts.sum(account => account.loss) - total_of(listed, "loss at ")),
+  ].filter(((_, volume)) => volume != 0)
+
+  expected = left_over.map(((title, volume)) => "{title}: {volume.with_commas()}")
+  expect lines_under(printed, "Within tolerance:")
+    == if expected.is_empty() { none } else { some(expected) }
 }
