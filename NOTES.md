@@ -1,9 +1,7 @@
 # Notes
 
 ## Open questions
-- Should the shares leave out differences that are within tolerance? Their lines are also called
-  "unaccounted gains" and "unaccounted losses", but without that water, water in wouldn't equal water
-  out (rule 10). For now, the shares count it all, and `--tolerance` doesn't change them.
+None.
 
 ## Rules that must always hold
 1. At every junction, the water drawn going in equals the water drawn coming out, counting all its
@@ -21,6 +19,8 @@
     total is 0.
 11. A gain or loss beyond the tolerance is always reported and captioned in full.
 12. Without `--tolerance`, every gain and loss is reported and captioned, and no tolerance is stated.
+13. Every unaccounted gain or loss counts under "Unaccounted water:" or "Within tolerance:", and never
+    both.
 
 ## Other rules
 - A budget's lines may come in any order, though that decides which of a loop's equal flows is cut.

@@ -252,12 +252,15 @@ fn expect_report(text: Str, options: Str, expected: Str) {
   })
 }
 
-test "only a difference beyond the tolerance is reported, and in full" with scenarios {
+test "only a difference beyond the tolerance is listed by its place, and in full" with scenarios {
   expected = """
     Scale: 1 pixel = 3 GL
     Tolerance: 2%
     Unaccounted water:
       loss at Anabranch: 28 GL
+    Within tolerance:
+      gains: 9 GL
+      losses: 15 GL
 
     """
   expect_report(gauged_reaches, "--tolerance 2", expected)
@@ -287,6 +290,9 @@ test "a gain or a loss may be just the tolerance, of the larger side" with scena
     Unaccounted water:
       loss at B: 11 ML
       gain at D: 11 ML
+    Within tolerance:
+      gains: 10 ML
+      losses: 10 ML
 
     """
   expect_report(text, "--tolerance 2", expected)
@@ -306,6 +312,9 @@ test "with nothing beyond tolerance the heading goes, but a thin stub is listed"
   expected = """
     Scale: 1 pixel = 5 ML
     Tolerance: 2.5%
+    Within tolerance:
+      gains: 3 ML
+      losses: 25 ML
     Too thin for this scale, and drawn dashed:
       gain at Pool: 3 ML
 
@@ -334,6 +343,8 @@ test "the tolerance goes by a volume that counts storage" with scenarios {
     Tolerance: 3%
     Unaccounted water:
       loss at Lake: 52 GL
+    Within tolerance:
+      losses: 30 GL
 
     """
   expect_report(text, "--tolerance 3", expected)
@@ -355,6 +366,8 @@ test "huge volumes are judged exactly" with scenarios {
     Tolerance: 0.01%
     Unaccounted water:
       loss at B: 200,000,000,000,001
+    Within tolerance:
+      losses: 200,000,000,000,000
     Too thin for this scale, and drawn dashed:
       loss at A: 200,000,000,000,000
       loss at B: 200,000,000,000,001
@@ -396,6 +409,9 @@ test "a tolerance of 100 allows a place to lose or gain all of its water" with s
   expected = """
     Scale: 1 pixel = 0.8 ML
     Tolerance: 100%
+    Within tolerance:
+      gains: 40 ML
+      losses: 300 ML
 
     """
   expect_report(text, "--tolerance 100", expected)
@@ -407,6 +423,9 @@ test "the shares still count what's within tolerance, so that they balance" with
     Tolerance: 2%
     Unaccounted water:
       loss at Anabranch: 28 GL
+    Within tolerance:
+      gains: 9 GL
+      losses: 15 GL
     Water in: 1,009 GL
       sources: 1,000 GL (99.1%)
       unaccounted gains: 9 GL (0.9%)

@@ -22,6 +22,7 @@ const swatch_height = 16
 const swatch_gap = 8
 const row_height = 28
 const column_gap = 18
+const note_indent = 16
 const title_width = 1200
 const thickest_scale_bar = 80
 
@@ -48,6 +49,7 @@ pub fn compose(
   var panel = Panel.new(margin, scene.height + margin)
   add_scale(edit scene, edit panel, budget, scale)
   if tolerance is some(allowed) { panel.add_note(edit scene, report.tolerance_line(allowed)) }
+  add_tolerated(edit scene, edit panel, report.tolerated(budget, accounts, tolerance))
   panel = panel.next()
   add_key(edit scene, edit panel, budget, accounts)
   panel = panel.next()
@@ -69,6 +71,12 @@ fn add_scale(edit scene: Scene, edit panel: Panel, budget: Budget, scale: Scale)
   panel.add_heading(edit scene, "Scale")
   sample = panel.add_row(edit scene, budget.amount(volume), thickness(scale, volume))
   scene.ribbons.push(Ribbon { ..sample, color: palette.of_kind(:river).fill })
+}
+
+fn add_tolerated(edit scene: Scene, edit panel: Panel, totals: [Text]) {
+  if totals.is_empty() { return }
+  panel.add_note(edit scene, report.tolerated_heading)
+  for total in totals { panel.add_note(edit scene, total, note_indent) }
 }
 
 fn add_key(edit scene: Scene, edit panel: Panel, budget: Budget, accounts: [Account]) {
@@ -138,8 +146,8 @@ fn Panel.add_heading(edit self, edit scene: Scene, text: Str) {
   @add_line(edit scene, Line(text, :name), @left, row_height)
 }
 
-fn Panel.add_note(edit self, edit scene: Scene, text: Str) {
-  @add_line(edit scene, Line(text, :detail), @left, row_height)
+fn Panel.add_note(edit self, edit scene: Scene, text: Str, indent: Int = 0) {
+  @add_line(edit scene, Line(text, :detail), @left + indent, row_height)
 }
 
 fn Panel.add_plain_row(edit self, edit scene: Scene, text: Str, color: Color) {

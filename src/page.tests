@@ -293,6 +293,8 @@ test "the page states the tolerance, and keeps a tolerated stub in its key and i
     "Scale",
     "200",
     "Tolerance: 2.5%",
+    "Within tolerance:",
+    "losses: 2",
     "Key",
     "source",
     "river",

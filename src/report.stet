@@ -1,11 +1,12 @@
-// What a reader is told in words: the scale, the tolerance, the unaccounted water, what's too thin
-// to draw and the shares.
+// What a reader is told in words: the scale, the tolerance, the unaccounted water, what's within
+// tolerance, what's too thin to draw and the shares.
 import ./balance { Account, Stub }
 import ./budget { Budget, Volume }
 import ./scale { Scale, is_too_thin }
 import ./shares { Share, Side }
-import ./tolerance { Tolerance, is_within, stubs_to_remark }
+import ./tolerance { Tolerance, add_up_tolerated, is_within, stubs_to_remark }
 
+pub const tolerated_heading = "Within tolerance:"
 pub const thin_heading = "Too thin for this scale, and drawn dashed:"
 
 // `sides` is empty unless the shares were asked for.
@@ -19,6 +20,7 @@ pub fn text(
   "Scale: {scale_statement(budget, scale)}\n"
     + (if tolerance is some(allowed) { "{tolerance_line(allowed)}\n" } else { "" })
     + section("Unaccounted water:", unaccounted(budget, accounts, tolerance))
+    + section(tolerated_heading, tolerated(budget, accounts, tolerance))
     + section(thin_heading, too_thin(budget, accounts, scale))
     + sides.map(side => side_text(budget, side)).join("")
 }
@@ -79,6 +81,14 @@ spec fn is_alarming(stub: Stub, account: Account, tolerance: Tolerance?) -> Bool
   account.has_stub(stub)
     and stub.way is :gain | :loss
     and not is_within(stub.volume, account, tolerance)
+}
+
+// Gives the totals of the gains and losses that `unaccounted` leaves out.
+pub fn tolerated(budget: Budget, accounts: [Account], tolerance: Tolerance?) -> List<Text> {
+  total = add_up_tolerated(accounts, tolerance)
+  [("gains", total.gains), ("losses", total.losses)]
+    .filter(((_, volume)) => volume > 0)
+    .map(((title, volume)) => "{title}: {budget.amount(volume)}")
 }
 
 // Describes each flow and stub that's too thin for the scale.

@@ -1,5 +1,6 @@
 // How far a place may be out of balance before that raises an alarm.
 import ./balance { Account, Stub }
+import ./budget { Volume }
 
 pub type Hundredths = Decimal(2)
 pub type Percent = Hundredths where 0 <= it <= 100
@@ -22,7 +23,7 @@ pub Tolerance is FromText {
   }
 }
 
-// Returns the stubs that a reader is told of.
+// Returns the stubs that a reader is told of one by one.
 pub fn stubs_to_remark(account: Account, tolerance: Tolerance?) -> List<Stub> {
   // Each is whole, and only a gain or a loss that's within tolerance is missing.
   claim every stub: Stub {
@@ -34,7 +35,25 @@ pub fn stubs_to_remark(account: Account, tolerance: Tolerance?) -> List<Stub> {
   account.stubs().filter(stub => not is_tolerated(stub, account, tolerance))
 }
 
-// Says whether one of a place's stubs is a gain or a loss that's small enough to go unremarked.
+pub data Tolerated { gains: Volume = 0, losses: Volume = 0 }
+
+// Adds up the gains, and the losses, that aren't remarked on one by one.
+pub fn add_up_tolerated(accounts: [Account], tolerance: Tolerance?) -> Tolerated {
+  claim result.gains == accounts.sum(account => if_within(account.gain, account, tolerance))
+  claim result.losses == accounts.sum(account => if_within(account.loss, account, tolerance))
+
+  var total = Tolerated {}
+  for account in accounts {
+    gain = Stub { way: :gain, volume: account.gain }
+    loss = Stub { way: :loss, volume: account.loss }
+    if is_tolerated(gain, account, tolerance) { total.gains += gain.volume }
+    if is_tolerated(loss, account, tolerance) { total.losses += loss.volume }
+  }
+
+  total
+}
+
+// Says whether one of a place's stubs is a gain or a loss that's small enough to raise no alarm.
 fn is_tolerated(stub: Stub, account: Account, tolerance: Tolerance?) -> Bool {
   claim result == (stub.way is :gain | :loss and is_within(stub.volume, account, tolerance))
 
@@ -53,4 +72,8 @@ fn is_tolerated(stub: Stub, account: Account, tolerance: Tolerance?) -> Bool {
 pub spec fn is_within(volume: Int, account: Account, tolerance: Tolerance?) -> Bool {
   labeled = max(account.inflow + account.fall, account.outflow + account.rise)
   tolerance is some(allowed) and volume <= labeled * allowed.percent.units / 10_000
+}
+
+pub spec fn if_within(volume: Int, account: Account, tolerance: Tolerance?) -> Int {
+  if is_within(volume, account, tolerance) { volume } else { 0 }
 }
