@@ -508,3 +508,60 @@ test "what's within tolerance comes between what's unaccounted and what's thin" 
     """
   expect_report(text, "--tolerance 2 --shares", expected)
 }
+
+test "an estuary that passes a little to evaporation has discharged the rest" with scenarios {
+  text = """
+    unit: GL
+    source: Hills
+    outlet: Estuary
+    evaporation: Air
+    Hills -> Estuary: 1000
+    Estuary -> Air: 5
+    """
+  expected = """
+    Scale: 1 pixel = 3 GL
+    Water in: 1,000 GL
+      sources: 1,000 GL (100.0%)
+    Water out: 1,000 GL
+      evaporation: 5 GL (0.5%)
+      outlets: 995 GL (99.5%)
+
+    """
+  expect_report(text, "--shares", expected)
+}
+
+test "a thin discharge is listed, an outlet can gain, and an evaporation can lose" with scenarios {
+  text = """
+    unit: ML
+    source: Hills
+    outlet: Mouth
+    outlet: Drain
+    evaporation: Air
+    wetland: Saltmarsh
+    Hills -> Mouth: 500
+    Mouth -> Saltmarsh: 498
+    Hills -> Drain: 100
+    Drain -> Saltmarsh: 130
+    Hills -> Air: 200
+    Air -> Saltmarsh: 20
+    """
+  expected = """
+    Scale: 1 pixel = 5 ML
+    Tolerance: 1%
+    Unaccounted water:
+      gain at Drain: 30 ML
+      loss at Air: 180 ML
+    Too thin for this scale, and drawn dashed:
+      discharge at Mouth: 2 ML
+    Water in: 830 ML
+      sources: 800 ML (96.4%)
+      unaccounted gains: 30 ML (3.6%)
+    Water out: 830 ML
+      wetlands: 648 ML (78.1%)
+      evaporation: 0 ML (0.0%)
+      outlets: 2 ML (0.2%)
+      unaccounted losses: 180 ML (21.7%)
+
+    """
+  expect_report(text, "--scale 5 --tolerance 1 --shares", expected)
+}
