@@ -78,8 +78,9 @@ fn settle(place: Place, inflow: Volume, outflow: Volume) -> Account {
   // No more water is called unaccounted than the books are out by, once storage is counted.
   claim result.gain + result.loss <= (entering - leaving).abs()
 
-  // Water that's ordinarily used or supplied never raises an alarm, however much else passes.
-  claim if place.kind is :town | :farm | :wetland { result.loss == 0 }
+  // Water that's ordinarily used, discharged or supplied never raises an alarm, however much else
+  // passes.
+  claim if place.kind is :town | :farm | :wetland | :outlet { result.loss == 0 }
   claim if place.kind == :source { result.gain == 0 }
 
   // This doesn't rely on `is_junction` or the table of kinds, so it would catch a slip in either.

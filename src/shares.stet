@@ -162,8 +162,9 @@ pub spec fn due_from(item: Item, budget: Budget, at: Int) -> Int {
     (:sources, :source) => max(gives - gets, 0)
     (:gains, kind) if kind != :source => max(gives - gets, 0)
     (:towns, :town) | (:farms, :farm) | (:wetlands, :wetland) => max(gets - gives, 0)
-    (:evaporation, :evaporation) | (:outlets, :outlet) if gives == 0 => gets
-    (:losses, :evaporation | :outlet) if gives > 0 => max(gets - gives, 0)
+    (:outlets, :outlet) => max(gets - gives, 0)
+    (:evaporation, :evaporation) if gives == 0 => gets
+    (:losses, :evaporation) if gives > 0 => max(gets - gives, 0)
     (:losses, :source | :river) => max(gets - gives, 0)
     else => 0
   }
