@@ -1,9 +1,10 @@
-// Finds the water that each place uses or supplies, and that a budget doesn't account for.
+// Finds the water that each place uses, discharges or supplies, and that a budget doesn't account
+// for.
 import ./budget { Budget, Flow, Kind, Place, Volume }
 
 // All the water at one place. `inflow` and `outflow` are its flows, and `fall` and `rise` are the
 // change in its storage. `gain` and `loss` are the unaccounted volumes that enter and leave, and
-// `supplied` and `used` are the ordinary ones. At most one of those four is above 0.
+// `supplied`, `used` and `discharged` are the ordinary ones. At most one of those five is above 0.
 pub data Account {
   inflow: Volume,
   outflow: Volume,
@@ -13,6 +14,7 @@ pub data Account {
   loss: Volume = 0,
   supplied: Volume = 0,
   used: Volume = 0,
+  discharged: Volume = 0,
 }
 
 pub fn Account.receives(self) -> Volume { @inflow + @fall }
@@ -24,7 +26,7 @@ pub fn Account.throughput(self) -> Volume { max(@receives(), @passes_on()) }
 // What it takes to make the two sides balance, on one side or the other.
 pub fn Account.shortfall(self) -> Volume { @gain + @supplied }
 
-pub fn Account.surplus(self) -> Volume { @loss + @used }
+pub fn Account.surplus(self) -> Volume { @loss + @used + @discharged }
 
 pub fn Account.has_unaccounted(self) -> Bool { @gain > 0 or @loss > 0 }
 
@@ -36,6 +38,7 @@ pub table Way  | verb: Str      | noun: Str      | is_unaccounted: Bool {
   loss         | "loss"         | "loss"         | true
   supplied     | "supplied"     | "supply"       | false
   used         | "used"         | "use"          | false
+  discharged   | "discharged"   | "discharge"    | false
 }
 
 pub data Stub { way: Way, volume: Volume }
@@ -51,6 +54,7 @@ pub fn Account.stubs(self) -> List<Stub> {
     Stub { way: :loss, volume: @loss },
     Stub { way: :supplied, volume: @supplied },
     Stub { way: :used, volume: @used },
+    Stub { way: :discharged, volume: @discharged },
   ].filter(stub => stub.volume > 0)
 }
 
@@ -65,14 +69,16 @@ fn settle(place: Place, inflow: Volume, outflow: Volume) -> Account {
   claim result.inflow == inflow and result.outflow == outflow
   claim result.fall == place.fall and result.rise == place.rise
   claim if is_junction(place.kind, result.receives(), result.passes_on()) {
-    entering + result.gain + result.supplied == leaving + result.loss + result.used
+    entering + result.gain + result.supplied
+      == leaving + result.loss + result.used + result.discharged
   } else {
     result.has_no_difference()
   }
 
   // Water never comes or goes unremarked in a river, or in any place that it passes through.
   claim if place.kind == :river or (entering > 0 and leaving > 0) {
-    entering + result.gain + result.supplied == leaving + result.loss + result.used
+    entering + result.gain + result.supplied
+      == leaving + result.loss + result.used + result.discharged
   }
 
   // No more water is called unaccounted than the books are out by, once storage is counted.
@@ -91,6 +97,7 @@ fn settle(place: Place, inflow: Volume, outflow: Volume) -> Account {
   if not is_junction(kind, known.receives(), known.passes_on()) { return known }
   surplus = known.receives() - known.passes_on()
   if surplus > 0 and kind.may_use { return Account { ..known, used: surplus } }
+  if surplus > 0 and kind == :outlet { return Account { ..known, discharged: surplus } }
   if surplus < 0 and kind.may_supply { return Account { ..known, supplied: -surplus } }
   Account { ..known, gain: max(-surplus, 0), loss: max(surplus, 0) }
 }
@@ -106,15 +113,16 @@ pub spec fn Account.has_right_stubs(self, kind: Kind) -> Bool {
 
   if is_excused { return @has_no_difference() }
   (added, kept) = (max(leaving - entering, 0), max(entering - leaving, 0))
-  (@gain, @supplied, @loss, @used) == match kind {
-    :source => (0, added, kept, 0)
-    :town | :farm | :wetland => (added, 0, 0, kept)
-    :river | :evaporation | :outlet => (added, 0, kept, 0)
+  (@gain, @supplied, @loss, @used, @discharged) == match kind {
+    :source => (0, added, kept, 0, 0)
+    :town | :farm | :wetland => (added, 0, 0, kept, 0)
+    :outlet => (added, 0, 0, 0, kept)
+    :river | :evaporation => (added, 0, kept, 0, 0)
   }
 }
 
 spec fn Account.has_no_difference(self) -> Bool {
-  @gain == 0 and @loss == 0 and @supplied == 0 and @used == 0
+  @gain == 0 and @loss == 0 and @supplied == 0 and @used == 0 and @discharged == 0
 }
 
 pub spec fn Account.has_stub(self, stub: Stub) -> Bool {
@@ -126,6 +134,7 @@ pub spec fn Account.has_stub(self, stub: Stub) -> Bool {
       :loss => @loss
       :supplied => @supplied
       :used => @used
+      :discharged => @discharged
     }
 }
 

@@ -34,8 +34,14 @@ test "a source that's recharged with some of its water has supplied the rest" {
   expect account_of("source", 49, 9) == Account { inflow: 49, outflow: 9, loss: 40 }
 }
 
+test "an outlet that passes on some of its water has discharged the rest" {
+  expect account_of("outlet", 100, 60) == Account { inflow: 100, outflow: 60, discharged: 40 }
+  expect account_of("outlet", 100, 0) == Account { inflow: 100, outflow: 0 }
+  expect account_of("outlet", 50, 70) == Account { inflow: 50, outflow: 70, gain: 20 }
+}
+
 test "any other place that passes water on has to account for all of it" {
-  kind = each("river", "evaporation", "outlet")
+  kind = each("river", "evaporation")
   expect account_of(kind, 100, 60) == Account { inflow: 100, outflow: 60, loss: 40 }
   expect account_of(kind, 50, 70) == Account { inflow: 50, outflow: 70, gain: 20 }
 }

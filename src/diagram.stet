@@ -346,7 +346,7 @@ spec fn Diagram.stubs_into(self, node: Int, account: Account) -> [Heights] {
 
 spec fn Diagram.stubs_out_of(self, node: Int, account: Account) -> [Heights] {
   @stub(node, account.outflow, account.rise)
-    + @stub(node, account.outflow + account.rise, account.loss + account.used)
+    + @stub(node, account.outflow + account.rise, account.loss + account.used + account.discharged)
 }
 
 spec fn Diagram.stubs_at(self, node: Int) -> [Heights] {

@@ -63,7 +63,7 @@ fn expected_sides(given: Budget, place: Int) -> (Side, Side) {
       flows: outflows,
       stored: if_any(rise),
       stub: if_any(surplus),
-      is_plain: kind is :town | :farm | :wetland,
+      is_plain: kind is :town | :farm | :wetland | :outlet,
     },
   )
 }
@@ -166,7 +166,9 @@ fn signs_of(drawn: Scene) -> List<Sign> {
     (right, bottom) = (left + line.width, top + line.style.height)
     if edit signs.last() is some(sign)
         and sign.bottom == top
-        and not ["used", "supplied", "unaccounted"].any(word => line.text.starts_with(word))
+        and not ["used", "discharged", "supplied", "unaccounted"].any(
+          word => line.text.starts_with(word)
+        )
         and left < sign.right
         and sign.left < right {
       sign.words.add(" {line.text}")
@@ -215,7 +217,10 @@ test "each bar has its own label, and so has each stub" (sample: Sample, per_pix
       == left.stored.map(volume => "from storage {volume.with_commas()}")
         + right.stored.map(volume => "to storage {volume.with_commas()}")
         + left.captions("supplied", "gain")
-        + right.captions("used", "loss")
+        + right.captions(
+          if given.places[place].kind == :outlet { "discharged" } else { "used" },
+          "loss",
+        )
   }
 }
 

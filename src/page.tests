@@ -103,9 +103,15 @@ test "the page keeps all of the diagram, and lists just what's too thin" (
     }
   }
 
-  for at, Account { fall, rise, gain, loss, supplied, used, .. } in accounts {
+  for at, Account { fall, rise, gain, loss, supplied, used, discharged, .. } in accounts {
     stored = [("from storage", fall), ("to storage", rise)]
-    others = [("gain", gain), ("loss", loss), ("use", used), ("supply", supplied)]
+    others = [
+      ("gain", gain),
+      ("loss", loss),
+      ("use", used),
+      ("discharge", discharged),
+      ("supply", supplied),
+    ]
     for (way, volume) in stored[..] + others {
       if 0 < volume < per_pixel {
         thin.push("{way} at {samples.name_of(at)}: {volume.with_commas()}")

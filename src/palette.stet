@@ -23,8 +23,8 @@ pub fn of_kind(kind: Kind) -> Paint {
   Paint { fill: rgb(fill), dark: rgb(dark) }
 }
 
-// Returns the paint for a place's used or supplied water, which is darker than any flow beside it
-// and lighter than the place's bar.
+// Returns the paint for a place's used, discharged or supplied water, which is darker than its
+// ribbons and lighter than its bar.
 pub fn Paint.shaded(self) -> Paint { Paint { fill: @fill.under(@dark, 144), dark: @dark } }
 
 // A flow is colored for the user that it goes to, or else for the place that it comes from. Apart

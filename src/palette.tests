@@ -52,6 +52,14 @@ test "a used or supplied stub keeps its hue, and stands out from any flow and fr
   for other in light_colors() + [own.dark] { expect stands_out(stub, other) }
 }
 
+// The river's ribbons and its bars are themselves further apart in hue than any other kind's.
+test "a discharged stub's hue is between its ribbons' and its bar's, and it stands out as well" {
+  own = of_kind(:outlet)
+  stub = own.shaded().fill
+  expect hue(own.fill) < hue(stub) < hue(own.dark)
+  for other in light_colors() + [own.dark] { expect stands_out(stub, other) }
+}
+
 test "storage stands out from any flow, bar or other stub" {
   paints = Kind.all.map(kind => of_kind(kind))
   others = light_colors()

@@ -66,7 +66,7 @@ test "what a town or a wetland uses isn't listed as unaccounted" {
     """
 }
 
-test "what a source supplies isn't unaccounted, but what it or an outlet keeps is" {
+test "what a source supplies or an outlet keeps isn't unaccounted, but what a source keeps is" {
   input = """
     unit: ML
     source: Hills
@@ -88,7 +88,6 @@ test "what a source supplies isn't unaccounted, but what it or an outlet keeps i
     Scale: 1 pixel = 2 ML
     Unaccounted water:
       loss at Old bore: 40 ML
-      loss at Estuary: 300 ML
     Too thin for this scale, and drawn dashed:
       Creek -> Aquifer: 1 ML
 

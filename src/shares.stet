@@ -113,8 +113,8 @@ fn counted(item: Item, kind: Kind, account: Account) -> Volume {
   if item.kind is some(wanted) and wanted != kind { return 0 }
   match item {
     :sources => max(account.passes_on() - account.receives(), 0)
-    :towns | :farms | :wetlands => max(account.receives() - account.passes_on(), 0)
-    :evaporation | :outlets => if account.passes_on() == 0 { account.receives() } else { 0 }
+    :towns | :farms | :wetlands | :outlets => max(account.receives() - account.passes_on(), 0)
+    :evaporation => if account.passes_on() == 0 { account.receives() } else { 0 }
     :from_storage => account.fall
     :to_storage => account.rise
     :gains => account.gain

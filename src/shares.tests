@@ -14,9 +14,11 @@ test "water is counted where it ends" {
     == ["sources 10", "wetlands 3", "evaporation 7"]
 }
 
-test "an outlet that passes water on counts nothing, and nor does a source that keeps some" {
+test "an outlet counts what it doesn't pass on, but an evaporation or a source loses it" {
   expect volumes_of("source: A\noutlet: B\nsource: C\nA -> B: 10\nB -> C: 7")
-    == ["sources 10", "outlets 0", "unaccounted losses 10"]
+    == ["sources 10", "outlets 3", "unaccounted losses 7"]
+  expect volumes_of("source: A\nevaporation: B\nsource: C\nA -> B: 10\nB -> C: 7")
+    == ["sources 10", "evaporation 0", "unaccounted losses 10"]
 }
 
 test "a place with only storage has a share, and a fall doesn't cancel a rise" {
@@ -41,10 +43,11 @@ fn model_volumes(sample: Budget) -> Map<Text, Int> {
     var kept = max(gets - gives, 0), added = max(gives - gets, 0)
     match kind {
       :source => found.get_or_insert("sources", 0) += replace(edit added, 0)
-      :town | :farm | :wetland => found.get_or_insert("{kind.name}s", 0) += replace(edit kept, 0)
-      :evaporation | :outlet => {
+      :town | :farm | :wetland | :outlet =>
+        found.get_or_insert("{kind.name}s", 0) += replace(edit kept, 0)
+      :evaporation => {
         ended = if gives == 0 { replace(edit kept, 0) } else { 0 }
-        found.get_or_insert(if kind == :outlet { "outlets" } else { "evaporation" }, 0) += ended
+        found.get_or_insert("evaporation", 0) += ended
       }
       :river => {}
     }

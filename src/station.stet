@@ -11,7 +11,7 @@ pub const bar_width = 8
 pub const stub_length = 48
 pub const label_gap = 4
 const wrap_width = 150
-const storage_wrap_width = 240  // Its caption is longer, and a number should keep its unit.
+const long_wrap_width = 240  // Some captions are longer, and a number should keep its unit.
 
 pub type LabelSide = left | above | right
 
@@ -115,7 +115,7 @@ pub spec fn Station.is_for(
       @leaving,
       node.leaving,
       @account.rise,
-      @account.loss + @account.used,
+      @account.loss + @account.used + @account.discharged,
       budget,
       scale,
       network,
@@ -165,7 +165,7 @@ fn stub_label(budget: Budget, account: Account, tolerance: Tolerance?) -> Label 
 fn caption(budget: Budget, stub: Stub) -> Label {
   words = "{stub.way.verb} {budget.amount(stub.volume)}"
   match stub.way {
-    :from_storage | :to_storage => Label {}.with_text(words, :detail, storage_wrap_width)
+    :from_storage | :to_storage | :discharged => Label {}.with_text(words, :detail, long_wrap_width)
     :supplied | :used => Label {}.with_text(words, :detail, wrap_width)
     :gain | :loss =>
       Label {}.with_text("unaccounted", :warning, wrap_width).with_text(words, :warning, wrap_width)

@@ -30,6 +30,12 @@ test "used and supplied water is captioned plainly" {
     == ["supplied 599 ML", "used 599 ML"]
 }
 
+test "discharged water is captioned plainly, on one line, whatever the tolerance" {
+  text = "unit: GL\nsource: A\noutlet: B\nevaporation: C\nA -> B: 10000\nB -> C: 5"
+  stations = stations_of(text, each(none, some(Tolerance { percent: 100 })))
+  expect words(stations[1].stub_label) == "discharged 9,995 GL"
+}
+
 test "storage is stacked next to the flows, and captioned first" {
   stations = stations_of(
     "unit: GL\nsource: A\nriver: B\nwetland: C\nA -> B: 900\nB -> C: 2370\n"
