@@ -565,3 +565,56 @@ test "a thin discharge is listed, an outlet can gain, and an evaporation can los
     """
   expect_report(text, "--scale 5 --tolerance 1 --shares", expected)
 }
+
+const pasted_twice = """
+  unit: ML
+  source: Hills
+  river: Weir
+  wetland: Marsh
+  outlet: Sea
+  Hills -> Weir: 1000
+  Weir -> Marsh: 300
+  Weir -> Sea: 700
+  Hills -> Weir: 1000
+  Weir -> Marsh: 300
+  Weir -> Sea: 700
+  """
+
+fn repeat_warnings(pairs: [(Int, Int)]) -> Text {
+  pairs
+    .map(((line, first)) => "ribbons: line {line} repeats line {first}, and both are counted\n")
+    .join("")
+}
+
+test "flows that are pasted twice are both counted, with a warning" with scenarios {
+  with_tool(() => {
+    write_file("b.txt", pasted_twice)
+    expect run_command("b.txt b.png") == CommandResult {
+      stdout: "Scale: 1 pixel = 5 ML\n",
+      stderr: repeat_warnings([(9, 6), (10, 7), (11, 8)]),
+    }
+  })
+}
+
+test "a warning names the first line like it, and a flow of 0 gets none" with scenarios {
+  text = """
+    unit: ML
+    source: Hills
+    farm: Rice
+    # monthly orders
+    Hills -> Rice: 60
+    Hills -> Rice: 0
+    Hills -> Rice: 80
+    Hills -> Rice: 60
+
+    Hills -> Rice: 0
+    Hills->Rice :  60
+    """
+  with_tool(() => {
+    write_file("b.txt", text)
+    expect run_command("b.txt b.png") == CommandResult {
+      stdout: "Scale: 1 pixel = 0.7 ML\n",
+      stderr: repeat_warnings([(8, 5), (11, 5)]),
+    }
+  })
+}
