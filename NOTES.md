@@ -33,6 +33,8 @@ None.
 - A storage line's `storage` and `to` may be in any case. A place's second storage line is a mistake,
   and so is one at an evaporation or an outlet, even if it gives no change.
 - Lines with the same giver and receiver are added into one ribbon. A place can't flow to itself.
+- A repeated line's volume is compared as a number, so `060` repeats `60`. Warnings of repeats come once
+  the picture is saved, after any about the font.
 - A budget with no flows is refused, even if it has storage.
 - A flow of 0 is dashed and listed, and a place with no flows is still labeled, so that a wetland that
   got nothing can be seen.

@@ -20,11 +20,15 @@ pub data Place { name: Text, kind: Kind, fall: Volume = 0, rise: Volume = 0 }
 // `from` and `to` are positions in the budget's places.
 pub data Flow { from: Size, to: Size, volume: Volume }
 
+// The numbers of a flow line, and of the first line with the same giver, receiver and volume.
+pub data Repeat { line: Int, first: Int }
+
 pub data Budget {
   title: Text = "",
   unit: Text = "",
   places: List<Place> = [],
   flows: List<Flow> = [],
+  repeats: List<Repeat> = [],
 }
 
 // Says whether each flow joins two different places of the budget.

@@ -5,7 +5,7 @@ import cli
 import io
 import system
 import ./balance
-import ./budget { Budget }
+import ./budget { Budget, Repeat }
 import ./font
 import ./page
 import ./parser
@@ -75,6 +75,7 @@ fn run(options: Options) {
   })
 
   warn_of_missing_glyphs(budget)
+  warn_of_repeats(budget)
   io.write_stdout(report.text(budget, accounts, scale, sides, options.tolerance))
 }
 
@@ -99,6 +100,12 @@ fn warn_of_missing_glyphs(budget: Budget) {
     if not font.can_draw(text) {
       io.print_error("ribbons: the font lacks characters in \"{text}\", so they're drawn as boxes")
     }
+  }
+}
+
+fn warn_of_repeats(budget: Budget) {
+  for Repeat { line, first } in budget.repeats {
+    io.print_error("ribbons: line {line} repeats line {first}, and both are counted")
   }
 }
 

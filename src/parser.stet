@@ -7,7 +7,7 @@
 //   Upper Wirra -> Millbrook: 120
 //   storage: Upper Wirra: 1650 to 1220
 import unicode
-import ./budget { Budget, Flow, Kind, Place, Volume }
+import ./budget { Budget, Flow, Kind, Place, Repeat, Volume }
 
 pub type Problem =
   | not_utf8
@@ -81,7 +81,7 @@ pub fn parse(input: [u8]) -> Budget {
   // Flows and storage are read last, since they may name a place that's declared below them.
   for (number, line) in water_lines {
     {
-      if is_flow(line) { reader.add_flow(line) } else { reader.add_storage(line) }
+      if is_flow(line) { reader.add_flow(line, number) } else { reader.add_storage(line) }
     } catch problem {
       fail Mistake.on_line(number, problem)
     }
@@ -113,6 +113,7 @@ type Reader {
   budget: Budget = Budget {},
   place_by_name: Map<Text, Size> = Map(),
   flow_by_ends: Map<(Size, Size), Size> = Map(),
+  first_line_by_flow: Map<Flow, Int> = Map(),
   places_with_storage: Set<Size> = Set(),
   total: Volume = 0,
 }
@@ -154,7 +155,7 @@ fn Reader.find_place(self, name: Str) -> Size {
   @place_by_name.get(unicode.name_key(name)) else fail Problem.unknown_place(name)
 }
 
-fn Reader.add_flow(edit self, line: Str) {
+fn Reader.add_flow(edit self, line: Str, number: Int) {
   claim if succeeds { not @budget.flows.is_empty() }
 
   (ends, some(digits)) = line.cut(':') else fail Problem.unknown_line
@@ -170,6 +171,9 @@ fn Reader.add_flow(edit self, line: Str) {
   at = @flow_by_ends.get_or_insert((from, to), @budget.flows.size)
   if at == @budget.flows.size { @budget.flows.push(Flow { from, to, volume: 0 }) }
   @budget.flows[at].volume += volume
+
+  first = @first_line_by_flow.get_or_insert(Flow { from, to, volume }, number)
+  if first != number and volume > 0 { @budget.repeats.push(Repeat { line: number, first }) }
 }
 
 fn Reader.add_storage(edit self, line: Str) {
