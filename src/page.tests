@@ -352,3 +352,37 @@ test "the page has the report's words on what's within tolerance, under its tole
       .filter(line => ["Within", "  gains", "  losses"].any(start => line.starts_with(start)))
       .map(line => "{line.trim()}")
 }
+
+test "a flow of about a pixel is painted dark, and only the trickle beside it is dashed" {
+  text = """
+    unit: ML
+    source: Hills
+    river: Weir
+    farm: Vines
+    farm: Olives
+    town: Camp
+    wetland: Pond
+    evaporation: Air
+    outlet: Sea
+    Hills -> Weir: 8000
+    Weir -> Vines: 20
+    Weir -> Olives: 5
+    Weir -> Camp: 20
+    Weir -> Pond: 25
+    Weir -> Air: 22
+    Weir -> Sea: 7908
+    """
+  given = parser.parse(text)
+  accounts = balance.accounts(given)
+  expect report.too_thin(given, accounts, 20) == ["Weir -> Olives: 5 ML"]
+
+  // A ribbon that's one pixel thick may straddle two rows, so this adds up their ink.
+  drawn = compose(given, accounts, 20)
+  vines = drawn.ribbons[1]
+  top = vines.top.end / 256
+  rows = drawn.paint(top - 1, 4)
+  for x in vines.right - 12..vines.right {
+    ink = List.filled_by(4, y => 255 - Int(rows.get(x, top - 1 + y).red)).sum()
+    expect (ink - (255 - palette.of_kind(:farm).dark.red)).abs() <= 1
+  }
+}
