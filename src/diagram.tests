@@ -357,11 +357,25 @@ test "each flow runs to scale from its giver's bar to its receiver's, and nothin
   sample: Sample,
   per_pixel: PerPixel,
 ) {
+  expect_flows_to_run(sample.to_budget(), per_pixel)
+}
+
+// At 4 to a pixel, its flows are from 0 to 4 pixels thick.
+fn with_narrow_flows(sample: Sample) -> Budget {
   given = sample.to_budget()
+  Budget { ..given, flows: given.flows.map(flow => Flow { ..flow, volume: flow.volume % 17 }) }
+}
+
+test "a flow from one pixel to under three is dark all the way, and no other is" (sample: Sample) {
+  expect_flows_to_run(with_narrow_flows(sample), 4)
+}
+
+fn expect_flows_to_run(given: Budget, per_pixel: PerPixel) {
   drawn = scene_of(given, per_pixel)
   var followed = List<Ribbon>()
   for at, flow in given.flows {
-    color = palette.of_flow(given, at).fill
+    paint = palette.of_flow(given, at)
+    color = if per_pixel <= flow.volume < 3 * per_pixel { paint.dark } else { paint.fill }
     pieces =
       drawn.ribbons.filter(one => one.color == color and carries(one, flow.volume, per_pixel))
     followed.append(follow(drawn, given, flow, pieces))

@@ -68,3 +68,9 @@ test "storage stands out from any flow, bar or other stub" {
     + paints.map(own => own.shaded().fill)
   for other in others { expect stands_out(storage.fill, other) }
 }
+
+test "every dark color has a contrast of over 4.5 to 1 with the page" {
+  dark = of_kind(each(Kind.all)).dark
+  luminance = 0.2126 * light(dark.red) + 0.7152 * light(dark.green) + 0.0722 * light(dark.blue)
+  expect 1.05 / (luminance + 0.05) > 4.5
+}
