@@ -55,6 +55,8 @@ None.
   narrows beyond a hairline, of 0.6 of a pixel across the slope.
 - A ribbon has the color of the town, farm, wetland or evaporation that it goes to, or else of the
   place that it comes from. Where ribbons cross, their colors are mixed and darkened.
+- Where a thin flow runs along a narrow one of the same dark color, its dashes may not show until the two
+  part. The key has only the light colors.
 - `--scale` has at most two decimal places.
 - `--tolerance` is digits, with at most two after a point. So `2.500`, `+2` and `1e1` are wrong options.
 - A stub that's within tolerance has no caption at all, and no room is kept for one. It still puts

@@ -12,7 +12,7 @@ import ./ordering
 import ./palette { Paint }
 import ./placement
 import ./ribbon { Bend, Edge, Progress, Ribbon, spacing_is_kept }
-import ./scale { Scale, exact_thickness, is_too_thin, subpixels }
+import ./scale { Scale, exact_thickness, is_narrow, is_too_thin, subpixels }
 import ./scene { Scene, hatch_color }
 import ./station as stations { Station, bar_width, label_gap, stub_length }
 import ./tolerance { Tolerance }
@@ -91,17 +91,17 @@ fn Diagram.to_scene(self, left: Int) -> Scene {
       ribbon.top == edges[done].top and ribbon.bottom == edges[done].bottom
     }
 
-    paint = palette.of_flow(@budget, link.flow)
+    (paint, volume) = (palette.of_flow(@budget, link.flow), @budget.flows[link.flow].volume)
     ribbon = Ribbon {
       left: @bar(link.from, strips).right,
       right: @bar(link.to, strips).left,
       bend: bends[@network.nodes[link.from].column],
       top: edges[at].top,
       bottom: edges[at].bottom,
-      color: paint.fill,
+      color: if is_narrow(@scale, volume) { paint.dark } else { paint.fill },
     }
 
-    @add_water(edit scene, ribbon, @budget.flows[link.flow].volume, paint.dark)
+    @add_water(edit scene, ribbon, volume, paint.dark)
   }
 
   prove @has_links(scene.ribbons)

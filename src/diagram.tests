@@ -1,5 +1,6 @@
 // These tests measure the finished scene, as a reader would, and compare it with the budget.
 import ./balance
+import ./band { Band }
 import ./budget { Flow, Place }
 import ./label { Caption }
 import ./samples { PerPixel, Sample }
@@ -402,6 +403,26 @@ test "a thin flow's dashes run all the way, and no other flow has any" (
   }
 
   expect drawn.dashes.all(piece => followed.has(piece) or is_stub(piece))
+}
+
+// Says whether a piece's dashes change at least a dash's length of the pixels along its middle.
+fn has_dashes_in_sight(piece: Ribbon, dashed: Band, undashed: Band) -> Bool {
+  List.filled_by(piece.right - piece.left, at => piece.left + at).count(x => {
+    y = (piece.top.at(piece.bend.progress(x)) + piece.bottom.at(piece.bend.progress(x))) / 512
+    dashed.get(x, y) != undashed.get(x, y)
+  }) >= 7
+}
+
+test "narrow flows of the same color never hide a thin flow's dashes all the way" (sample: Sample) {
+  set_time_limit(120s)
+  given = with_narrow_flows(Sample { ..sample, storage: [] })
+  drawn = scene_of(given, 4)
+  rows = drawn.height + 1  // A flow of 0 may run along the diagram's very bottom.
+  (dashed, undashed) = (drawn.paint(0, rows), Scene { ..drawn, dashes: [] }.paint(0, rows))
+  for flow in given.flows.filter(flow => flow.volume < 4) {
+    pieces = follow(drawn, given, flow, drawn.dashes.filter(one => carries(one, flow.volume, 4)))
+    expect pieces.any(piece => has_dashes_in_sight(piece, dashed, undashed))
+  }
 }
 
 // Returns the first column in which a piece has begun to curve.

@@ -149,14 +149,19 @@ fn left_end(drawn: Scene, shape: Ribbon) -> List<Color> {
   List.filled_by(8, x => rows.get(shape.left + x, middles[x]))
 }
 
-// Every flow is lighter than this. A plain stub may not be, so a dash also has to change the pixel.
+// A plain stub or a narrow flow may be this dark too. So a dash also has to change the pixel,
+// unless that has the dash's very color already.
 fn is_dark(pixel: Color) -> Bool { Int(pixel.red) + pixel.green + pixel.blue < 420 }
 
 fn expect_dashes_to_show(drawn: Scene) {
   undashed = Scene { ..drawn, dashes: [] }
   for course in drawn.dashes {
     (pixels, under) = (left_end(drawn, course), left_end(undashed, course))
-    expect List.filled_by(8, x => is_dark(pixels[x]) and pixels[x] != under[x]).has(true)
+    expect List
+      .filled_by(8, x => {
+        is_dark(pixels[x]) and (pixels[x] != under[x] or under[x] == course.color)
+      })
+      .has(true)
   }
 }
 
@@ -185,6 +190,11 @@ test "a dash shows where it curves out of the row that it starts in" {
     rest: [samples.SampleFlow { from: 4, stride: 4, volume: 0 }],
   }.to_budget()
 
+  expect_dashes_to_show(compose(given, balance.accounts(given), 1))
+}
+
+test "a dash is painted where it lies along a narrow flow of its own color" {
+  given = parser.parse("farm: A\nsource: B\nsource: C\nA -> B: 0\nA -> C: 2")
   expect_dashes_to_show(compose(given, balance.accounts(given), 1))
 }
 

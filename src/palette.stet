@@ -4,7 +4,7 @@ import ./budget { Budget, Kind }
 
 pub const stub_color: Color = rgb(0xfbdcd8)
 
-// `fill` is for ribbons, and `dark` is for bars and dashes.
+// `fill` is for ribbons, and `dark` is for bars, dashes and narrow flows.
 pub data Paint { fill: Color, dark: Color }
 
 pub const storage: Paint = Paint { fill: rgb(0x968c84), dark: rgb(0x4d443d) }

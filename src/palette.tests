@@ -30,8 +30,8 @@ fn stands_out(color: Color, other: Color) -> Bool {
 
 fn hue(color: Color) -> F64 { lab(color).2.atan2(lab(color).1).to_degrees() }
 
-// Returns every tint of every flow's color, and the background.
-fn light_colors() -> List<Color> {
+// Returns every tint of every flow's color, the dark color of a narrow one, and the background.
+fn flow_colors() -> List<Color> {
   var found: List<Color> = [rgb(0xffffff)]
   for kind in Kind.all {
     given = Budget {
@@ -40,6 +40,7 @@ fn light_colors() -> List<Color> {
     }
 
     for flow in 0..6 { found.push(of_flow(given, flow).fill) }
+    found.push(of_flow(given, 0).dark)
   }
 
   found
@@ -49,7 +50,7 @@ test "a used or supplied stub keeps its hue, and stands out from any flow and fr
   own = of_kind(each(Kind.source, Kind.town, Kind.farm, Kind.wetland))
   stub = own.shaded().fill
   expect (hue(stub) - hue(own.fill)).abs() < 6.0
-  for other in light_colors() + [own.dark] { expect stands_out(stub, other) }
+  for other in flow_colors() + [own.dark] { expect stands_out(stub, other) }
 }
 
 // The river's ribbons and its bars are themselves further apart in hue than any other kind's.
@@ -57,12 +58,12 @@ test "a discharged stub's hue is between its ribbons' and its bar's, and it stan
   own = of_kind(:outlet)
   stub = own.shaded().fill
   expect hue(own.fill) < hue(stub) < hue(own.dark)
-  for other in light_colors() + [own.dark] { expect stands_out(stub, other) }
+  for other in flow_colors() + [own.dark] { expect stands_out(stub, other) }
 }
 
 test "storage stands out from any flow, bar or other stub" {
   paints = Kind.all.map(kind => of_kind(kind))
-  others = light_colors()
+  others = flow_colors()
     + [stub_color]
     + paints.map(own => own.dark)
     + paints.map(own => own.shaded().fill)

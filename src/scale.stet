@@ -54,6 +54,13 @@ pub fn is_too_thin(scale: Scale, volume: Volume) -> Bool {
   thickness(scale, volume) < subpixels
 }
 
+// Says whether a volume is thick enough to need no dashes, but too narrow to show in a light color.
+pub fn is_narrow(scale: Scale, volume: Volume) -> Bool {
+  claim result == (scale.units <= volume * 100 < 3 * scale.units)
+
+  subpixels <= thickness(scale, volume) < 3 * subpixels
+}
+
 // Returns the edges of ribbons that lie one below another. Ribbon i lies between edges i and i + 1,
 // so neighbors share an edge. The running total is what's rounded, since the errors of rounding
 // each ribbon would add up differently on the two sides of a junction.

@@ -126,7 +126,14 @@ def bypass(kind, volumes):
 
 
 def test_long_ribbons_run_together_to_scale_with_no_seam():
-    volumes = [101, 333, 250, 17, 267]
+    # The smallest is under three pixels thick, and so dark, and then just over.
+    expect_to_run_together(17, RIVER_BAR)
+    expect_to_run_together(23, RIVER)
+
+
+def expect_to_run_together(smallest, its_color):
+    volumes = [101, 333, 250, smallest, 267]
+    extra_ink = smallest / 7 * (RIVER[0] - its_color[0]) / (255 - RIVER[0])
     outlines = set()
     for column in bypass("outlet", volumes):
         runs = [list(run) for _, run in itertools.groupby(column, lambda color: color == WHITE)]
@@ -134,9 +141,10 @@ def test_long_ribbons_run_together_to_scale_with_no_seam():
         assert len(bundles) == 2  # One passes on each side of the farms.
         for bundle in bundles:
             solid = [y for y, color in enumerate(bundle) if color == RIVER]
-            assert len(solid) == solid[-1] - solid[0] + 1
+            assert all(color == RIVER or its_color[0] <= color[0] < RIVER[0]
+                       for color in bundle[solid[0]:solid[-1]])
         thickness = sum((255 - color[0]) / (255 - RIVER[0]) for run in bundles for color in run)
-        assert abs(thickness - sum(volumes) / 7) < 0.05
+        assert abs(thickness - extra_ink - sum(volumes) / 7) < 0.05
         outlines.add((column.index(RIVER), column[::-1].index(RIVER)))
     assert len(outlines) > 200  # They do curve.
 
