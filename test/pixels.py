@@ -230,18 +230,32 @@ def test_a_long_river():
     assert report.count("-> Sky: 10\n") == 200
 
 
+def expect_too_wide(lines):
+    """Each of these takes well under a second, so the time limit is for a slow machine."""
+    with open("budget.txt", "w") as file:
+        file.write("\n".join(lines))
+    command = [os.environ["PROGRAM"], "budget.txt", "wide.png"]
+    run = subprocess.run(command, capture_output=True, timeout=10)
+    assert (run.returncode, run.stdout) == (2, b"")
+    assert run.stderr == b"ribbons: the picture would be over a million pixels wide or tall\n"
+    assert not os.path.exists("wide.png")
+
+
 def test_a_river_is_refused_once_it_is_too_wide_to_open():
     lines = ["river: R0"]
     for at in range(4600):
         lines += [f"river: R{at + 1}", f"R{at} -> R{at + 1}: 1"]
-    with open("budget.txt", "w") as file:
-        file.write("\n".join(lines))
-    run = subprocess.run([os.environ["PROGRAM"], "budget.txt", "wide.png"], capture_output=True)
-    assert run.returncode == 2 and b"a million pixels wide" in run.stderr
-    assert not os.path.exists("wide.png")
+    expect_too_wide(lines)
 
     _, rows = draw(lines[:2 * 4400 + 1], "--scale", "1")
     assert 950_000 < len(rows[0]) // 3 <= 1_000_000
+
+
+def test_a_long_river_with_evaporation_is_refused_at_once():
+    lines = ["source: R0", "evaporation: Air", "outlet: Sea", "R5000 -> Sea: 4000"]
+    for at in range(1, 5001):
+        lines += [f"river: R{at}", f"R{at - 1} -> R{at}: {9001 - at}", f"R{at} -> Air: 1"]
+    expect_too_wide(lines)
 
 
 def test_a_pump_around_a_river_that_is_nearly_too_wide():
