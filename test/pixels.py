@@ -258,6 +258,31 @@ def test_a_long_river_with_evaporation_is_refused_at_once():
     expect_too_wide(lines)
 
 
+# What else each reach may have. {0} is its name, and {1} is that of the reach before it.
+SIDE_FLOWS = [
+    ["{0} -> Air: 1"],
+    ["Rain -> {0}: 1"],
+    ["{0} -> Aquifer: 1", "Aquifer -> {0}: 2"],
+    ["farm: {0} farm", "{0} -> {0} farm: 2", "{0} farm -> Sea: 1"],
+    ["{0} -> {1}: 1", "{0} -> Head: 1"],
+]
+
+
+def test_a_river_that_is_too_long_is_refused_at_once_whatever_its_reaches_have():
+    def river(count, prefix, growth, sides):
+        lines = ["river: Head", "evaporation: Air", "source: Rain", "source: Aquifer", "outlet: Sea"]
+        names = ["Head"] + [f"{prefix}{at}" for at in range(count)]
+        for at, (before, name) in enumerate(zip(names, names[1:])):
+            lines += [f"river: {name}", f"{before} -> {name}: {100_000 + growth * at}"]
+            lines += [line.format(name, before) for side in sides for line in side]
+        return lines
+
+    # It may be just too long, too long only for its names, or so long that finding loops is slow.
+    for count, prefix, growth in [(4505, "R", 0), (3500, "Murrumbidgee-below-", -1), (40_000, "R", 1)]:
+        for sides in [[side] for side in SIDE_FLOWS] + [SIDE_FLOWS]:
+            expect_too_wide(river(count, prefix, growth, sides))
+
+
 def test_a_pump_around_a_river_that_is_nearly_too_wide():
     # The river grows as it goes, so each search for a loop runs all the way down it.
     lines = ["river: R0", "R4300 -> R0: 5"]
