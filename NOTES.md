@@ -1,7 +1,10 @@
 # Notes
 
 ## Open questions
-None.
+- What should happen to a river that would fit, but for the wide bends that its steep ribbons need? It's
+  still refused slowly, if it also has long flows: 3,000 reaches that each have three farms and evaporation
+  take 45 s and 2.6 GB. A bend's width is known only after the whole layout, so a quicker refusal would be
+  a guess, and might refuse something that fits. It could instead be drawn, with narrower bends.
 
 ## Rules that must always hold
 1. At every junction, the water drawn going in equals the water drawn coming out, counting all its
@@ -65,7 +68,8 @@ None.
 - In the picture, the shares come last, below the key. Each has the color of its kind's ribbons or of
   storage, or is hatched if it's unaccounted. Outlets have the river's color.
 - A picture that would be over a million pixels wide or tall is refused, since common PNG readers
-  couldn't open it.
+  couldn't open it. A river counts as too long, and is refused at once, if its places and labels wouldn't
+  fit even with the narrowest bends between them.
 - The font has ASCII and the common Latin accents. Any other character is drawn as a box, with a warning.
   So is a second accent over a capital, which there's no room for.
 - A file that may not be replaced is only reported once the budget and the scale have been accepted.

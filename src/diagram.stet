@@ -7,7 +7,7 @@ part proofs/diagram
 import ./balance { Account, are_accounts_of, given, received }
 import ./band { Color }
 import ./budget { Budget, Volume }
-import ./network as networks { Network, total_in, volume_in }
+import ./network as networks { Network, TooWide, total_in, volume_in }
 import ./ordering
 import ./palette { Paint }
 import ./placement
@@ -39,7 +39,8 @@ type Diagram {
     station.is_for(@network.nodes[at], @budget, @scale, @network)
   }
 
-// Returns a scene that starts `left` and `top` pixels in, and ends where the diagram does.
+// Returns a scene that starts `left` and `top` pixels in, and ends where the diagram does. If it
+// would be wider than `max_width` even with the narrowest bends, this fails before the slow work.
 pub fn draw(
   budget: Budget,
   accounts: [Account],
@@ -47,10 +48,21 @@ pub fn draw(
   tolerance: Tolerance?,
   left: Int,
   top: Int,
+  max_width: Int,
 ) -> Scene {
   proved require budget.is_well_formed() and are_accounts_of(budget, accounts)
 
-  var network = networks.build(budget)
+  // Lanes and steep ribbons can only widen what the places and their labels need.
+  outline = networks.outline(budget, max_width / narrowest_bend + 1)
+  var least_width = left
+  for column in outline.columns {
+    known = column.map(at => stations.station_at(at, budget, accounts, scale, tolerance, outline))
+    least_width += known.map(station => station.width()).max() else 0
+    if least_width > max_width { fail TooWide {} }
+    least_width += narrowest_bend
+  }
+
+  var network = networks.with_lanes(budget, outline)
   ordering.reduce_crossings(edit network)
   sized = stations.build(budget, accounts, scale, tolerance, network)
   tops = placement.tops(budget, network, sized).map(y => y + top * subpixels)

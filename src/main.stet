@@ -7,6 +7,7 @@ import system
 import ./balance
 import ./budget { Budget, Repeat }
 import ./font
+import ./network { TooWide }
 import ./page
 import ./parser
 import ./png
@@ -68,7 +69,10 @@ fn run(options: Options) {
   if not scales.can_show(scale, largest) { fail Misuse.scale_too_fine }
 
   sides: List<Side> = if options.shares { shares.sides(budget, accounts) } else { [] }
-  scene = page.compose(budget, accounts, scale, sides, options.tolerance)
+  scene = page.compose(budget, accounts, scale, sides, options.tolerance) catch TooWide(_) {
+    fail Misuse.too_large
+  }
+
   if max(scene.width, scene.height) > png.longest_side { fail Misuse.too_large }
   save_picture(options.picture.path(), add => {
     png.write(scene.width, scene.height, (top, rows) => scene.paint(top, rows).into_pixels(), add)

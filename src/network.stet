@@ -15,19 +15,24 @@ pub type Role =
 // `entering` and `leaving` are the node's links, from top to bottom.
 pub data Node { role: Role, column: Size, entering: List<Size> = [], leaving: List<Size> = [] }
 
-// The part of a flow that joins a node to one in the next column.
+// The part of a flow that joins a node to one in the next column, or in an outline to any later
+// one.
 pub data Link { from: Size, to: Size, flow: Size }
 
 // Each column lists its nodes from top to bottom. The first nodes are the budget's places.
 pub data Network { nodes: List<Node> = [], links: List<Link> = [], columns: List<List<Size>> = [] }
 
-pub fn build(budget: Budget) -> Network {
+pub data TooWide {}
+
+// Returns a network with no lanes. It's only as large as the budget, while the lanes may be as many
+// as the flows times the columns. This gives up if it happens on more than `max_columns`.
+pub fn outline(budget: Budget, max_columns: Int) -> Network {
   proved require budget.is_well_formed()
-  claim result.is_wired() and result.carries(budget)
+  claim if succeeds { result.is_wired() and result.carries(budget) }
 
   var roles: List<Role> = List.filled_by(budget.places.size, at => Role.place(at))
-  var spans = List<Link>()  // Unlike the finished links, these may skip columns.
-  is_return = find_returns(budget)
+  var spans = List<Link>()
+  is_return = find_returns(budget, max_columns)
   for at, flow in budget.flows {
     invariant roles.size >= budget.places.size
     invariant every span in spans {
@@ -59,15 +64,39 @@ pub fn build(budget: Budget) -> Network {
   }
 
   for done, span in spans {
-    invariant network.is_wired() and network.nodes.size >= roles.size
+    invariant network.is_wired() and network.links == spans[..done]
+    invariant network.nodes.size == roles.size
+    invariant every at, node in network.nodes { node.role == roles[at] }
+
+    network.add_link(span)
+  }
+
+  network
+}
+
+// Returns the finished network, in which a long flow has a lane in each column that it passes.
+pub fn with_lanes(budget: Budget, sketch: Network) -> Network {
+  proved require sketch.is_wired() and sketch.carries(budget)
+  claim result.is_wired() and result.carries(budget)
+
+  var network = Network {}
+  for at, node in sketch.nodes {
+    invariant network.is_wired() and network.links == [] and network.nodes.size == at
+    invariant every done, added in network.nodes { added.role == sketch.nodes[done].role }
+
+    _ = network.add_node(node.role, node.column)
+  }
+
+  for done, span in sketch.links {
+    invariant network.is_wired() and network.nodes.size >= sketch.nodes.size
     invariant every link in network.links { link.flow < budget.flows.size }
-    invariant every at, role in roles {
-      network.nodes[at].role == role
-        and flows_into(network.links, at) == flows_into(spans[..done], at)
-        and flows_out_of(network.links, at) == flows_out_of(spans[..done], at)
+    invariant every at, node in sketch.nodes {
+      network.nodes[at].role == node.role
+        and flows_into(network.links, at) == flows_into(sketch.links[..done], at)
+        and flows_out_of(network.links, at) == flows_out_of(sketch.links[..done], at)
     }
 
-    invariant every at in roles.size..network.nodes.size {
+    invariant every at in sketch.nodes.size..network.nodes.size {
       network.nodes[at].role is :lane(flow)
         and flows_into(network.links, at) == [flow]
         and flows_out_of(network.links, at) == [flow]
@@ -85,19 +114,44 @@ fn graph_of(node_count: Size, edges: [(Int, Int)]) -> Graph {
 
 // Says of each flow whether it closes a loop with the uncut flows that are considered before it.
 // They're considered from the largest to the smallest, and equal ones in the budget's order.
-fn find_returns(budget: Budget) -> List<Bool> {
+fn find_returns(budget: Budget, max_columns: Int) -> List<Bool> {
   edges = budget.flows.map(flow => (Int(flow.from), Int(flow.to)))
   components = graph_of(budget.places.size, edges).strongly_connected_components()
-  var onward = List.filled(budget.places.size, List<Int>())
+  var uncut = Routes.new(budget.places.size)
   var is_return = List.filled(edges.size, false)
   for flow in List.filled_by(edges.size, at => at).sorted_by(at => -budget.flows[at].volume) {
     (from, to) = edges[flow]
     if components.labels[from] != components.labels[to] { continue }
-    is_return[flow] = graph.first_reachable([to], at => at == from, at => onward[at]) is not none
-    if not is_return[flow] { onward[from].push(to) }
+    is_return[flow] = uncut.leads(to, from, max_columns)
+    if not is_return[flow] { uncut.onward[from].push(to) }
   }
 
   is_return
+}
+
+// The places that each one flows to, and the number of the last search that came to each.
+type Routes { onward: List<List<Int>>, seen_by: List<Int>, searches: Int = 0 }
+
+fn Routes.new(places: Size) -> Routes {
+  Routes { onward: List.filled(places, List<Int>()), seen_by: List.filled(places, 0) }
+}
+
+// Says whether water gets from one place to another. Each step takes a column, so a search needn't
+// go beyond `max_columns`, as it otherwise might for every reach of a very long river.
+fn Routes.leads(edit self, start: Int, goal: Int, max_columns: Int) -> Bool {
+  @searches += 1
+  var queue: List<(Int, Int)> = [(start, 1)], done = 0
+  while queue.get(done) is some((place, columns)) {
+    if place == goal { return true }
+    if columns > max_columns { fail TooWide {} }
+    for next in @onward[place] {
+      if replace(edit @seen_by[next], @searches) != @searches { queue.push((next, columns + 1)) }
+    }
+
+    done += 1
+  }
+
+  false
 }
 
 // Puts each node just after the last that feeds it, and each head just before the first that it

@@ -1,13 +1,13 @@
 import ./balance
 import ./parser
 import ./report
-import ./samples { Sample }
+import ./samples { Sample, laid_out }
 
 // Each flow is two letters, which name the places that it joins.
 fn network_of(places: Str, flows: Str) -> Network {
   lines = places.char_list().map(name => "river: {name}")
     + flows.words().map(pair => "{pair[..1]} -> {pair[1..]}: 1")
-  build(parser.parse(lines.join("\n")))
+  laid_out(parser.parse(lines.join("\n")))
 }
 
 test "a flow that skips columns has a lane in each" {
@@ -29,7 +29,7 @@ test "only the flow that closes a loop is cut" {
 
 test "every flow runs from its giver to its receiver, a column at a time" (sample: Sample) {
   given = sample.to_budget()
-  built = build(given)
+  built = laid_out(given)
   expect built.columns.all(column => not column.is_empty())
   expect built.links.all(link => built.nodes[link.to].column == built.nodes[link.from].column + 1)
   for at, flow in given.flows {
@@ -64,7 +64,7 @@ test "a pump is cut, and not the river that's listed after it" {
     Lower -> Sea: 500
     """
   given = parser.parse(input)
-  built = build(given)
+  built = laid_out(given)
   expect cuts(built).map(at => given.describe(given.flows[at])) == ["Lower -> Upper: 20 ML"]
   expect built.nodes[..4].map(node => node.column) == [0, 1, 2, 3]
   expect report.text(given, balance.accounts(given), 2) == "Scale: 1 pixel = 2 ML\n"
@@ -91,7 +91,7 @@ test "repeated lines are added up before a loop is cut, and of equal flows the l
     Lower -> Sea: 1450
     """
   given = parser.parse(input)
-  expect cuts(build(given)).map(at => given.describe(given.flows[at]))
+  expect cuts(laid_out(given)).map(at => given.describe(given.flows[at]))
     == ["Rice -> Lake: 70 ML", "Pump -> Weir: 3 ML"]
   expect report.text(given, balance.accounts(given), 4) == """
     Scale: 1 pixel = 4 ML
@@ -120,7 +120,7 @@ fn closes_loop(flow: Flow, others: [Flow]) -> Bool {
 
 test "a flow is cut only if it's a smallest flow of some loop" (sample: Sample) {
   given = sample.to_budget()
-  for at in cuts(build(given)) {
+  for at in cuts(laid_out(given)) {
     flow = given.flows[at]
     expect closes_loop(flow, given.flows.filter(other => other.volume >= flow.volume))
   }
@@ -133,7 +133,7 @@ test "a flow is cut just if it closes a loop with uncut ones that are larger, or
 ) {
   drawn = sample.to_budget()
   flows = drawn.flows.map(flow => Flow { ..flow, volume: flow.volume % (Int(largest) + 1) })
-  cut = cuts(build(Budget { ..drawn, flows }))
+  cut = cuts(laid_out(Budget { ..drawn, flows }))
   for at, flow in flows {
     var considered = List<Flow>()
     for position, other in flows {
@@ -143,4 +143,18 @@ test "a flow is cut just if it closes a loop with uncut ones that are larger, or
 
     expect cut.has(at) == closes_loop(flow, considered)
   }
+}
+
+test "an outline has no lanes, and isn't given up on if its columns would fit" (sample: Sample) {
+  given = sample.to_budget()
+  built = laid_out(given)
+  sketch = outline(given, built.columns.size)
+  expect sketch.nodes.size == given.places.size + 2 * cuts(built).size
+  expect sketch.columns.size == built.columns.size
+}
+
+test "the search for loops gives up on a river that has too many columns" {
+  text = "river: a\nriver: b\nriver: c\nriver: d\nriver: e\n"
+    + "a -> b: 2\nb -> c: 3\nc -> d: 4\nd -> e: 5\ne -> a: 1"
+  expect outline(parser.parse(text), 3) fails TooWide {}
 }

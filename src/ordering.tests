@@ -1,6 +1,5 @@
-import ./network as networks
 import ./parser
-import ./samples { Sample }
+import ./samples { Sample, laid_out }
 
 fn rank_of(built: Network, node: Size) -> Int {
   built.columns[built.nodes[node].column].find(node) else panic("a node is in its own column")
@@ -16,14 +15,14 @@ fn plain_crossings(built: Network) -> Int {
 }
 
 test "crossings are counted as a plain count has them" (sample: Sample) {
-  built = networks.build(sample.to_budget())
+  built = laid_out(sample.to_budget())
   expect Order.of(built).crossings() == plain_crossings(built)
 }
 
 test "ordering loses no node, adds no crossing, and stacks ribbons by their far ends" (
   sample: Sample,
 ) {
-  before = networks.build(sample.to_budget())
+  before = laid_out(sample.to_budget())
   var after = copy before
   reduce_crossings(edit after)
   expect after.columns.map(column => column.sorted()) == before.columns
@@ -45,7 +44,7 @@ test "a river that only splits, or only merges, has no crossings" (choices: Choi
     text.add(if merges { "{branch} -> {trunk}: 1\n" } else { "{trunk} -> {branch}: 1\n" })
   }
 
-  var built = networks.build(parser.parse(text))
+  var built = laid_out(parser.parse(text))
   reduce_crossings(edit built)
   expect plain_crossings(built) == 0
 }

@@ -6,6 +6,7 @@ import ./budget { Budget, Kind }
 import ./diagram
 import ./label { Caption, Label, Line }
 import ./palette
+import ./png
 import ./report
 import ./ribbon { Ribbon }
 import ./scale { Scale, round_volume, subpixels, thickness }
@@ -42,7 +43,8 @@ pub fn compose(
     Label {}.with_text(budget.title, :title, title_width)
   }
 
-  var scene = diagram.draw(budget, accounts, scale, tolerance, margin, margin + title.height())
+  (top, max_width) = (margin + title.height(), png.longest_side - margin)
+  var scene = diagram.draw(budget, accounts, scale, tolerance, margin, top, max_width)
   scene.captions.append(title.place(margin, margin / 2, :left))
   scene.width = max(scene.width, margin + title.width())
 

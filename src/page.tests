@@ -89,8 +89,10 @@ test "the page keeps all of the diagram, and lists just what's too thin" (
 ) {
   given = sample.to_budget()
   (accounts, scale) = (balance.accounts(given), Scale.units(100 * per_pixel))
-  (drawn, alone) =
-    (compose(given, accounts, scale), diagram.draw(given, accounts, scale, none, margin, margin))
+  (drawn, alone) = (
+    compose(given, accounts, scale),
+    diagram.draw(given, accounts, scale, none, margin, margin, png.longest_side),
+  )
   expect drawn.ribbons[..alone.ribbons.size] == alone.ribbons and drawn.bars == alone.bars
   expect drawn.hatches[..alone.hatches.size] == alone.hatches
   expect drawn.dashes[..alone.dashes.size] == alone.dashes
@@ -331,7 +333,8 @@ test "the report's second line is below the diagram, and the red captions are wh
   printed = report.text(given, accounts, 1, tolerance: tolerance)
   stated = drawn.captions.filter(caption => caption.line.text.starts_with("Tolerance"))
   expect stated.map(caption => caption.line.text) == ["{printed.lines()[1]}"]
-  expect stated[0].top > diagram.draw(given, accounts, 1, tolerance, margin, margin).height
+  expect stated[0].top
+    > diagram.draw(given, accounts, 1, tolerance, margin, margin, png.longest_side).height
 
   // At this scale no stub is thin, so these lines are all under "Unaccounted water:".
   listed = printed.lines().filter(line => line.contains(" at "))

@@ -1,11 +1,10 @@
 import ./balance
-import ./network as networks
 import ./parser
-import ./samples { Sample }
+import ./samples { Sample, laid_out }
 import ./station as stations
 
 fn arranged(given: Budget) -> (Network, List<Station>, List<Int>) {
-  built = networks.build(given)
+  built = laid_out(given)
   sized = stations.build(given, balance.accounts(given), 7, none, built)
   (built, sized, tops(given, built, sized))
 }

@@ -1,5 +1,6 @@
 // Generated budgets, for other modules' tests.
 import ./budget { Budget, Kind }
+import ./network { Network }
 import ./parser
 
 pub const place_count = 7
@@ -43,3 +44,7 @@ pub fn Sample.lines(self) -> List<Text> {
 pub fn Sample.to_budget(self) -> Budget { parser.parse(@lines().join("\n")) }
 
 pub fn name_of(place: Int) -> Text { "P{place}" + " (long jetty)".repeat(place % 3) }
+
+pub fn laid_out(given: Budget) -> Network {
+  network.with_lanes(given, network.outline(given, Int.max_value()))
+}

@@ -45,7 +45,7 @@ pub fn build(
   )
 }
 
-fn station_at(
+pub fn station_at(
   at: Size,
   budget: Budget,
   accounts: [Account],

@@ -1,10 +1,10 @@
 import ./balance
-import ./network as networks
 import ./parser
+import ./samples { laid_out }
 
 fn stations_of(text: Str, tolerance: Tolerance? = none) -> List<Station> {
   parsed = parser.parse(text)
-  build(parsed, balance.accounts(parsed), 1, tolerance, networks.build(parsed))
+  build(parsed, balance.accounts(parsed), 1, tolerance, laid_out(parsed))
 }
 
 fn words(shown: Label) -> Text { shown.lines.map(line => line.text).join("|") }
