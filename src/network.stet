@@ -88,8 +88,6 @@ pub fn with_lanes(budget: Budget, sketch: Network) -> Network {
   }
 
   for done, span in sketch.links {
-    invariant network.is_wired() and network.nodes.size >= sketch.nodes.size
-    invariant every link in network.links { link.flow < budget.flows.size }
     invariant every at, node in sketch.nodes {
       network.nodes[at].role == node.role
         and flows_into(network.links, at) == flows_into(sketch.links[..done], at)

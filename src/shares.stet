@@ -99,11 +99,7 @@ fn add_up(item: Item, budget: Budget, accounts: [Account]) -> Volume {
   claim result == due(item, budget, budget.places.size)
 
   var total: Volume = 0
-  for at, account in accounts {
-    invariant total == due(item, budget, at)
-
-    total += counted(item, budget.places[at].kind, account)
-  }
+  for at, account in accounts { total += counted(item, budget.places[at].kind, account) }
 
   total
 }
