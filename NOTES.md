@@ -49,7 +49,8 @@
 - On its side of a bar, storage lies just below the flows, and any other stub lies below that. Their
   captions are under the bar, with storage's first. A place with any stub has its name above it.
 - Storage is in the key only if some place has a storage stub.
-- A used, discharged or supplied stub has its place's hue, in a shade between that of its ribbons and its bar's.
+- A used, discharged or supplied stub has its place's hue, in a shade between that of its ribbons and
+  its bar's.
 - Stored, used, discharged and supplied water is captioned in gray. The last three aren't in the key.
   The report lists such a stub only if it's thin.
 - A place's label gives the larger of what it receives and what it passes on, counting storage. The

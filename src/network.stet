@@ -25,7 +25,7 @@ pub data Network { nodes: List<Node> = [], links: List<Link> = [], columns: List
 pub data TooWide {}
 
 // Returns a network with no lanes. It's only as large as the budget, while the lanes may be as many
-// as the flows times the columns. This gives up if it happens on more than `max_columns`.
+// as the flows times the columns. It may fail, but only if it would have more than `max_columns`.
 pub fn outline(budget: Budget, max_columns: Int) -> Network {
   proved require budget.is_well_formed()
   claim if succeeds { result.is_wired() and result.carries(budget) }
