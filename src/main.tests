@@ -680,3 +680,109 @@ test "a run that's refused gives no warning of repeats" with scenarios {
       == refusal(2, "at that scale, a place would be over a million pixels thick")
   })
 }
+
+test "every sort of stub can be too thin, and each counts in the shares" with scenarios {
+  text = """
+    unit: ML
+    source: Hills
+    source: Bore
+    river: Dam
+    river: Pool
+    town: Mill
+    outlet: Mouth
+    wetland: Marsh
+    storage: Dam: 103 to 100
+    storage: Pool: 10 to 14
+    Hills -> Dam: 1000
+    Dam -> Bore: 100
+    Bore -> Pool: 106
+    Dam -> Mill: 200
+    Mill -> Pool: 193
+    Dam -> Pool: 705
+    Pool -> Mouth: 991
+    Mouth -> Marsh: 983
+    """
+  expected = """
+    Scale: 1 pixel = 10 ML
+    Tolerance: 0.5%
+    Unaccounted water:
+      loss at Pool: 9 ML
+    Within tolerance:
+      gains: 2 ML
+    Too thin for this scale, and drawn dashed:
+      supply at Bore: 6 ML
+      from storage at Dam: 3 ML
+      gain at Dam: 2 ML
+      to storage at Pool: 4 ML
+      loss at Pool: 9 ML
+      use at Mill: 7 ML
+      discharge at Mouth: 8 ML
+    Water in: 1,011 ML
+      sources: 1,006 ML (99.5%)
+      from storage: 3 ML (0.3%)
+      unaccounted gains: 2 ML (0.2%)
+    Water out: 1,011 ML
+      towns: 7 ML (0.7%)
+      wetlands: 983 ML (97.2%)
+      outlets: 8 ML (0.8%)
+      to storage: 4 ML (0.4%)
+      unaccounted losses: 9 ML (0.9%)
+
+    """
+  expect_report(text, "--scale 10 --tolerance 0.5 --shares", expected)
+}
+
+test "a wetland that got nothing and dried out has its own storage as its share" with scenarios {
+  text = """
+    unit: GL
+    source: Hills
+    wetland: Dry marsh
+    town: Ghost town
+    outlet: Sea
+    storage: Dry marsh: 300 to 0
+    Hills -> Sea: 600
+    Hills -> Dry marsh: 0
+    """
+  expected = """
+    Scale: 1 pixel = 2 GL
+    Too thin for this scale, and drawn dashed:
+      Hills -> Dry marsh: 0 GL
+    Water in: 900 GL
+      sources: 600 GL (66.7%)
+      from storage: 300 GL (33.3%)
+    Water out: 900 GL
+      towns: 0 GL (0.0%)
+      wetlands: 300 GL (33.3%)
+      outlets: 600 GL (66.7%)
+
+    """
+  expect_report(text, "--shares", expected)
+}
+
+test "a budget is read whatever its line endings, order, case and spacing" with scenarios {
+  text =
+    "\u{feff}Title: Hills -> sea: 2026\r\n\r\n# A dry year\r\nunit: GL\r\nsource: Río  Alto\r\n"
+      + "\tRÍO ALTO->weir :  12\r\nWEIR -> mill: 9\r\nRiver: Weir\r\ntown: Mill"
+  expect_report(text, "", "Scale: 1 pixel = 0.03 GL\nUnaccounted water:\n  loss at Weir: 3 GL\n")
+}
+
+test "a volume with a comma is refused, and so is a budget with only storage" with scenarios {
+  with_tool(() => {
+    write_file("comma", "source: Hills\ntown: Mill\n\n# From the gauge\nHills -> Mill: 1,500\n")
+    write_file("still", "source: Hills\nriver: Dam\nstorage: Dam: 10 to 20\n")
+    expect run_command("comma out.png")
+      == refusal(1, "line 5: a volume is a whole number, written in digits alone")
+    expect run_command("still out.png --shares") == refusal(1, "the budget has no flows to draw")
+    expect read_file_bytes("out.png") is none
+  })
+}
+
+test "a name that the font can't spell can still be given water" with scenarios {
+  with_tool(() => {
+    write_file("far", "unit: GL\nsource: Hills\nwetland: 洞庭湖\nHills -> 洞庭湖: 1200\n")
+    expect run_command("far out.png") == CommandResult {
+      stdout: "Scale: 1 pixel = 3 GL\n",
+      stderr: "ribbons: the font lacks characters in \"洞庭湖\", so they're drawn as boxes\n",
+    }
+  })
+}
