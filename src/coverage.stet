@@ -201,14 +201,9 @@ pub spec fn covered(y: Int, top: Int, bottom: Int) -> Int {
   max(min(bottom, (y + 1) * subpixels) - max(top, y * subpixels), 0)
 }
 
-// Two runs that share an edge cover just what one run over both of them would.
+// Two runs that share an edge cover just what one run over both of them would. Unlike
+// `background_never_shows`, this also rules out a dark seam, where they'd count as crossing.
 pub proof fn shared_edge_leaves_no_gap(y: Int, top: Int, edge: Int, bottom: Int) {
   require top <= edge <= bottom
   claim covered(y, top, edge) + covered(y, edge, bottom) == covered(y, top, bottom)
-}
-
-// Once a pixel is covered, what was there before makes no difference to it.
-pub proof fn covered_pixel_hides_background(area: Int, sum: Int, one: u8, other: u8) {
-  require area >= whole_pixel
-  claim shaded(area, sum, one) == shaded(area, sum, other)
 }

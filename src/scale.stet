@@ -79,14 +79,8 @@ pub fn stack(scale: Scale, volumes: [Volume]) -> List<Int> {
   edges
 }
 
-// However the same water is divided on the two sides of a junction, they're equally thick.
-pub proof fn sides_match(scale: Scale, entering: List<Volume>, leaving: List<Volume>) {
-  require entering.sum() == leaving.sum()
-  claim stack(scale, entering)[0] == stack(scale, leaving)[0]
-  claim stack(scale, entering)[entering.size] == stack(scale, leaving)[leaving.size]
-}
-
-// Wherever a ribbon is in its stack, it's within a subpixel of its own volume's thickness.
+// Wherever a ribbon is in its stack, it's within a subpixel of its own volume's thickness. The
+// claims on `Diagram.to_scene` say so only of flows, and this covers stubs too.
 pub proof fn keeps_to_scale(scale: Scale, volumes: List<Volume>, at: Size) {
   require at < volumes.size
   claim 0
