@@ -2,61 +2,51 @@
 // for.
 import ./budget { Budget, Flow, Kind, Place, Volume }
 
-// All the water at one place. `inflow` and `outflow` are its flows, and `fall` and `rise` are the
-// change in its storage. `gain` and `loss` are the unaccounted volumes that enter and leave, and
-// `supplied`, `used` and `discharged` are the ordinary ones. At most one of those five is above 0.
+// The two faces of a place's bar.
+pub type Face = entering | leaving
+
+// What a stub stands for. `verb` begins its caption, and `noun` its line in a list.
+pub table Way  | face: Face | verb: Str      | noun: Str      | is_unaccounted: Bool {
+  from_storage | :entering  | "from storage" | "from storage" | false
+  to_storage   | :leaving   | "to storage"   | "to storage"   | false
+  gain         | :entering  | "gain"         | "gain"         | true
+  loss         | :leaving   | "loss"         | "loss"         | true
+  supplied     | :entering  | "supplied"     | "supply"       | false
+  used         | :leaving   | "used"         | "use"          | false
+  discharged   | :leaving   | "discharged"   | "discharge"    | false
+}
+
+// Water that enters or leaves a place, but isn't one of the budget's flows.
+pub data Stub { way: Way, volume: Volume } where volume > 0
+
+// All the water at one place. `inflow` and `outflow` are its flows, `storage` is the change in what
+// it holds, and `difference` is what it takes to make its two faces balance.
 pub data Account {
   inflow: Volume,
   outflow: Volume,
-  fall: Volume = 0,
-  rise: Volume = 0,
-  gain: Volume = 0,
-  loss: Volume = 0,
-  supplied: Volume = 0,
-  used: Volume = 0,
-  discharged: Volume = 0,
-}
+  storage: Stub? = none,
+  difference: Stub? = none,
+} where storage?.way is none | some(:from_storage | :to_storage)
 
-pub fn Account.receives(self) -> Volume { @inflow + @fall }
+pub fn Account.receives(self) -> Volume { @inflow + volume_at(@storage, :entering) }
 
-pub fn Account.passes_on(self) -> Volume { @outflow + @rise }
+pub fn Account.passes_on(self) -> Volume { @outflow + volume_at(@storage, :leaving) }
 
 pub fn Account.throughput(self) -> Volume { max(@receives(), @passes_on()) }
-
-// What it takes to make the two sides balance, on one side or the other.
-pub fn Account.shortfall(self) -> Volume { @gain + @supplied }
-
-pub fn Account.surplus(self) -> Volume { @loss + @used + @discharged }
-
-pub fn Account.has_unaccounted(self) -> Bool { @gain > 0 or @loss > 0 }
-
-// What a stub stands for. `verb` begins its caption, and `noun` its line in a list.
-pub table Way  | verb: Str      | noun: Str      | is_unaccounted: Bool {
-  from_storage | "from storage" | "from storage" | false
-  to_storage   | "to storage"   | "to storage"   | false
-  gain         | "gain"         | "gain"         | true
-  loss         | "loss"         | "loss"         | true
-  supplied     | "supplied"     | "supply"       | false
-  used         | "used"         | "use"          | false
-  discharged   | "discharged"   | "discharge"    | false
-}
-
-pub data Stub { way: Way, volume: Volume }
 
 // Returns a place's stubs, with storage first.
 pub fn Account.stubs(self) -> List<Stub> {
   claim every stub: Stub { result.has(stub) == @has_stub(stub) }
 
-  [
-    Stub { way: :from_storage, volume: @fall },
-    Stub { way: :to_storage, volume: @rise },
-    Stub { way: :gain, volume: @gain },
-    Stub { way: :loss, volume: @loss },
-    Stub { way: :supplied, volume: @supplied },
-    Stub { way: :used, volume: @used },
-    Stub { way: :discharged, volume: @discharged },
-  ].filter(stub => stub.volume > 0)
+  [@storage, @difference].filter_map(stub => stub)
 }
+
+// Returns a stub if there is one, and it lies at that face.
+pub fn at_face(stub: Stub?, face: Face) -> Stub? {
+  if stub?.way.face == face { stub } else { none }
+}
+
+pub fn volume_at(stub: Stub?, face: Face) -> Volume { at_face(stub, face)?.volume else 0 }
 
 // A place has to balance, unless it's a source that only gives or a user that only takes.
 pub fn is_junction(kind: Kind, receives: Volume, passes_on: Volume) -> Bool {
@@ -64,79 +54,36 @@ pub fn is_junction(kind: Kind, receives: Volume, passes_on: Volume) -> Bool {
 }
 
 fn settle(place: Place, inflow: Volume, outflow: Volume) -> Account {
-  spec entering = inflow + place.fall
-  spec leaving = outflow + place.rise
-  claim result.inflow == inflow and result.outflow == outflow
-  claim result.fall == place.fall and result.rise == place.rise
+  claim result.inflow == inflow and result.outflow == outflow and result.has_storage_of(place)
 
-  // Water never comes or goes unremarked in a river, or in any place that it passes through.
-  claim if place.kind == :river or (entering > 0 and leaving > 0) {
-    entering + result.gain + result.supplied
-      == leaving + result.loss + result.used + result.discharged
-  }
-
-  // This doesn't rely on `is_junction` or the table of kinds, so it would catch a slip in either.
+  // This relies on neither `is_junction` nor the tables, so it would catch a slip in them.
   claim result.has_right_stubs(place.kind)
 
-  Place { kind, fall, rise, .. } = place
-  known = Account { inflow, outflow, fall, rise }
+  // Water never comes or goes unremarked in a river, or in any place that it passes through.
+  claim if place.kind == :river or (result.gets() > 0 and result.gives() > 0) {
+    result.gets() + result.made_up_entering() == result.gives() + result.made_up_leaving()
+  }
+
+  kind = place.kind
+  storage = stub_of(:from_storage, place.fall) else stub_of(:to_storage, place.rise)
+  known = Account { inflow, outflow, storage }
   if not is_junction(kind, known.receives(), known.passes_on()) { return known }
   surplus = known.receives() - known.passes_on()
-  if surplus > 0 and kind.may_use { return Account { ..known, used: surplus } }
-  if surplus > 0 and kind == :outlet { return Account { ..known, discharged: surplus } }
-  if surplus < 0 and kind.may_supply { return Account { ..known, supplied: -surplus } }
-  Account { ..known, gain: max(-surplus, 0), loss: max(surplus, 0) }
-}
-
-// Says whether the right stub makes up any difference, except where water rightly rises or ends.
-pub spec fn Account.has_right_stubs(self, kind: Kind) -> Bool {
-  (entering, leaving) = (@inflow + @fall, @outflow + @rise)
-  is_excused = match kind {
-    :source => entering == 0
-    :river => false
-    :town | :farm | :wetland | :evaporation | :outlet => leaving == 0
+  way: Way = if surplus < 0 {
+    if kind.may_supply { :supplied } else { :gain }
+  } else if kind.may_use {
+    :used
+  } else if kind == :outlet {
+    :discharged
+  } else {
+    :loss
   }
 
-  if is_excused { return @has_no_difference() }
-  (added, kept) = (max(leaving - entering, 0), max(entering - leaving, 0))
-  (@gain, @supplied, @loss, @used, @discharged) == match kind {
-    :source => (0, added, kept, 0, 0)
-    :town | :farm | :wetland => (added, 0, 0, kept, 0)
-    :outlet => (added, 0, 0, 0, kept)
-    :river | :evaporation => (added, 0, kept, 0, 0)
-  }
+  Account { ..known, difference: stub_of(way, surplus.abs()) }
 }
 
-spec fn Account.has_no_difference(self) -> Bool {
-  @gain == 0 and @loss == 0 and @supplied == 0 and @used == 0 and @discharged == 0
-}
-
-pub spec fn Account.has_stub(self, stub: Stub) -> Bool {
-  stub.volume > 0
-    and stub.volume == match stub.way {
-      :from_storage => @fall
-      :to_storage => @rise
-      :gain => @gain
-      :loss => @loss
-      :supplied => @supplied
-      :used => @used
-      :discharged => @discharged
-    }
-}
-
-pub spec fn Account.has_no_stub(self) -> Bool { @fall == 0 and @rise == 0 and @has_no_difference() }
-
-pub spec fn Account.is_of(self, budget: Budget, place: Int) -> Bool {
-  budget.places.get(place) is some(found)
-    and @inflow == received(budget.flows, place)
-    and @outflow == given(budget.flows, place)
-    and @fall == found.fall
-    and @rise == found.rise
-    and @has_right_stubs(found.kind)
-}
-
-pub spec fn are_accounts_of(budget: Budget, list: [Account]) -> Bool {
-  list.size == budget.places.size and every place, account in list { account.is_of(budget, place) }
+fn stub_of(way: Way, volume: Volume) -> Stub? {
+  if volume > 0 { Stub { way, volume } } else { none }
 }
 
 // Returns the account of each place.
@@ -156,6 +103,67 @@ pub fn accounts(budget: Budget) -> List<Account> {
   }
 
   List.filled_by(budget.places.size, at => settle(budget.places[at], inflows[at], outflows[at]))
+}
+
+// The rest of this file defines the terms in the claims about accounts. None of them relies on the
+// table of ways.
+
+// The water in a place's stub of one way, or 0 if it has none.
+pub spec fn Account.volume(self, way: Way) -> Int {
+  stub = if way is :from_storage | :to_storage { @storage } else { @difference }
+  if stub is some(found) and found.way == way { found.volume } else { 0 }
+}
+
+// Its flows and its storage, on the way in and on the way out.
+pub spec fn Account.gets(self) -> Int { @inflow + @volume(:from_storage) }
+
+pub spec fn Account.gives(self) -> Int { @outflow + @volume(:to_storage) }
+
+// Its other stub, on the way in and on the way out.
+pub spec fn Account.made_up_entering(self) -> Int { @volume(:gain) + @volume(:supplied) }
+
+pub spec fn Account.made_up_leaving(self) -> Int {
+  @volume(:loss) + @volume(:used) + @volume(:discharged)
+}
+
+// Says whether the right stub makes up any difference, except where water rightly rises or ends.
+pub spec fn Account.has_right_stubs(self, kind: Kind) -> Bool {
+  (gets, gives) = (@gets(), @gives())
+  is_excused = match kind {
+    :source => gets == 0
+    :river => false
+    :town | :farm | :wetland | :evaporation | :outlet => gives == 0
+  }
+
+  if is_excused or gets == gives { return @difference is none }
+  stub = @difference else return false
+  stub.volume == (gets - gives).abs() and match kind {
+    :source if gets < gives => stub.way == :supplied
+    _ if gets < gives => stub.way == :gain
+    :town | :farm | :wetland => stub.way == :used
+    :outlet => stub.way == :discharged
+    :source | :river | :evaporation => stub.way == :loss
+  }
+}
+
+pub spec fn Account.has_storage_of(self, place: Place) -> Bool {
+  @volume(:from_storage) == place.fall and @volume(:to_storage) == place.rise
+}
+
+pub spec fn Account.has_stub(self, stub: Stub) -> Bool { @storage == stub or @difference == stub }
+
+pub spec fn Account.has_no_stub(self) -> Bool { @storage is none and @difference is none }
+
+pub spec fn Account.is_of(self, budget: Budget, place: Int) -> Bool {
+  budget.places.get(place) is some(found)
+    and @inflow == received(budget.flows, place)
+    and @outflow == given(budget.flows, place)
+    and @has_storage_of(found)
+    and @has_right_stubs(found.kind)
+}
+
+pub spec fn are_accounts_of(budget: Budget, list: [Account]) -> Bool {
+  list.size == budget.places.size and every place, account in list { account.is_of(budget, place) }
 }
 
 pub spec fn received(flows: [Flow], place: Int) -> Int {

@@ -1,7 +1,9 @@
 import ./parser
+import ./samples { stub_volume }
 
 fn stubs(text: Str) -> List<(Int, Int)> {
-  accounts(parser.parse(text)).map(account => (Int(account.gain), Int(account.loss)))
+  accounts(parser.parse(text))
+    .map(account => (stub_volume(account, :gain), stub_volume(account, :loss)))
 }
 
 test "a reach gains or loses what its flows leave over" {
@@ -21,29 +23,33 @@ fn account_of(kind: Str, inflow: Int, outflow: Int, storage: Str = "") -> Accoun
   accounts(parser.parse(text))[1]
 }
 
+fn settled(inflow: Volume, outflow: Volume, way: Way, volume: Volume) -> Account {
+  Account { inflow, outflow, difference: Stub { way, volume } }
+}
+
 test "a town, a farm or a wetland that returns some of its water has used the rest" {
   kind = each("town", "farm", "wetland")
-  expect account_of(kind, 100, 60) == Account { inflow: 100, outflow: 60, used: 40 }
+  expect account_of(kind, 100, 60) == settled(100, 60, :used, 40)
   expect account_of(kind, 100, 0) == Account { inflow: 100, outflow: 0 }
-  expect account_of(kind, 50, 70) == Account { inflow: 50, outflow: 70, gain: 20 }
+  expect account_of(kind, 50, 70) == settled(50, 70, :gain, 20)
 }
 
 test "a source that's recharged with some of its water has supplied the rest" {
-  expect account_of("source", 1, 600) == Account { inflow: 1, outflow: 600, supplied: 599 }
+  expect account_of("source", 1, 600) == settled(1, 600, :supplied, 599)
   expect account_of("source", 0, 600) == Account { inflow: 0, outflow: 600 }
-  expect account_of("source", 49, 9) == Account { inflow: 49, outflow: 9, loss: 40 }
+  expect account_of("source", 49, 9) == settled(49, 9, :loss, 40)
 }
 
 test "an outlet that passes on some of its water has discharged the rest" {
-  expect account_of("outlet", 100, 60) == Account { inflow: 100, outflow: 60, discharged: 40 }
+  expect account_of("outlet", 100, 60) == settled(100, 60, :discharged, 40)
   expect account_of("outlet", 100, 0) == Account { inflow: 100, outflow: 0 }
-  expect account_of("outlet", 50, 70) == Account { inflow: 50, outflow: 70, gain: 20 }
+  expect account_of("outlet", 50, 70) == settled(50, 70, :gain, 20)
 }
 
 test "any other place that passes water on has to account for all of it" {
   kind = each("river", "evaporation")
-  expect account_of(kind, 100, 60) == Account { inflow: 100, outflow: 60, loss: 40 }
-  expect account_of(kind, 50, 70) == Account { inflow: 50, outflow: 70, gain: 20 }
+  expect account_of(kind, 100, 60) == settled(100, 60, :loss, 40)
+  expect account_of(kind, 50, 70) == settled(50, 70, :gain, 20)
 }
 
 fn stubs_with(kind: Str, inflow: Int, outflow: Int, levels: Str) -> Text {

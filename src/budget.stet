@@ -16,6 +16,7 @@ pub table Kind | may_supply: Bool | may_keep: Bool | may_use: Bool | may_store: 
 
 // `fall` and `rise` are how much less, or how much more, it held at the end than at the start.
 pub data Place { name: Text, kind: Kind, fall: Volume = 0, rise: Volume = 0 }
+  where fall == 0 or rise == 0
 
 // `from` and `to` are positions in the budget's places.
 pub data Flow { from: Size, to: Size, volume: Volume }

@@ -4,7 +4,7 @@
 // level inside a strip and curve only between strips, which is why none can run into a label.
 part proofs/diagram
 
-import ./balance { Account, are_accounts_of, given, received }
+import ./balance { Account, Face, Stub, are_accounts_of, at_face, given, received }
 import ./band { Color }
 import ./budget { Budget, Volume }
 import ./network as networks { Network, TooWide, total_in, volume_in }
@@ -224,60 +224,54 @@ fn Diagram.add_node(self, edit scene: Scene, node: Size, bar: Strip) {
 
   extra = max(shortest_bar - station.thickness(), 0).ceil_div(2)
   scene.bars.push(Ribbon.level(bar.left, bar.right, top - extra, bottom + extra, paint.dark))
-  account = station.account
-  look: StubLook = if account.has_unaccounted() { :hatched } else { :plain(paint.shaded()) }
-  @add_side(
-    edit scene,
-    bar.left - stub_length,
-    top,
-    station.entering,
-    account.fall,
-    account.shortfall(),
-    look,
-  )
-  @add_side(edit scene, bar.right, top, station.leaving, account.rise, account.surplus(), look)
+  @add_face(edit scene, station, :entering, bar, top, paint)
+  @add_face(edit scene, station, :leaving, bar, top, paint)
   add_labels(edit scene, station, bar, top)
 }
 
-type StubLook = hatched | plain(Paint)
-
-// Adds the stubs at the end of one side's stack: its storage, and then the other, which has `look`.
-fn Diagram.add_side(
+// Adds the stubs at the end of one face's stack: its storage, and then the other.
+fn Diagram.add_face(
   self,
   edit scene: Scene,
-  left: Int,
+  station: Station,
+  face: Face,
+  bar: Strip,
   top: Int,
-  edges: [Int],
-  stored: Volume,
-  volume: Volume,
-  look: StubLook,
+  own: Paint,
 ) {
+  (left, edges) = match face {
+    :entering => (bar.left - stub_length, station.entering[..])
+    :leaving => (bar.right, station.leaving[..])
+  }
+
   [.., upper, middle, lower] = edges else panic("a stack has room for two stubs")
-  @add_stub(edit scene, left, top + upper, top + middle, stored, :plain(palette.storage))
-  @add_stub(edit scene, left, top + middle, top + lower, volume, look)
+  Account { storage, difference, .. } = station.account
+  @add_stub(edit scene, at_face(storage, face), left, top + upper, top + middle, own)
+  @add_stub(edit scene, at_face(difference, face), left, top + middle, top + lower, own)
 }
 
 fn Diagram.add_stub(
   self,
   edit scene: Scene,
+  stub: Stub?,
   left: Int,
   upper: Int,
   lower: Int,
-  volume: Volume,
-  look: StubLook,
+  own: Paint,
 ) {
-  spec added = if volume == 0 { [] } else { [level_heights(upper, lower)] }
-  claim adds_stubs(old scene, scene, added, if look is :hatched { added } else { [] })
+  spec added = if stub is none { [] } else { [level_heights(upper, lower)] }
+  claim adds_stubs(
+    old scene,
+    scene,
+    added,
+    if stub?.way is some(:gain | :loss) { added } else { [] },
+  )
 
-  if volume == 0 { return }
-  paint = match look {
-    :hatched => Paint { fill: palette.stub_color, dark: hatch_color }
-    :plain(own) => own
-  }
-
-  stub = Ribbon.level(left, left + stub_length, upper, lower, paint.fill)
-  if look is :hatched { scene.hatches.push(Ribbon { ..stub, color: hatch_color }) }
-  @add_water(edit scene, stub, volume, paint.dark)
+  Stub { way, volume } = stub else return
+  paint = palette.of_stub(way, own)
+  ribbon = Ribbon.level(left, left + stub_length, upper, lower, paint.fill)
+  if way.is_unaccounted { scene.hatches.push(Ribbon { ..ribbon, color: hatch_color }) }
+  @add_water(edit scene, ribbon, volume, paint.dark)
 }
 
 fn add_labels(edit scene: Scene, station: Station, bar: Strip, top: Int) {
@@ -352,13 +346,13 @@ spec fn Diagram.stub(self, node: Int, above: Int, volume: Int) -> [Heights] {
 
 // Storage lies next to the flows.
 spec fn Diagram.stubs_into(self, node: Int, account: Account) -> [Heights] {
-  @stub(node, account.inflow, account.fall)
-    + @stub(node, account.inflow + account.fall, account.gain + account.supplied)
+  @stub(node, account.inflow, account.volume(:from_storage))
+    + @stub(node, account.gets(), account.made_up_entering())
 }
 
 spec fn Diagram.stubs_out_of(self, node: Int, account: Account) -> [Heights] {
-  @stub(node, account.outflow, account.rise)
-    + @stub(node, account.outflow + account.rise, account.loss + account.used + account.discharged)
+  @stub(node, account.outflow, account.volume(:to_storage))
+    + @stub(node, account.gives(), account.made_up_leaving())
 }
 
 spec fn Diagram.stubs_at(self, node: Int) -> [Heights] {
@@ -373,8 +367,8 @@ spec fn Diagram.stubs_before(self, node: Int) -> [Heights] {
 spec fn Diagram.unaccounted_at(self, node: Int) -> [Heights] {
   station = @stations.get(node) else return []
   account = station.account
-  @stub(node, account.inflow + account.fall, account.gain)
-    + @stub(node, account.outflow + account.rise, account.loss)
+  @stub(node, account.gets(), account.volume(:gain))
+    + @stub(node, account.gives(), account.volume(:loss))
 }
 
 spec fn Diagram.unaccounted_before(self, node: Int) -> [Heights] {

@@ -88,7 +88,7 @@ fn add_key(edit scene: Scene, edit panel: Panel, budget: Budget, accounts: [Acco
   kinds =
     Kind.all.filter(kind => kind != :outlet and budget.places.any(place => place.kind == kind))
   var entries: List<(Str, Color)> = kinds.map(kind => (kind.name, palette.of_kind(kind).fill))
-  if accounts.any(account => account.fall > 0 or account.rise > 0) {
+  if accounts.any(account => account.storage is not none) {
     entries.push(("storage", palette.storage.fill))
   }
 
@@ -97,7 +97,7 @@ fn add_key(edit scene: Scene, edit panel: Panel, budget: Budget, accounts: [Acco
     panel.add_plain_row(edit scene, name, color)
   }
 
-  if accounts.any(account => account.has_unaccounted()) {
+  if accounts.any(account => account.difference?.way.is_unaccounted == true) {
     panel.add_hatched_row(edit scene, "unaccounted")
   }
 }

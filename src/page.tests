@@ -1,4 +1,4 @@
-import ./balance
+import ./balance { Way }
 import ./budget { Flow }
 import ./parser
 import ./samples { PerPixel, Sample }
@@ -105,18 +105,20 @@ test "the page keeps all of the diagram, and lists just what's too thin" (
     }
   }
 
-  for at, Account { fall, rise, gain, loss, supplied, used, discharged, .. } in accounts {
-    stored = [("from storage", fall), ("to storage", rise)]
-    others = [
-      ("gain", gain),
-      ("loss", loss),
-      ("use", used),
-      ("discharge", discharged),
-      ("supply", supplied),
-    ]
-    for (way, volume) in stored[..] + others {
+  ways: [(Way, Str); 7] = [
+    (:from_storage, "from storage"),
+    (:to_storage, "to storage"),
+    (:gain, "gain"),
+    (:loss, "loss"),
+    (:used, "use"),
+    (:discharged, "discharge"),
+    (:supplied, "supply"),
+  ]
+  for at, account in accounts {
+    for (way, noun) in ways {
+      volume = samples.stub_volume(account, way)
       if 0 < volume < per_pixel {
-        thin.push("{way} at {samples.name_of(at)}: {volume.with_commas()}")
+        thin.push("{noun} at {samples.name_of(at)}: {volume.with_commas()}")
       }
     }
   }

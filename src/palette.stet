@@ -1,6 +1,8 @@
-// The colors of places and flows.
+// The colors of places, flows and stubs.
+import ./balance { Way }
 import ./band { Color, rgb }
 import ./budget { Budget, Kind }
+import ./scene { hatch_color }
 
 pub const stub_color: Color = rgb(0xfbdcd8)
 
@@ -26,6 +28,15 @@ pub fn of_kind(kind: Kind) -> Paint {
 // Returns the paint for a place's used, discharged or supplied water, which is darker than its
 // ribbons and lighter than its bar.
 pub fn Paint.shaded(self) -> Paint { Paint { fill: @fill.under(@dark, 144), dark: @dark } }
+
+// `own` is the paint of the stub's place.
+pub fn of_stub(way: Way, own: Paint) -> Paint {
+  match way {
+    :from_storage | :to_storage => storage
+    :gain | :loss => Paint { fill: stub_color, dark: hatch_color }
+    :supplied | :used | :discharged => own.shaded()
+  }
+}
 
 // A flow is colored for the user that it goes to, or else for the place that it comes from. Apart
 // from the river itself, flows take turns at three tints, so that most neighbors can be told apart.

@@ -1,7 +1,7 @@
 // What a reader is told in words: the scale, the tolerance, the unaccounted water, what's within
 // tolerance, what's too thin to draw and the shares.
 import ./balance { Account, Stub }
-import ./budget { Budget, Volume }
+import ./budget { Budget }
 import ./scale { Scale, is_too_thin }
 import ./shares { Share, Side }
 import ./tolerance { Tolerance, add_up_tolerated, is_within, stubs_to_remark }
@@ -97,24 +97,14 @@ pub fn too_thin(budget: Budget, accounts: [Account], scale: Scale) -> List<Text>
     if flow.volume * 100 < scale.units { result.has(budget.describe(flow)) }
   }
 
-  flows = budget.flows.map(flow => (flow.volume, budget.describe(flow)))
-  (flows + stubs(budget, accounts).map(stub => (stub.volume, stub.description)))
-    .filter(((volume, _)) => is_too_thin(scale, volume))
-    .map(((_, line)) => line)
-}
-
-type Entry { volume: Volume, description: Text }
-
-// Returns the stubs of all sorts, in the order of their places.
-fn stubs(budget: Budget, accounts: [Account]) -> List<Entry> {
-  var found = List<Entry>()
+  thin_flows = budget.flows.filter(flow => is_too_thin(scale, flow.volume))
+  var lines = thin_flows.map(flow => budget.describe(flow))
   for at, account in accounts {
-    for stub in account.stubs() {
-      found.push(Entry { volume: stub.volume, description: describe(budget, at, stub) })
-    }
+    thin_stubs = account.stubs().filter(stub => is_too_thin(scale, stub.volume))
+    lines.append(thin_stubs.map(stub => describe(budget, at, stub)))
   }
 
-  found
+  lines
 }
 
 fn describe(budget: Budget, place: Size, stub: Stub) -> Text {

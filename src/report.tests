@@ -1,6 +1,6 @@
 import ./balance
 import ./parser
-import ./samples { Sample }
+import ./samples { Sample, stub_volume }
 
 fn report_of(input: Str, scale: Scale) -> Text {
   parsed = parser.parse(input)
@@ -340,8 +340,8 @@ test "every gain and loss counts once, as unaccounted or as within tolerance" (
   printed = text(given, accounts, 1, tolerance: each(none, some(tolerance)))
   listed = lines_under(printed, "Unaccounted water:") else []
   left_over = [
-    ("gains", accounts.sum(account => account.gain) - total_of(listed, "gain at ")),
-    ("losses", accounts.sum(account => account.loss) - total_of(listed, "loss at ")),
+    ("gains", accounts.sum(account => stub_volume(account, :gain)) - total_of(listed, "gain at ")),
+    ("losses", accounts.sum(account => stub_volume(account, :loss)) - total_of(listed, "loss at ")),
   ].filter(((_, volume)) => volume != 0)
 
   expected = left_over.map(((title, volume)) => "{title}: {volume.with_commas()}")

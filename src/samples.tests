@@ -1,4 +1,5 @@
 // Generated budgets, for other modules' tests.
+import ./balance { Account, Way }
 import ./budget { Budget, Kind }
 import ./network { Network }
 import ./parser
@@ -47,4 +48,11 @@ pub fn name_of(place: Int) -> Text { "P{place}" + " (long jetty)".repeat(place %
 
 pub fn laid_out(given: Budget) -> Network {
   network.with_lanes(given, network.outline(given, Int.max_value()))
+}
+
+// Returns the water in a place's stub of one way, or 0 if it has none.
+pub fn stub_volume(account: Account, way: Way) -> Int {
+  [account.storage, account.difference].sum(stub => {
+    if stub is some(found) and found.way == way { found.volume } else { 0 }
+  })
 }

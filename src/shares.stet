@@ -1,7 +1,7 @@
 // The basin's water account: where its water came from, and who got what share.
 part proofs/shares
 
-import ./balance { Account, are_accounts_of, given, received }
+import ./balance { Account, Stub, are_accounts_of, given, received, volume_at }
 import ./budget { Budget, Flow, Kind, Volume }
 
 // A line of the account. Those with no kind add up stubs, at places of any kind.
@@ -111,10 +111,10 @@ fn counted(item: Item, kind: Kind, account: Account) -> Volume {
     :sources => max(account.passes_on() - account.receives(), 0)
     :towns | :farms | :wetlands | :outlets => max(account.receives() - account.passes_on(), 0)
     :evaporation => if account.passes_on() == 0 { account.receives() } else { 0 }
-    :from_storage => account.fall
-    :to_storage => account.rise
-    :gains => account.gain
-    :losses => account.loss
+    :from_storage => volume_at(account.storage, :entering)
+    :to_storage => volume_at(account.storage, :leaving)
+    :gains => if account.difference is some(Stub { way: :gain, volume }) { volume } else { 0 }
+    :losses => if account.difference is some(Stub { way: :loss, volume }) { volume } else { 0 }
   }
 }
 

@@ -1,5 +1,5 @@
 // Works out what's drawn at each node of the network, and how much room that takes.
-import ./balance { Account, Stub, are_accounts_of }
+import ./balance { Account, Face, Stub, are_accounts_of, volume_at }
 import ./budget { Budget, Volume }
 import ./label { Label }
 import ./network as networks { Network, Node, total_in }
@@ -69,8 +69,8 @@ pub fn station_at(
 
   proof networks.totals_at(network, budget, at)
   Station {
-    entering: stack(scale, entering + [account.fall, account.shortfall()]),
-    leaving: stack(scale, leaving + [account.rise, account.surplus()]),
+    entering: stack(scale, entering + stub_volumes(account, :entering)),
+    leaving: stack(scale, leaving + stub_volumes(account, :leaving)),
     account,
     label: name_label(budget, node, account),
     label_side: free_side(node, account),
@@ -85,6 +85,10 @@ fn volumes(budget: Budget, network: Network, links: [Size]) -> List<Volume> {
   }
 
   links.map(link => budget.flows[network.links[link].flow].volume)
+}
+
+fn stub_volumes(account: Account, face: Face) -> [Volume; 2] {
+  [volume_at(account.storage, face), volume_at(account.difference, face)]
 }
 
 // Says whether it has a node's own account, and stacks that node's own links and stubs to scale.
@@ -105,8 +109,8 @@ pub spec fn Station.is_for(
     and is_stack(
       @entering,
       node.entering,
-      @account.fall,
-      @account.gain + @account.supplied,
+      @account.volume(:from_storage),
+      @account.made_up_entering(),
       budget,
       scale,
       network,
@@ -114,8 +118,8 @@ pub spec fn Station.is_for(
     and is_stack(
       @leaving,
       node.leaving,
-      @account.rise,
-      @account.loss + @account.used + @account.discharged,
+      @account.volume(:to_storage),
+      @account.made_up_leaving(),
       budget,
       scale,
       network,

@@ -39,15 +39,16 @@ pub data Tolerated { gains: Volume = 0, losses: Volume = 0 }
 
 // Adds up the gains, and the losses, that aren't remarked on one by one.
 pub fn add_up_tolerated(accounts: [Account], tolerance: Tolerance?) -> Tolerated {
-  claim result.gains == accounts.sum(account => if_within(account.gain, account, tolerance))
-  claim result.losses == accounts.sum(account => if_within(account.loss, account, tolerance))
+  claim result.gains
+    == accounts.sum(account => if_within(account.volume(:gain), account, tolerance))
+  claim result.losses
+    == accounts.sum(account => if_within(account.volume(:loss), account, tolerance))
 
   var total = Tolerated {}
   for account in accounts {
-    gain = Stub { way: :gain, volume: account.gain }
-    loss = Stub { way: :loss, volume: account.loss }
-    if is_tolerated(gain, account, tolerance) { total.gains += gain.volume }
-    if is_tolerated(loss, account, tolerance) { total.losses += loss.volume }
+    stub = account.difference else continue
+    if not is_tolerated(stub, account, tolerance) { continue }
+    if stub.way == :gain { total.gains += stub.volume } else { total.losses += stub.volume }
   }
 
   total
@@ -59,7 +60,7 @@ fn is_tolerated(stub: Stub, account: Account, tolerance: Tolerance?) -> Bool {
 
   // A tolerance of 0 hides nothing, and nor does one under 100 hide the loss of all a place's
   // water.
-  claim if tolerance is some(given) and stub.volume > 0 and result {
+  claim if tolerance is some(given) and result {
     given.percent > 0 and (given.percent == 100 or stub.volume < account.throughput())
   }
 
@@ -70,7 +71,7 @@ fn is_tolerated(stub: Stub, account: Account, tolerance: Tolerance?) -> Bool {
 
 // Says whether a volume is at most that percent of the larger of a place's two sides.
 pub spec fn is_within(volume: Int, account: Account, tolerance: Tolerance?) -> Bool {
-  labeled = max(account.inflow + account.fall, account.outflow + account.rise)
+  labeled = max(account.gets(), account.gives())
   tolerance is some(allowed) and volume <= labeled * allowed.percent.units / 10_000
 }
 

@@ -31,8 +31,9 @@ test "every tolerance is read back from what it shows" {
 }
 
 fn may_lose(receives: Volume, loss: Volume, percent: Percent) -> Bool {
-  account = Account { inflow: receives, outflow: receives - loss, loss }
-  is_tolerated(Stub { way: :loss, volume: loss }, account, Tolerance { percent })
+  stub = Stub { way: :loss, volume: loss }
+  account = Account { inflow: receives, outflow: receives - loss, difference: stub }
+  is_tolerated(stub, account, Tolerance { percent })
 }
 
 test "the limit is exact, however large the volumes" {
