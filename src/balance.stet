@@ -49,8 +49,16 @@ pub fn at_face(stub: Stub?, face: Face) -> Stub? {
 pub fn volume_at(stub: Stub?, face: Face) -> Volume { at_face(stub, face)?.volume else 0 }
 
 // A place has to balance, unless it's a source that only gives or a user that only takes.
-pub fn is_junction(kind: Kind, receives: Volume, passes_on: Volume) -> Bool {
+fn is_junction(kind: Kind, receives: Volume, passes_on: Volume) -> Bool {
   not (kind.may_supply and receives == 0) and not (kind.may_keep and passes_on == 0)
+}
+
+// What a junction's difference is if it gets more than it gives, and if it gives more than it gets.
+table difference_ways(kind: Kind) -> (Way, Way) {
+  :source                    => (:loss, :supplied)
+  :town or :farm or :wetland => (:used, :gain)
+  :outlet                    => (:discharged, :gain)
+  :river or :evaporation     => (:loss, :gain)
 }
 
 fn settle(place: Place, inflow: Volume, outflow: Volume) -> Account {
@@ -69,16 +77,8 @@ fn settle(place: Place, inflow: Volume, outflow: Volume) -> Account {
   known = Account { inflow, outflow, storage }
   if not is_junction(kind, known.receives(), known.passes_on()) { return known }
   surplus = known.receives() - known.passes_on()
-  way: Way = if surplus < 0 {
-    if kind.may_supply { :supplied } else { :gain }
-  } else if kind.may_use {
-    :used
-  } else if kind == :outlet {
-    :discharged
-  } else {
-    :loss
-  }
-
+  (if_over, if_short) = difference_ways(kind)
+  way = if surplus > 0 { if_over } else { if_short }
   Account { ..known, difference: stub_of(way, surplus.abs()) }
 }
 

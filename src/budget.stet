@@ -2,16 +2,16 @@
 
 pub type Volume = Int where it >= 0
 
-// What a place is. Water may rise only at some kinds of place, and may end only at others. One that
-// may use water can keep a part of what it gets, and pass on the rest.
-pub table Kind | may_supply: Bool | may_keep: Bool | may_use: Bool | may_store: Bool {
-  source       | true             | false          | false         | true
-  river        | false            | false          | false         | true
-  town         | false            | true           | true          | true
-  farm         | false            | true           | true          | true
-  wetland      | false            | true           | true          | true
-  evaporation  | false            | true           | false         | false
-  outlet       | false            | true           | false         | false
+// What a place is. Water may rise only at some kinds of place, and may end only at others. A kind
+// with no color of its own is drawn as a part of the river.
+pub table Kind | may_supply: Bool | may_keep: Bool | may_store: Bool | has_own_color: Bool {
+  source       | true             | false          | true            | true
+  river        | false            | false          | true            | true
+  town         | false            | true           | true            | true
+  farm         | false            | true           | true            | true
+  wetland      | false            | true           | true            | true
+  evaporation  | false            | true           | false           | true
+  outlet       | false            | true           | false           | false
 }
 
 // `fall` and `rise` are how much less, or how much more, it held at the end than at the start.

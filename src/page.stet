@@ -83,10 +83,8 @@ fn add_tolerated(edit scene: Scene, edit panel: Panel, totals: [Text]) {
 
 fn add_key(edit scene: Scene, edit panel: Panel, budget: Budget, accounts: [Account]) {
   panel.add_heading(edit scene, "Key")
-
-  // An outlet has the river's own color.
   kinds =
-    Kind.all.filter(kind => kind != :outlet and budget.places.any(place => place.kind == kind))
+    Kind.all.filter(kind => kind.has_own_color and budget.places.any(place => place.kind == kind))
   var entries: List<(Str, Color)> = kinds.map(kind => (kind.name, palette.of_kind(kind).fill))
   if accounts.any(account => account.storage is not none) {
     entries.push(("storage", palette.storage.fill))

@@ -43,7 +43,7 @@ pub fn of_stub(way: Way, own: Paint) -> Paint {
 pub fn of_flow(budget: Budget, flow: Size) -> Paint {
   giver = budget.places[budget.flows[flow].from].kind
   receiver = budget.places[budget.flows[flow].to].kind
-  kind = if receiver.may_keep and receiver != :outlet { receiver } else { giver }
+  kind = if receiver.may_keep and receiver.has_own_color { receiver } else { giver }
   paint = of_kind(kind)
   if kind == :river { return paint }
   Paint { ..paint, fill: paint.fill.under(rgb(0xffffff), u8(flow % 3 * 36)) }
