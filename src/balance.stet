@@ -26,7 +26,9 @@ pub data Account {
   outflow: Volume,
   storage: Stub? = none,
   difference: Stub? = none,
-} where storage?.way is none | some(:from_storage | :to_storage)
+} where (storage is none or is_storage(storage)) and not is_storage(difference)
+
+fn is_storage(stub: Stub?) -> Bool { stub?.way is some(:from_storage | :to_storage) }
 
 pub fn Account.receives(self) -> Volume { @inflow + volume_at(@storage, :entering) }
 

@@ -4,8 +4,9 @@
 // level inside a strip and curve only between strips, which is why none can run into a label.
 part proofs/diagram
 
-import ./balance { Account, Face, Stub, are_accounts_of, at_face, given, received }
+import ./balance { Account, Face, Stub, at_face, given, received }
 import ./band { Color }
+import ./basin { Basin }
 import ./budget { Budget, Volume }
 import ./network as networks { Network, TooWide, total_in, volume_in }
 import ./ordering
@@ -15,7 +16,6 @@ import ./ribbon { Bend, Edge, Progress, Ribbon, spacing_is_kept }
 import ./scale { Scale, exact_thickness, is_narrow, is_too_thin, subpixels }
 import ./scene { Scene, hatch_color }
 import ./station as stations { Station, bar_width, label_gap, stub_length }
-import ./tolerance { Tolerance }
 
 // A bend is as wide as its steepest ribbon needs, within these bounds, in pixels.
 const narrowest_bend = 110
@@ -41,22 +41,14 @@ type Diagram {
 
 // Returns a scene that starts `left` and `top` pixels in, and ends where the diagram does. If it
 // would be wider than `max_width` even with the narrowest bends, this fails before the slow work.
-pub fn draw(
-  budget: Budget,
-  accounts: [Account],
-  scale: Scale,
-  tolerance: Tolerance?,
-  left: Int,
-  top: Int,
-  max_width: Int,
-) -> Scene {
-  proved require budget.is_well_formed() and are_accounts_of(budget, accounts)
+pub fn draw(basin: Basin, left: Int, top: Int, max_width: Int) -> Scene {
+  budget = basin.budget
 
   // Lanes and steep ribbons can only widen what the places and their labels need.
   outline = networks.outline(budget, max_width / narrowest_bend + 1)
   var least_width = left
   for column in outline.columns {
-    known = column.map(at => stations.station_at(at, budget, accounts, scale, tolerance, outline))
+    known = column.map(at => stations.station_at(at, basin, outline))
     least_width += known.map(station => station.width()).max() else 0
     if least_width > max_width { fail TooWide {} }
     least_width += narrowest_bend
@@ -64,9 +56,9 @@ pub fn draw(
 
   var network = networks.with_lanes(budget, outline)
   ordering.reduce_crossings(edit network)
-  sized = stations.build(budget, accounts, scale, tolerance, network)
+  sized = stations.build(basin, network)
   tops = placement.tops(budget, network, sized).map(y => y + top * subpixels)
-  Diagram { budget, scale, network, stations: sized, tops }.to_scene(left)
+  Diagram { budget, scale: basin.scale, network, stations: sized, tops }.to_scene(left)
 }
 
 fn Diagram.to_scene(self, left: Int) -> Scene {

@@ -1,10 +1,10 @@
 // These tests measure the finished scene, as a reader would, and compare it with the budget.
-import ./balance
 import ./band { Band }
 import ./budget { Flow, Place }
 import ./label { Caption }
 import ./parser
 import ./samples { PerPixel, Sample }
+import ./tolerance { Tolerance }
 
 fn scene_of(
   given: Budget,
@@ -12,7 +12,7 @@ fn scene_of(
   tolerance: Tolerance? = none,
   max_width: Int = 1_000_000,
 ) -> Scene {
-  draw(given, balance.accounts(given), Scale.units(100 * per_pixel), tolerance, 10, 10, max_width)
+  draw(Basin(given, samples.scale_of(per_pixel), tolerance), 10, 10, max_width)
 }
 
 // Returns the top and bottom of each ribbon that ends at a bar, from the highest down.

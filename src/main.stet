@@ -4,7 +4,7 @@
 import cli
 import io
 import system
-import ./balance
+import ./basin { Basin }
 import ./budget { Budget, Repeat }
 import ./font
 import ./network { TooWide }
@@ -12,7 +12,7 @@ import ./page
 import ./parser
 import ./png
 import ./report
-import ./scale as scales { Scale }
+import ./scale { Scale }
 import ./shares { Side }
 import ./tolerance { Tolerance }
 
@@ -63,24 +63,19 @@ fn run(options: Options) {
 
   if io.is_same_file(options.budget.path(), options.picture.path()) { fail Misuse.same_file }
   budget = parser.parse(io.read(options.budget.path()))
-  accounts = balance.accounts(budget)
-  largest = accounts.map(account => account.throughput()).max() else panic("a budget has places")
-  scale = options.scale else scales.choose(largest)
-  if not scales.can_show(scale, largest) { fail Misuse.scale_too_fine }
+  basin = Basin(budget, options.scale, options.tolerance)
+  if basin.has_too_fine_a_scale() { fail Misuse.scale_too_fine }
 
-  sides: List<Side> = if options.shares { shares.sides(budget, accounts) } else { [] }
-  scene = page.compose(budget, accounts, scale, sides, options.tolerance) catch TooWide(_) {
-    fail Misuse.too_large
-  }
-
+  sides: List<Side> = if options.shares { shares.sides(basin) } else { [] }
+  scene = page.compose(basin, sides) catch TooWide(_) { fail Misuse.too_large }
   if max(scene.width, scene.height) > png.longest_side { fail Misuse.too_large }
   save_picture(options.picture.path(), add => {
     png.write(scene.width, scene.height, (top, rows) => scene.paint(top, rows).into_pixels(), add)
   })
 
-  warn_of_missing_glyphs(budget)
-  warn_of_repeats(budget)
-  io.write_stdout(report.text(budget, accounts, scale, sides, options.tolerance))
+  warn_of_missing_glyphs(basin.budget)
+  warn_of_repeats(basin.budget)
+  io.write_stdout(report.text(basin, sides))
 }
 
 fn save_picture(path: Path, fill: fn(fn([u8]) fails io.Error) fails io.Error) {

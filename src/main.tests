@@ -2,6 +2,7 @@
 import file_details
 import system { FakeDisk }
 import server/scenarios { CommandResult, read_file, read_file_bytes, run_command, write_file }
+import ./samples
 
 const creek = "unit: ML\nsource: Spring\ntown: Mill\nSpring -> Mill: 1200\n"
 const png_start: [u8; 8] = [137, 80, 78, 71, 13, 10, 26, 10]
@@ -24,11 +25,10 @@ test "a budget becomes a picture and a report" with scenarios {
 
 test "the file has the page for the whole budget, at the chosen scale" with scenarios {
   text = "title: Dry\nriver: Pool\n{creek}Spring -> Pool: 7"
-  given = parser.parse(text)
-  (accounts, has_shares) = (balance.accounts(given), each(false, true))
-  sides: List<Side> = if has_shares { shares.sides(given, accounts) } else { [] }
-  tolerance = each(none, some(Tolerance { percent: 100 }))
-  drawn = page.compose(given, accounts, 40, sides, tolerance)
+  (has_shares, tolerance) = (each(false, true), each(none, some(Tolerance { percent: 100 })))
+  given = samples.basin_of(text, 40, tolerance)
+  sides: List<Side> = if has_shares { shares.sides(given) } else { [] }
+  drawn = page.compose(given, sides)
   var expected = List<u8>()
   png.write(
     drawn.width,

@@ -1,7 +1,7 @@
 // Puts the title above the diagram, and below it the scale, the tolerance, the key, the list of
 // thin ribbons and the shares.
-import ./balance { Account, are_accounts_of }
 import ./band { Color, rgb }
+import ./basin { Basin }
 import ./budget { Budget, Kind }
 import ./diagram
 import ./label { Caption, Label, Line }
@@ -9,10 +9,9 @@ import ./palette
 import ./png
 import ./report
 import ./ribbon { Ribbon }
-import ./scale { Scale, round_volume, subpixels, thickness }
+import ./scale { round_volume, subpixels, thickness }
 import ./scene { Scene, hatch_color }
 import ./shares { Side }
-import ./tolerance { Tolerance }
 
 const key_rows = 3
 
@@ -28,15 +27,8 @@ const title_width = 1200
 const thickest_scale_bar = 80
 
 // `sides` is empty unless the shares were asked for.
-pub fn compose(
-  budget: Budget,
-  accounts: [Account],
-  scale: Scale,
-  sides: [Side] = [],
-  tolerance: Tolerance? = none,
-) -> Scene {
-  proved require budget.is_well_formed() and are_accounts_of(budget, accounts)
-
+pub fn compose(basin: Basin, sides: [Side] = []) -> Scene {
+  budget = basin.budget
   title = if budget.title.is_empty() {
     Label {}
   } else {
@@ -44,18 +36,18 @@ pub fn compose(
   }
 
   (top, max_width) = (margin + title.height(), png.longest_side - margin)
-  var scene = diagram.draw(budget, accounts, scale, tolerance, margin, top, max_width)
+  var scene = diagram.draw(basin, margin, top, max_width)
   scene.captions.append(title.place(margin, margin / 2, :left))
   scene.width = max(scene.width, margin + title.width())
 
   var panel = Panel.new(margin, scene.height + margin)
-  add_scale(edit scene, edit panel, budget, scale)
-  if tolerance is some(allowed) { panel.add_note(edit scene, report.tolerance_line(allowed)) }
-  add_tolerated(edit scene, edit panel, report.tolerated(budget, accounts, tolerance))
+  add_scale(edit scene, edit panel, basin)
+  if basin.tolerance is some(allowed) { panel.add_note(edit scene, report.tolerance_line(allowed)) }
+  add_tolerated(edit scene, edit panel, report.tolerated(basin))
   panel = panel.next()
-  add_key(edit scene, edit panel, budget, accounts)
+  add_key(edit scene, edit panel, basin)
   panel = panel.next()
-  add_thin_list(edit scene, edit panel, report.too_thin(budget, accounts, scale))
+  add_thin_list(edit scene, edit panel, report.too_thin(basin))
 
   panel = Panel.new(margin, scene.height + margin)
   for side in sides {
@@ -68,10 +60,10 @@ pub fn compose(
   scene
 }
 
-fn add_scale(edit scene: Scene, edit panel: Panel, budget: Budget, scale: Scale) {
-  volume = round_volume(scale, thickest_scale_bar)
+fn add_scale(edit scene: Scene, edit panel: Panel, basin: Basin) {
+  volume = round_volume(basin.scale, thickest_scale_bar)
   panel.add_heading(edit scene, "Scale")
-  sample = panel.add_row(edit scene, budget.amount(volume), thickness(scale, volume))
+  sample = panel.add_row(edit scene, basin.budget.amount(volume), thickness(basin.scale, volume))
   scene.ribbons.push(Ribbon { ..sample, color: palette.of_kind(:river).fill })
 }
 
@@ -81,12 +73,13 @@ fn add_tolerated(edit scene: Scene, edit panel: Panel, totals: [Text]) {
   for total in totals { panel.add_note(edit scene, total, note_indent) }
 }
 
-fn add_key(edit scene: Scene, edit panel: Panel, budget: Budget, accounts: [Account]) {
+fn add_key(edit scene: Scene, edit panel: Panel, basin: Basin) {
   panel.add_heading(edit scene, "Key")
-  kinds =
-    Kind.all.filter(kind => kind.has_own_color and budget.places.any(place => place.kind == kind))
+  kinds = Kind.all.filter(
+    kind => kind.has_own_color and basin.budget.places.any(place => place.kind == kind)
+  )
   var entries: List<(Str, Color)> = kinds.map(kind => (kind.name, palette.of_kind(kind).fill))
-  if accounts.any(account => account.storage is not none) {
+  if basin.accounts.any(account => account.storage is not none) {
     entries.push(("storage", palette.storage.fill))
   }
 
@@ -95,7 +88,7 @@ fn add_key(edit scene: Scene, edit panel: Panel, budget: Budget, accounts: [Acco
     panel.add_plain_row(edit scene, name, color)
   }
 
-  if accounts.any(account => account.difference?.way.is_unaccounted == true) {
+  if basin.accounts.any(account => account.difference?.way.is_unaccounted == true) {
     panel.add_hatched_row(edit scene, "unaccounted")
   }
 }

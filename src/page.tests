@@ -1,11 +1,13 @@
 import ./balance { Way }
 import ./budget { Flow }
-import ./parser
-import ./samples { PerPixel, Sample }
+import ./samples { PerPixel, Sample, basin_of, scale_of }
+import ./scale { Scale }
+import ./tolerance { Tolerance }
 
 test "the page has the title, a scale bar that's to scale, a key and the thin flows" {
-  given = parser.parse("title: Dry\nunit: ML\nsource: A\ntown: B\nfarm: C\nA -> B: 900\nA -> C: 2")
-  drawn = compose(given, balance.accounts(given), 3)
+  drawn = compose(
+    basin_of("title: Dry\nunit: ML\nsource: A\ntown: B\nfarm: C\nA -> B: 900\nA -> C: 2", 3)
+  )
   expect drawn.captions[6..].map(caption => caption.line.text) == [
     "Dry",
     "Scale",
@@ -20,17 +22,13 @@ test "the page has the title, a scale bar that's to scale, a key and the thin fl
   expect drawn.ribbons[2].bottom.start - drawn.ribbons[2].top.start == 200 * 256 / 3
 }
 
-fn with_shares(given: Budget, scale: Scale, tolerance: Tolerance? = none) -> Scene {
-  accounts = balance.accounts(given)
-  compose(given, accounts, scale, shares.sides(given, accounts), tolerance)
-}
+fn with_shares(given: Basin) -> Scene { compose(given, shares.sides(given)) }
 
 test "everything is on the page" (sample: Sample, tolerance: Tolerance) {
-  given = sample.to_budget()
   drawn = each(
-    compose(given, balance.accounts(given), 100),
-    with_shares(given, 100),
-    with_shares(given, 100, tolerance),
+    compose(sample.to_basin(100)),
+    with_shares(sample.to_basin(100)),
+    with_shares(sample.to_basin(100, tolerance)),
   )
   for shape in drawn.ribbons + drawn.dashes + drawn.bars {
     (top, bottom) = shape.extent(shape.left, shape.right)
@@ -48,9 +46,7 @@ test "a long river's thin flows are all listed, in several columns" {
     text.add("river: {at + 1}\nfarm: F{at}\n{at} -> {at + 1}: {900 - at}\n{at} -> F{at}: 1\n")
   }
 
-  given = parser.parse(text)
-  listed = compose(given, balance.accounts(given), 3).captions
-    .filter(caption => caption.line.text.contains("->"))
+  listed = compose(basin_of(text, 3)).captions.filter(caption => caption.line.text.contains("->"))
   expect listed.map(caption => caption.line.text) == List.filled_by(20, at => "{at} -> F{at}: 1")
   expect listed[3].top == listed[0].top and listed[3].left > listed[0].left + listed[0].line.width
 }
@@ -75,7 +71,7 @@ test "each line of words is painted, with nothing under it or over it" (
 ) {
   set_time_limit(120s)
   given = Budget { ..sample.to_budget(), title: "Dry year ".repeat(title_words % 20).trim() }
-  drawn = with_shares(given, Scale.units(100 * per_pixel), tolerance)
+  drawn = with_shares(Basin(given, scale_of(per_pixel), tolerance))
   for caption in drawn.captions {
     alone = pixels_of(Scene { width: drawn.width, captions: [caption] }, caption)
     expect alone.any(pixel => pixel.green < 128)
@@ -87,19 +83,15 @@ test "the page keeps all of the diagram, and lists just what's too thin" (
   sample: Sample,
   per_pixel: PerPixel,
 ) {
-  given = sample.to_budget()
-  (accounts, scale) = (balance.accounts(given), Scale.units(100 * per_pixel))
-  (drawn, alone) = (
-    compose(given, accounts, scale),
-    diagram.draw(given, accounts, scale, none, margin, margin, png.longest_side),
-  )
+  given = sample.to_basin(per_pixel)
+  (drawn, alone) = (compose(given), diagram.draw(given, margin, margin, png.longest_side))
   expect drawn.ribbons[..alone.ribbons.size] == alone.ribbons and drawn.bars == alone.bars
   expect drawn.hatches[..alone.hatches.size] == alone.hatches
   expect drawn.dashes[..alone.dashes.size] == alone.dashes
   expect drawn.captions[..alone.captions.size] == alone.captions
 
   var thin = List<Text>()
-  for Flow { from, to, volume } in given.flows {
+  for Flow { from, to, volume } in given.budget.flows {
     if volume < per_pixel {
       thin.push("{samples.name_of(from)} -> {samples.name_of(to)}: {volume.with_commas()}")
     }
@@ -114,7 +106,7 @@ test "the page keeps all of the diagram, and lists just what's too thin" (
     (:discharged, "discharge"),
     (:supplied, "supply"),
   ]
-  for at, account in accounts {
+  for at, account in given.accounts {
     for (way, noun) in ways {
       volume = samples.stub_volume(account, way)
       if 0 < volume < per_pixel {
@@ -131,8 +123,7 @@ test "the page keeps all of the diagram, and lists just what's too thin" (
 }
 
 test "at any scale, the scale bar is as thick as a ribbon of the volume beside it" (scale: Scale) {
-  given = parser.parse("source: A\ntown: B\nA -> B: 1")
-  drawn = compose(given, balance.accounts(given), scale)
+  drawn = compose(basin_of("source: A\ntown: B\nA -> B: 1", scale))
   heading =
     drawn.captions.find_where(caption => caption.line.text == "Scale") else panic("it's there")
   volume =
@@ -174,8 +165,7 @@ test "each bar, stub and dashed line shows, over any water that's under it" (
   per_pixel: PerPixel,
 ) {
   set_time_limit(120s)
-  given = sample.to_budget()
-  drawn = compose(given, balance.accounts(given), Scale.units(100 * per_pixel))
+  drawn = compose(sample.to_basin(per_pixel))
   for bar in drawn.bars { expect left_end(drawn, bar) == List.filled(8, bar.color) }
 
   for stub in drawn.hatches {
@@ -192,20 +182,19 @@ test "a dash shows where it curves out of the row that it starts in" {
     kinds: [:source; 7],
     first: samples.SampleFlow { from: 0, stride: 1, volume: 0 },
     rest: [samples.SampleFlow { from: 4, stride: 4, volume: 0 }],
-  }.to_budget()
+  }.to_basin(1)
 
-  expect_dashes_to_show(compose(given, balance.accounts(given), 1))
+  expect_dashes_to_show(compose(given))
 }
 
 test "a dash is painted where it lies along a narrow flow of its own color" {
-  given = parser.parse("farm: A\nsource: B\nsource: C\nA -> B: 0\nA -> C: 2")
-  expect_dashes_to_show(compose(given, balance.accounts(given), 1))
+  given = basin_of("farm: A\nsource: B\nsource: C\nA -> B: 0\nA -> C: 2", 1)
+  expect_dashes_to_show(compose(given))
 }
 
 test "the key shows each kind's color beside its name" {
   kind = each(Kind.all.filter(kind => kind != :outlet))
-  given = parser.parse("{kind.name}: A\noutlet: B\nA -> B: 1")
-  drawn = compose(given, balance.accounts(given), 1)
+  drawn = compose(basin_of("{kind.name}: A\noutlet: B\nA -> B: 1", 1))
   word =
     drawn.captions.first_where(caption => caption.line.text == kind.name) else panic("it's there")
   rows = drawn.paint(word.top + 12, 1)
@@ -214,8 +203,7 @@ test "the key shows each kind's color beside its name" {
 
 test "the key has storage just if some place's has changed" {
   end = each(4, 5, 6)
-  given = parser.parse("source: A\ntown: B\nA -> B: 9\nstorage: B: 5 to {end}")
-  drawn = compose(given, balance.accounts(given), 1)
+  drawn = compose(basin_of("source: A\ntown: B\nA -> B: 9\nstorage: B: 5 to {end}", 1))
   words = drawn.captions.filter(caption => caption.line.text == "storage")
   expect words.map(word => swatch_beside(drawn, word))
     == if end == 5 { [] } else { [List.filled(8, palette.storage.fill)] }
@@ -229,8 +217,7 @@ fn swatch_beside(drawn: Scene, caption: Caption) -> List<Color> {
 }
 
 test "a page with only plain stubs has no hatching, and nothing unaccounted in its key" {
-  given = parser.parse("source: A\ntown: B\nA -> B: 100\nB -> A: 60")
-  drawn = compose(given, balance.accounts(given), 1)
+  drawn = compose(basin_of("source: A\ntown: B\nA -> B: 100\nB -> A: 60", 1))
   expect drawn.hatches.is_empty()
   expect not drawn.captions.any(caption => caption.line.text.contains("unaccounted"))
   stubs = drawn.ribbons.filter(piece => piece.right - piece.left == 48)
@@ -241,8 +228,7 @@ test "a page with only plain stubs has no hatching, and nothing unaccounted in i
 test "the ribbon to the last of a canal's 120 farms has no break in it" {
   var text = "source: Canal\noutlet: Sea\nCanal -> Sea: 2680\n"
   for at in 0..120 { text.add("farm: F{at}\nCanal -> F{at}: 11\n") }
-  given = parser.parse(text)
-  drawn = compose(given, balance.accounts(given), 10)
+  drawn = compose(basin_of(text, 10))
   last = drawn.ribbons[120]
   expect drawn.dashes.is_empty()
 
@@ -258,9 +244,8 @@ test "the report's shares are added below the page, which is otherwise the same"
   sample: Sample,
   per_pixel: PerPixel,
 ) {
-  given = sample.to_budget()
-  (accounts, scale) = (balance.accounts(given), Scale.units(100 * per_pixel))
-  (drawn, plain) = (with_shares(given, scale), compose(given, accounts, scale))
+  given = sample.to_basin(per_pixel)
+  (drawn, plain) = (with_shares(given), compose(given))
   expect drawn.bars == plain.bars and drawn.dashes == plain.dashes
   expect drawn.ribbons[..plain.ribbons.size] == plain.ribbons
   expect drawn.hatches[..plain.hatches.size] == plain.hatches
@@ -268,8 +253,8 @@ test "the report's shares are added below the page, which is otherwise the same"
 
   added = drawn.captions[plain.captions.size..]
   expect added.all(caption => caption.top >= plain.height)
-  expect report.text(given, accounts, scale, shares.sides(given, accounts))
-    == report.text(given, accounts, scale)
+  expect report.text(given, shares.sides(given))
+    == report.text(given)
       + added
         .map(one => "{if one.line.style == :name { "" } else { "  " }}{one.line.text}\n")
         .join("")
@@ -282,7 +267,7 @@ test "each share is beside a swatch of its color, and only unaccounted ones are 
     text.add("{kind}: {kind}\nUp -> {kind}: 3\n")
   }
 
-  drawn = with_shares(parser.parse(text), 1)
+  drawn = with_shares(basin_of(text, 1))
   fills: [(Str, Color); 8] = [
     ("sources", palette.of_kind(:source).fill),
     ("towns", palette.of_kind(:town).fill),
@@ -307,8 +292,8 @@ fn share_swatch(drawn: Scene, title: Str) -> List<Color> {
 }
 
 test "the page states the tolerance, and keeps a tolerated stub in its key and its list" {
-  given = parser.parse("source: A\nriver: B\ntown: C\nA -> B: 900\nB -> C: 898")
-  drawn = compose(given, balance.accounts(given), 3, tolerance: Tolerance { percent: 2.5 })
+  text = "source: A\nriver: B\ntown: C\nA -> B: 900\nB -> C: 898"
+  drawn = compose(basin_of(text, 3, Tolerance { percent: 2.5 }))
   expect drawn.captions[6..].map(caption => caption.line.text) == [
     "Scale",
     "200",
@@ -329,14 +314,12 @@ test "the report's second line is below the diagram, and the red captions are wh
   sample: Sample,
   tolerance: Tolerance,
 ) {
-  given = sample.to_budget()
-  accounts = balance.accounts(given)
-  drawn = compose(given, accounts, 1, tolerance: tolerance)
-  printed = report.text(given, accounts, 1, tolerance: tolerance)
+  given = sample.to_basin(1, tolerance)
+  drawn = compose(given)
+  printed = report.text(given)
   stated = drawn.captions.filter(caption => caption.line.text.starts_with("Tolerance"))
   expect stated.map(caption => caption.line.text) == ["{printed.lines()[1]}"]
-  expect stated[0].top
-    > diagram.draw(given, accounts, 1, tolerance, margin, margin, png.longest_side).height
+  expect stated[0].top > diagram.draw(given, margin, margin, png.longest_side).height
 
   // At this scale no stub is thin, so these lines are all under "Unaccounted water:".
   listed = printed.lines().filter(line => line.contains(" at "))
@@ -351,9 +334,8 @@ test "the page has the report's words on what's within tolerance, under its tole
   sample: Sample,
   tolerance: Tolerance,
 ) {
-  given = sample.to_budget()
-  accounts = balance.accounts(given)
-  captions = compose(given, accounts, 1, tolerance: tolerance).captions
+  given = sample.to_basin(1, tolerance)
+  captions = compose(given).captions
   stated = captions.first_where(caption => caption.line.text.starts_with("Tolerance"))
     else panic("it's there")
   key = captions.first_where(caption => caption.line.text == "Key") else panic("it's there")
@@ -361,7 +343,7 @@ test "the page has the report's words on what's within tolerance, under its tole
     .filter(caption => caption.top > stated.top and caption.left < key.left)
     .sorted_by(caption => caption.top)
 
-  printed = report.text(given, accounts, 1, tolerance: tolerance).lines().map(line => "{line}")
+  printed = report.text(given).lines().map(line => "{line}")
   expect under.map(caption => caption.line.text)
     == printed
       .filter(line => ["Within", "  gains", "  losses"].any(start => line.starts_with(start)))
@@ -387,12 +369,11 @@ test "a flow of about a pixel is painted dark, and only the trickle beside it is
     Weir -> Air: 22
     Weir -> Sea: 7908
     """
-  given = parser.parse(text)
-  accounts = balance.accounts(given)
-  expect report.too_thin(given, accounts, 20) == ["Weir -> Olives: 5 ML"]
+  given = basin_of(text, 20)
+  expect report.too_thin(given) == ["Weir -> Olives: 5 ML"]
 
   // A ribbon that's one pixel thick may straddle two rows, so this adds up their ink.
-  drawn = compose(given, accounts, 20)
+  drawn = compose(given)
   vines = drawn.ribbons[1]
   top = vines.top.end / 256
   rows = drawn.paint(top - 1, 4)

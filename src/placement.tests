@@ -1,11 +1,11 @@
-import ./balance
+import ./basin { Basin }
 import ./parser
 import ./samples { Sample, laid_out }
 import ./station as stations
 
 fn arranged(given: Budget) -> (Network, List<Station>, List<Int>) {
   built = laid_out(given)
-  sized = stations.build(given, balance.accounts(given), 7, none, built)
+  sized = stations.build(Basin(given, 7), built)
   (built, sized, tops(given, built, sized))
 }
 

@@ -1,6 +1,7 @@
 // What a reader is told in words: the scale, the tolerance, the unaccounted water, what's within
 // tolerance, what's too thin to draw and the shares.
 import ./balance { Account, Stub }
+import ./basin { Basin }
 import ./budget { Budget }
 import ./scale { Scale, is_too_thin }
 import ./shares { Share, Side }
@@ -10,19 +11,13 @@ pub const tolerated_heading = "Within tolerance:"
 pub const thin_heading = "Too thin for this scale, and drawn dashed:"
 
 // `sides` is empty unless the shares were asked for.
-pub fn text(
-  budget: Budget,
-  accounts: [Account],
-  scale: Scale,
-  sides: [Side] = [],
-  tolerance: Tolerance? = none,
-) -> Text {
-  "Scale: {scale_statement(budget, scale)}\n"
-    + (if tolerance is some(allowed) { "{tolerance_line(allowed)}\n" } else { "" })
-    + section("Unaccounted water:", unaccounted(budget, accounts, tolerance))
-    + section(tolerated_heading, tolerated(budget, accounts, tolerance))
-    + section(thin_heading, too_thin(budget, accounts, scale))
-    + sides.map(side => side_text(budget, side)).join("")
+pub fn text(basin: Basin, sides: [Side] = []) -> Text {
+  "Scale: {scale_statement(basin.budget, basin.scale)}\n"
+    + (if basin.tolerance is some(allowed) { "{tolerance_line(allowed)}\n" } else { "" })
+    + section("Unaccounted water:", unaccounted(basin))
+    + section(tolerated_heading, tolerated(basin))
+    + section(thin_heading, too_thin(basin))
+    + sides.map(side => side_text(basin.budget, side)).join("")
 }
 
 // Unlike a section, a side has its heading even if there are no lines under it.
@@ -51,27 +46,29 @@ fn scale_statement(budget: Budget, scale: Scale) -> Text {
 pub fn tolerance_line(tolerance: Tolerance) -> Text { "Tolerance: {tolerance}%" }
 
 // Describes each gain and loss that isn't within tolerance.
-fn unaccounted(budget: Budget, accounts: [Account], tolerance: Tolerance?) -> List<Text> {
+fn unaccounted(basin: Basin) -> List<Text> {
   // No alarm is missed or understated.
-  claim every at, account in accounts {
+  claim every at, account in basin.accounts {
     every stub: Stub {
-      if is_alarming(stub, account, tolerance) { result.has(describe(budget, at, stub)) }
+      if is_alarming(stub, account, basin.tolerance) {
+        result.has(describe(basin.budget, at, stub))
+      }
     }
   }
 
   // And there's no false alarm.
   claim every line in result {
-    any at, account in accounts {
+    any at, account in basin.accounts {
       any stub: Stub {
-        is_alarming(stub, account, tolerance) and line == describe(budget, at, stub)
+        is_alarming(stub, account, basin.tolerance) and line == describe(basin.budget, at, stub)
       }
     }
   }
 
   var lines = List<Text>()
-  for at, account in accounts {
-    alarms = stubs_to_remark(account, tolerance).filter(stub => stub.way.is_unaccounted)
-    lines.append(alarms.map(stub => describe(budget, at, stub)))
+  for at, account in basin.accounts {
+    alarms = stubs_to_remark(account, basin.tolerance).filter(stub => stub.way.is_unaccounted)
+    lines.append(alarms.map(stub => describe(basin.budget, at, stub)))
   }
 
   lines
@@ -84,24 +81,24 @@ spec fn is_alarming(stub: Stub, account: Account, tolerance: Tolerance?) -> Bool
 }
 
 // Gives the totals of the gains and losses that `unaccounted` leaves out.
-pub fn tolerated(budget: Budget, accounts: [Account], tolerance: Tolerance?) -> List<Text> {
-  total = add_up_tolerated(accounts, tolerance)
+pub fn tolerated(basin: Basin) -> List<Text> {
+  total = add_up_tolerated(basin.accounts, basin.tolerance)
   [("gains", total.gains), ("losses", total.losses)]
     .filter(((_, volume)) => volume > 0)
-    .map(((title, volume)) => "{title}: {budget.amount(volume)}")
+    .map(((title, volume)) => "{title}: {basin.budget.amount(volume)}")
 }
 
 // Describes each flow and stub that's too thin for the scale.
-pub fn too_thin(budget: Budget, accounts: [Account], scale: Scale) -> List<Text> {
-  claim every flow in budget.flows {
-    if flow.volume * 100 < scale.units { result.has(budget.describe(flow)) }
+pub fn too_thin(basin: Basin) -> List<Text> {
+  claim every flow in basin.budget.flows {
+    if flow.volume * 100 < basin.scale.units { result.has(basin.budget.describe(flow)) }
   }
 
-  thin_flows = budget.flows.filter(flow => is_too_thin(scale, flow.volume))
-  var lines = thin_flows.map(flow => budget.describe(flow))
-  for at, account in accounts {
-    thin_stubs = account.stubs().filter(stub => is_too_thin(scale, stub.volume))
-    lines.append(thin_stubs.map(stub => describe(budget, at, stub)))
+  thin_flows = basin.budget.flows.filter(flow => is_too_thin(basin.scale, flow.volume))
+  var lines = thin_flows.map(flow => basin.budget.describe(flow))
+  for at, account in basin.accounts {
+    thin_stubs = account.stubs().filter(stub => is_too_thin(basin.scale, stub.volume))
+    lines.append(thin_stubs.map(stub => describe(basin.budget, at, stub)))
   }
 
   lines

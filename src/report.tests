@@ -1,11 +1,6 @@
-import ./balance
-import ./parser
-import ./samples { Sample, stub_volume }
+import ./samples { Sample, basin_of, stub_volume }
 
-fn report_of(input: Str, scale: Scale) -> Text {
-  parsed = parser.parse(input)
-  text(parsed, balance.accounts(parsed), scale)
-}
+fn report_of(input: Str, scale: Scale) -> Text { text(basin_of(input, scale)) }
 
 test "a budget with nothing to remark on gives only its scale" {
   expect report_of("source: A\ntown: B\nA -> B: 5", 0.5) == "Scale: 1 pixel = 0.5\n"
@@ -158,9 +153,8 @@ test "only what storage leaves over is listed as unaccounted" {
 }
 
 fn report_with_shares(input: Str, scale: Scale) -> Text {
-  parsed = parser.parse(input)
-  accounts = balance.accounts(parsed)
-  text(parsed, accounts, scale, shares.sides(parsed, accounts))
+  given = basin_of(input, scale)
+  text(given, shares.sides(given))
 }
 
 test "a dry year has every line of the shares, and its percents add up" {
@@ -335,9 +329,8 @@ test "every gain and loss counts once, as unaccounted or as within tolerance" (
   sample: Sample,
   tolerance: Tolerance,
 ) {
-  given = sample.to_budget()
-  accounts = balance.accounts(given)
-  printed = text(given, accounts, 1, tolerance: each(none, some(tolerance)))
+  given = sample.to_basin(1, each(none, some(tolerance)))
+  (accounts, printed) = (given.accounts, text(given))
   listed = lines_under(printed, "Unaccounted water:") else []
   left_over = [
     ("gains", accounts.sum(account => stub_volume(account, :gain)) - total_of(listed, "gain at ")),

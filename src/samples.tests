@@ -1,8 +1,11 @@
-// Generated budgets, for other modules' tests.
+// Generated budgets, and the steps from a budget to its layout, for other modules' tests.
 import ./balance { Account, Way }
+import ./basin { Basin }
 import ./budget { Budget, Kind }
 import ./network { Network }
 import ./parser
+import ./scale { Scale }
+import ./tolerance { Tolerance }
 
 pub const place_count = 7
 
@@ -43,6 +46,16 @@ pub fn Sample.lines(self) -> List<Text> {
 }
 
 pub fn Sample.to_budget(self) -> Budget { parser.parse(@lines().join("\n")) }
+
+pub fn Sample.to_basin(self, per_pixel: PerPixel, tolerance: Tolerance? = none) -> Basin {
+  Basin(@to_budget(), scale_of(per_pixel), tolerance)
+}
+
+pub fn scale_of(per_pixel: PerPixel) -> Scale { Scale.units(100 * per_pixel) }
+
+pub fn basin_of(text: Str, scale: Scale? = none, tolerance: Tolerance? = none) -> Basin {
+  Basin(parser.parse(text), scale, tolerance)
+}
 
 pub fn name_of(place: Int) -> Text { "P{place}" + " (long jetty)".repeat(place % 3) }
 

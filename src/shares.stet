@@ -1,7 +1,8 @@
 // The basin's water account: where its water came from, and who got what share.
 part proofs/shares
 
-import ./balance { Account, Stub, are_accounts_of, given, received, volume_at }
+import ./balance { Account, Stub, given, received, volume_at }
+import ./basin { Basin }
 import ./budget { Budget, Flow, Kind, Volume }
 
 // A line of the account. Those with no kind add up stubs, at places of any kind.
@@ -40,20 +41,19 @@ pub data Share { item: Item, volume: Volume, percent: Percent? }
 pub data Side { title: Text, total: Volume, shares: List<Share> }
 
 // Returns the water in, and then the water out.
-pub fn sides(budget: Budget, accounts: [Account]) -> [Side; 2] {
-  proved require budget.is_well_formed() and are_accounts_of(budget, accounts)
+pub fn sides(basin: Basin) -> [Side; 2] {
   claim result[0].total == result[1].total
   claim result[0].adds_up() and result[1].adds_up()
-  claim result[0].is_of(items_in, budget) and result[1].is_of(items_out, budget)
+  claim result[0].is_of(items_in, basin.budget) and result[1].is_of(items_out, basin.budget)
 
-  proof basin_balances(budget)
-  [side("Water in", items_in, budget, accounts), side("Water out", items_out, budget, accounts)]
+  proof basin_balances(basin.budget)
+  [side("Water in", items_in, basin), side("Water out", items_out, basin)]
 }
 
-fn side(title: Str, items: [Item], budget: Budget, accounts: [Account]) -> Side {
-  proved require are_accounts_of(budget, accounts)
-  claim result.adds_up() and result.is_of(items, budget)
+fn side(title: Str, items: [Item], basin: Basin) -> Side {
+  claim result.adds_up() and result.is_of(items, basin.budget)
 
+  budget = basin.budget
   var shares = List<Share>()
   for done, item in items {
     invariant shares.sum(share => share.volume)
@@ -62,7 +62,7 @@ fn side(title: Str, items: [Item], budget: Budget, accounts: [Account]) -> Side 
       share.volume == due(share.item, budget, budget.places.size) and share.percent is none
     }
 
-    volume = add_up(item, budget, accounts)
+    volume = add_up(item, basin)
     if volume > 0 or budget.places.any(place => item.kind == place.kind) {
       shares.push(Share { item, volume, percent: none })
     }
@@ -94,12 +94,13 @@ fn Side.with_percents(self) -> Side {
   Side { ..self, shares }
 }
 
-fn add_up(item: Item, budget: Budget, accounts: [Account]) -> Volume {
-  proved require are_accounts_of(budget, accounts)
-  claim result == due(item, budget, budget.places.size)
+fn add_up(item: Item, basin: Basin) -> Volume {
+  claim result == due(item, basin.budget, basin.budget.places.size)
 
   var total: Volume = 0
-  for at, account in accounts { total += counted(item, budget.places[at].kind, account) }
+  for at, account in basin.accounts {
+    total += counted(item, basin.budget.places[at].kind, account)
+  }
 
   total
 }

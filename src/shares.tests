@@ -1,11 +1,8 @@
-import ./balance
 import ./budget { Place }
-import ./parser
-import ./samples { Sample }
+import ./samples { Sample, basin_of }
 
 fn volumes_of(text: Str) -> List<Text> {
-  parsed = parser.parse(text)
-  sides(parsed, balance.accounts(parsed))
+  sides(basin_of(text))
     .flat_map(one => { one.shares.map(share => "{share.item.title} {share.volume}") })
 }
 
@@ -85,7 +82,7 @@ fn model_tenths(volumes: [Int]) -> List<Int?> {
 }
 
 fn expect_as_modeled(sample: Budget) {
-  [water_in, water_out] = sides(sample, balance.accounts(sample))
+  [water_in, water_out] = sides(Basin(sample))
   volumes = model_volumes(sample)
   for (one, order) in [
     (water_in, "sources,from storage,unaccounted gains"),
@@ -125,12 +122,12 @@ test "one unit in the largest budget decides who gets a missing tenth" {
   third = Int.max_value() / 3
   extra = each(0..3)
   volumes = List.filled_by(3, at => third + if at == extra { 1 } else { 0 })
-  parsed = parser.parse(
+  given = basin_of(
     "source: S\ntown: A\nfarm: B\noutlet: C\n"
       + "S -> A: {volumes[0]}\nS -> B: {volumes[1]}\nS -> C: {volumes[2]}"
   )
 
-  water_out = sides(parsed, balance.accounts(parsed))[1]
+  water_out = sides(given)[1]
   expect water_out.total == Int.max_value()
   expect water_out.shares.map(share => share.percent?.units else 0)
     == List.filled_by(3, at => if at == extra { 334 } else { 333 })

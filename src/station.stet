@@ -1,5 +1,6 @@
 // Works out what's drawn at each node of the network, and how much room that takes.
-import ./balance { Account, Face, Stub, are_accounts_of, volume_at }
+import ./balance { Account, Face, Stub, volume_at }
+import ./basin { Basin }
 import ./budget { Budget, Volume }
 import ./label { Label }
 import ./network as networks { Network, Node, total_in }
@@ -26,38 +27,21 @@ pub data Station {
   stub_label: Label,
 }
 
-pub fn build(
-  budget: Budget,
-  accounts: [Account],
-  scale: Scale,
-  tolerance: Tolerance?,
-  network: Network,
-) -> List<Station> {
-  proved require are_accounts_of(budget, accounts)
-    and network.is_wired()
-    and network.carries(budget)
+pub fn build(basin: Basin, network: Network) -> List<Station> {
+  proved require network.is_wired() and network.carries(basin.budget)
   claim result.size == network.nodes.size
-  claim every at, station in result { station.is_for(network.nodes[at], budget, scale, network) }
+  claim every at, station in result {
+    station.is_for(network.nodes[at], basin.budget, basin.scale, network)
+  }
 
-  List.filled_by(
-    network.nodes.size,
-    at => station_at(at, budget, accounts, scale, tolerance, network),
-  )
+  List.filled_by(network.nodes.size, at => station_at(at, basin, network))
 }
 
-pub fn station_at(
-  at: Size,
-  budget: Budget,
-  accounts: [Account],
-  scale: Scale,
-  tolerance: Tolerance?,
-  network: Network,
-) -> Station {
-  proved require are_accounts_of(budget, accounts)
-    and network.is_wired()
-    and network.carries(budget)
-  claim result.is_for(network.nodes[at], budget, scale, network)
+pub fn station_at(at: Size, basin: Basin, network: Network) -> Station {
+  proved require network.is_wired() and network.carries(basin.budget)
+  claim result.is_for(network.nodes[at], basin.budget, basin.scale, network)
 
+  Basin { budget, accounts, scale, tolerance } = basin
   node = network.nodes[at]
   entering = volumes(budget, network, node.entering)
   leaving = volumes(budget, network, node.leaving)
@@ -69,8 +53,8 @@ pub fn station_at(
 
   proof networks.totals_at(network, budget, at)
   Station {
-    entering: stack(scale, entering + stub_volumes(account, :entering)),
-    leaving: stack(scale, leaving + stub_volumes(account, :leaving)),
+    entering: stack_face(scale, entering, account, :entering),
+    leaving: stack_face(scale, leaving, account, :leaving),
     account,
     label: name_label(budget, node, account),
     label_side: free_side(node, account),
@@ -87,8 +71,21 @@ fn volumes(budget: Budget, network: Network, links: [Size]) -> List<Volume> {
   links.map(link => budget.flows[network.links[link].flow].volume)
 }
 
-fn stub_volumes(account: Account, face: Face) -> [Volume; 2] {
-  [volume_at(account.storage, face), volume_at(account.difference, face)]
+// Stacks one face's flows, its storage and its other stub.
+fn stack_face(scale: Scale, flows: [Volume], account: Account, face: Face) -> List<Int> {
+  spec stored = account.volume(if face == :entering { :from_storage } else { :to_storage })
+  spec other = if face == :entering {
+    account.made_up_entering()
+  } else {
+    account.made_up_leaving()
+  }
+
+  claim result.size == flows.size + 3
+  claim every rank in 0..=flows.size { result[rank] == exact_thickness(scale, flows[..rank].sum()) }
+  claim result[flows.size + 1] == exact_thickness(scale, flows.sum() + stored)
+  claim result[flows.size + 2] == exact_thickness(scale, flows.sum() + stored + other)
+
+  stack(scale, flows + [volume_at(account.storage, face), volume_at(account.difference, face)])
 }
 
 // Says whether it has a node's own account, and stacks that node's own links and stubs to scale.

@@ -1,10 +1,8 @@
-import ./balance
-import ./parser
-import ./samples { laid_out }
+import ./samples { basin_of, laid_out }
 
 fn stations_of(text: Str, tolerance: Tolerance? = none) -> List<Station> {
-  parsed = parser.parse(text)
-  build(parsed, balance.accounts(parsed), 1, tolerance, laid_out(parsed))
+  given = basin_of(text, 1, tolerance)
+  build(given, laid_out(given.budget))
 }
 
 fn words(shown: Label) -> Text { shown.lines.map(line => line.text).join("|") }
