@@ -8,6 +8,7 @@ import ./balance { Account, Face, Stub, at_face, given, received }
 import ./band { Color }
 import ./basin { Basin }
 import ./budget { Budget, Volume }
+import ./node_labels { bar_width, label_gap, stub_length }
 import ./network as networks { Network, TooWide, total_in, volume_in }
 import ./ordering
 import ./palette { Paint }
@@ -15,7 +16,7 @@ import ./placement
 import ./ribbon { Bend, Edge, Progress, Ribbon, spacing_is_kept }
 import ./scale { Scale, exact_thickness, is_narrow, is_too_thin, subpixels }
 import ./scene { Scene, hatch_color }
-import ./station as stations { Station, bar_width, label_gap, stub_length }
+import ./station as stations { Station }
 
 // A bend is as wide as its steepest ribbon needs, within these bounds, in pixels.
 const narrowest_bend = 110
@@ -49,7 +50,7 @@ pub fn draw(basin: Basin, left: Int, top: Int, max_width: Int) -> Scene {
   var least_width = left
   for column in outline.columns {
     known = column.map(at => stations.station_at(at, basin, outline))
-    least_width += known.map(station => station.width()).max() else 0
+    least_width += known.map(station => station.labels.width()).max() else 0
     if least_width > max_width { fail TooWide {} }
     least_width += narrowest_bend
   }
@@ -165,7 +166,7 @@ fn Diagram.strips(self, left: Int, edges: [LinkEdges]) -> List<Strip> {
   for column in @network.columns {
     var width = 0, drop = 0
     for node in column {
-      width = max(width, @stations[node].width())
+      width = max(width, @stations[node].labels.width())
       for link in @network.nodes[node].leaving {
         drop = max(drop, (edges[link].top.end - edges[link].top.start).abs() / subpixels)
       }
@@ -182,7 +183,7 @@ fn Diagram.strips(self, left: Int, edges: [LinkEdges]) -> List<Strip> {
 fn Diagram.bar(self, node: Size, strips: [Strip]) -> Strip {
   strip = strips[@network.nodes[node].column]
   if @network.nodes[node].role is :lane(_) { return Strip { ..strip, right: strip.left } }
-  left = match @stations[node].label_side {
+  left = match @stations[node].labels.side {
     :left => strip.right - bar_width
     :above => (strip.left + strip.right - bar_width) / 2
     :right => strip.left
@@ -268,16 +269,16 @@ fn Diagram.add_stub(
 
 fn add_labels(edit scene: Scene, station: Station, bar: Strip, top: Int) {
   center = (bar.left + bar.right) / 2
-  above = top / subpixels - label_gap - station.label.height()
-  beside = (top + station.thickness() / 2) / subpixels - station.label.height() / 2
-  scene.captions.append(match station.label_side {
-    :left => station.label.place(bar.left - label_gap, beside, :right)
-    :above => station.label.place(center, above, :center)
-    :right => station.label.place(bar.right + label_gap, beside, :left)
+  above = top / subpixels - label_gap - station.labels.name.height()
+  beside = (top + station.thickness() / 2) / subpixels - station.labels.name.height() / 2
+  scene.captions.append(match station.labels.side {
+    :left => station.labels.name.place(bar.left - label_gap, beside, :right)
+    :above => station.labels.name.place(center, above, :center)
+    :right => station.labels.name.place(bar.right + label_gap, beside, :left)
   })
 
   below = (top + station.thickness()) / subpixels + label_gap
-  scene.captions.append(station.stub_label.place(center, below, :center))
+  scene.captions.append(station.labels.stubs.place(center, below, :center))
 }
 
 // The rest of this file defines the terms in the claims on `to_scene`.
