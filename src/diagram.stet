@@ -8,9 +8,10 @@ import ./balance { Account, Face, Stub, at_face, given, received }
 import ./band { Color }
 import ./basin { Basin }
 import ./budget { Budget, Volume }
-import ./node_labels { bar_width, label_gap, stub_length }
-import ./network as networks { Network, TooWide, total_in, volume_in }
+import ./node_labels { Labels, bar_width, label_gap, stub_length }
+import ./network as networks { Network, total_in, volume_in }
 import ./ordering
+import ./outline { Outline }
 import ./palette { Paint }
 import ./placement
 import ./ribbon { Bend, Edge, Progress, Ribbon, spacing_is_kept }
@@ -24,6 +25,8 @@ const widest_bend = 480
 
 // A place with little or no water still gets a bar that can be seen.
 const shortest_bar = 4 * subpixels
+
+pub data TooWide {}
 
 type Strip { left: Int, right: Int }
 
@@ -46,16 +49,16 @@ pub fn draw(basin: Basin, left: Int, top: Int, max_width: Int) -> Scene {
   budget = basin.budget
 
   // Lanes and steep ribbons can only widen what the places and their labels need.
-  outline = networks.outline(budget, max_width / narrowest_bend + 1)
+  outline = Outline.of(budget, max_width / narrowest_bend + 1) else fail TooWide {}
   var least_width = left
-  for column in outline.columns {
-    known = column.map(at => stations.station_at(at, basin, outline))
-    least_width += known.map(station => station.labels.width()).max() else 0
+  for column in outline.columns() {
+    known = column.map(node => Labels.of(basin, node.role, node.is_head, node.is_mouth))
+    least_width += known.map(labels => labels.width()).max() else 0
     if least_width > max_width { fail TooWide {} }
     least_width += narrowest_bend
   }
 
-  var network = networks.with_lanes(budget, outline)
+  var network = Network.of(budget, outline)
   ordering.reduce_crossings(edit network)
   sized = stations.build(basin, network)
   tops = placement.tops(budget, network, sized).map(y => y + top * subpixels)

@@ -6,8 +6,8 @@ import io
 import system
 import ./basin { Basin }
 import ./budget { Budget, Repeat }
+import ./diagram { TooWide }
 import ./font
-import ./network { TooWide }
 import ./page
 import ./parser
 import ./png

@@ -148,13 +148,22 @@ test "a flow is cut just if it closes a loop with uncut ones that are larger, or
 test "an outline has no lanes, and isn't given up on if its columns would fit" (sample: Sample) {
   given = sample.to_budget()
   built = laid_out(given)
-  sketch = outline(given, built.columns.size)
-  expect sketch.nodes.size == given.places.size + 2 * cuts(built).size
-  expect sketch.columns.size == built.columns.size
+  outline = try Outline.of(given, built.columns.size)
+  expect outline.nodes.size == given.places.size + 2 * cuts(built).size
+  expect outline.columns().size == built.columns.size
+}
+
+test "an outline's heads and mouths are the network's" (sample: Sample) {
+  given = sample.to_budget()
+  built = laid_out(given)
+  for at, node in samples.outline_of(given).nodes {
+    expect node.is_head == built.nodes[at].entering.is_empty()
+    expect node.is_mouth == built.nodes[at].leaving.is_empty()
+  }
 }
 
 test "the search for loops gives up on a river that has too many columns" {
   text = "river: a\nriver: b\nriver: c\nriver: d\nriver: e\n"
     + "a -> b: 2\nb -> c: 3\nc -> d: 4\nd -> e: 5\ne -> a: 1"
-  expect outline(parser.parse(text), 3) fails TooWide {}
+  expect Outline.of(parser.parse(text), 3) is none
 }

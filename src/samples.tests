@@ -3,6 +3,7 @@ import ./balance { Account, Way }
 import ./basin { Basin }
 import ./budget { Budget, Kind }
 import ./network { Network }
+import ./outline { Outline }
 import ./parser
 import ./scale { Scale }
 import ./tolerance { Tolerance }
@@ -59,9 +60,11 @@ pub fn basin_of(text: Str, scale: Scale? = none, tolerance: Tolerance? = none) -
 
 pub fn name_of(place: Int) -> Text { "P{place}" + " (long jetty)".repeat(place % 3) }
 
-pub fn laid_out(given: Budget) -> Network {
-  network.with_lanes(given, network.outline(given, Int.max_value()))
+pub fn outline_of(given: Budget) -> Outline {
+  Outline.of(given, Int.max_value()) else panic("no budget has that many columns")
 }
+
+pub fn laid_out(given: Budget) -> Network { Network.of(given, outline_of(given)) }
 
 // Returns the water in a place's stub of one way, or 0 if it has none.
 pub fn stub_volume(account: Account, way: Way) -> Int {

@@ -20,7 +20,7 @@ pub fn build(basin: Basin, network: Network) -> List<Station> {
   List.filled_by(network.nodes.size, at => station_at(at, basin, network))
 }
 
-pub fn station_at(at: Size, basin: Basin, network: Network) -> Station {
+fn station_at(at: Size, basin: Basin, network: Network) -> Station {
   proved require network.is_wired() and network.carries(basin.budget)
   claim result.is_for(network.nodes[at], basin.budget, basin.scale, network)
 
