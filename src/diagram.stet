@@ -1,14 +1,14 @@
 // Lays out a budget's ribbons, bars, stubs and labels.
 //
-// Each column has a strip of the picture that's wide enough for its labels and stubs. Ribbons are
-// level inside a strip and curve only between strips, which is why none can run into a label.
+// Ribbons are level inside a column's strip and curve only between strips, which is why none can
+// run into a label.
 part proofs/diagram
 
 import ./balance { Account, Face, Stub, at_face, given, received }
 import ./band { Color }
 import ./basin { Basin }
 import ./budget { Budget, Volume }
-import ./node_labels { Labels, bar_width, label_gap, stub_length }
+import ./node_labels { bar_width, label_gap, stub_length }
 import ./network as networks { Network, total_in, volume_in }
 import ./ordering
 import ./outline { Outline }
@@ -18,17 +18,10 @@ import ./ribbon { Bend, Edge, Progress, Ribbon, spacing_is_kept }
 import ./scale { Scale, exact_thickness, is_narrow, is_too_thin, subpixels }
 import ./scene { Scene, hatch_color }
 import ./station as stations { Station }
-
-// A bend is as wide as its steepest ribbon needs, within these bounds, in pixels.
-const narrowest_bend = 110
-const widest_bend = 480
+import ./strip { Ruler, Strip }
 
 // A place with little or no water still gets a bar that can be seen.
 const shortest_bar = 4 * subpixels
-
-pub data TooWide {}
-
-type Strip { left: Int, right: Int }
 
 type Diagram {
   budget: read Budget,
@@ -43,21 +36,11 @@ type Diagram {
     station.is_for(@network.nodes[at], @budget, @scale, @network)
   }
 
-// Returns a scene that starts `left` and `top` pixels in, and ends where the diagram does. If it
-// would be wider than `max_width` even with the narrowest bends, this fails before the slow work.
-pub fn draw(basin: Basin, left: Int, top: Int, max_width: Int) -> Scene {
+// Returns a scene that starts `left` and `top` pixels in, and ends where the diagram does.
+pub fn draw(basin: Basin, outline: Outline, left: Int, top: Int) -> Scene {
+  proved require outline.carries(basin.budget)
+
   budget = basin.budget
-
-  // Lanes and steep ribbons can only widen what the places and their labels need.
-  outline = Outline.of(budget, max_width / narrowest_bend + 1) else fail TooWide {}
-  var least_width = left
-  for column in outline.columns() {
-    known = column.map(node => Labels.of(basin, node.role, node.is_head, node.is_mouth))
-    least_width += known.map(labels => labels.width()).max() else 0
-    if least_width > max_width { fail TooWide {} }
-    least_width += narrowest_bend
-  }
-
   var network = Network.of(budget, outline)
   ordering.reduce_crossings(edit network)
   sized = stations.build(basin, network)
@@ -165,18 +148,16 @@ fn Diagram.link_edges(self) -> List<LinkEdges> {
 }
 
 fn Diagram.strips(self, left: Int, edges: [LinkEdges]) -> List<Strip> {
-  var strips = List<Strip>(), x = left
+  var strips = List<Strip>(), ruler = Ruler { x: left }
   for column in @network.columns {
-    var width = 0, drop = 0
+    var drop = 0
     for node in column {
-      width = max(width, @stations[node].labels.width())
       for link in @network.nodes[node].leaving {
         drop = max(drop, (edges[link].top.end - edges[link].top.start).abs() / subpixels)
       }
     }
 
-    strips.push(Strip { left: x, right: x + width })
-    x += width + (drop * 5 / 4).clamp(narrowest_bend, widest_bend)
+    strips.push(ruler.add_column(column.map(node => @stations[node].labels.width()), drop))
   }
 
   strips

@@ -2,17 +2,11 @@
 import ./band { Band }
 import ./budget { Flow, Place }
 import ./label { Caption }
-import ./parser
 import ./samples { PerPixel, Sample }
 import ./tolerance { Tolerance }
 
-fn scene_of(
-  given: Budget,
-  per_pixel: PerPixel,
-  tolerance: Tolerance? = none,
-  max_width: Int = 1_000_000,
-) -> Scene {
-  draw(Basin(given, samples.scale_of(per_pixel), tolerance), 10, 10, max_width)
+fn scene_of(given: Budget, per_pixel: PerPixel, tolerance: Tolerance? = none) -> Scene {
+  draw(Basin(given, samples.scale_of(per_pixel), tolerance), samples.outline_of(given), 10, 10)
 }
 
 // Returns the top and bottom of each ribbon that ends at a bar, from the highest down.
@@ -466,28 +460,4 @@ test "a place's bar has the color of its kind" (sample: Sample) {
   for at, place in given.places {
     expect bar_of(drawn, given, at).color == palette.of_kind(place.kind).dark
   }
-}
-
-test "a diagram that just fits isn't refused" (
-  sample: Sample,
-  per_pixel: PerPixel,
-  tolerance: Tolerance?,
-) {
-  given = sample.to_budget()
-  drawn = scene_of(given, per_pixel, tolerance)
-  expect scene_of(given, per_pixel, tolerance, max_width: drawn.width) == drawn
-}
-
-test "a river with gentle bends is refused if it's one pixel too wide" {
-  var text = "source: R0\nevaporation: Air\n"
-  name = each("R", "Murrumbidgee-below-Narrandera-")
-  for at in 1..=20 {
-    before = if at == 1 { "R0" } else { "{name}{at - 1}" }
-    text.add("river: {name}{at}\n{before} -> {name}{at}: {50 - 2 * at}\n{name}{at} -> Air: 1\n")
-  }
-
-  given = parser.parse(text)
-  width = scene_of(given, 100).width
-  expect scene_of(given, 100, max_width: width).width == width
-  expect scene_of(given, 100, max_width: width - 1) fails TooWide {}
 }

@@ -6,7 +6,7 @@ import io
 import system
 import ./basin { Basin }
 import ./budget { Budget, Repeat }
-import ./diagram { TooWide }
+import ./fit
 import ./font
 import ./page
 import ./parser
@@ -35,7 +35,6 @@ Options is cli.Cli {
 table Misuse     | message: Str {
   same_file      | "the picture would overwrite the budget"
   scale_too_fine | "at that scale, a place would be over a million pixels thick"
-  too_large      | "the picture would be over a million pixels wide or tall"
 }
 
 type NotPng { path: Path }
@@ -66,9 +65,10 @@ fn run(options: Options) {
   basin = Basin(budget, options.scale, options.tolerance)
   if basin.has_too_fine_a_scale() { fail Misuse.scale_too_fine }
 
+  outline = fit.outline_within(basin, page.widest_diagram)
   sides: List<Side> = if options.shares { shares.sides(basin) } else { [] }
-  scene = page.compose(basin, sides) catch TooWide(_) { fail Misuse.too_large }
-  if max(scene.width, scene.height) > png.longest_side { fail Misuse.too_large }
+  scene = page.compose(basin, outline, sides)
+  fit.check_page(scene)
   save_picture(options.picture.path(), add => {
     png.write(scene.width, scene.height, (top, rows) => scene.paint(top, rows).into_pixels(), add)
   })
@@ -118,6 +118,7 @@ fn main() -> u8 {
     return match failure {
       parser.Mistake(mistake) => report_error(1, mistake.message())
       Misuse(misuse) => report_error(2, misuse.message)
+      fit.TooLarge(_) => report_error(2, "the picture would be over a million pixels wide or tall")
       NotPng(file) =>
         report_error(2, "\"{file.path.display()}\" isn't a PNG, so the picture won't replace it")
       io.Error(error) => report_error(2, "{error}")

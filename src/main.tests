@@ -28,7 +28,7 @@ test "the file has the page for the whole budget, at the chosen scale" with scen
   (has_shares, tolerance) = (each(false, true), each(none, some(Tolerance { percent: 100 })))
   given = samples.basin_of(text, 40, tolerance)
   sides: List<Side> = if has_shares { shares.sides(given) } else { [] }
-  drawn = page.compose(given, sides)
+  drawn = page.compose(given, samples.outline_of(given.budget), sides)
   var expected = List<u8>()
   png.write(
     drawn.width,

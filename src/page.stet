@@ -5,6 +5,7 @@ import ./basin { Basin }
 import ./budget { Budget, Kind }
 import ./diagram
 import ./label { Caption, Label, Line }
+import ./outline { Outline }
 import ./palette
 import ./png
 import ./report
@@ -26,8 +27,13 @@ const note_indent = 16
 const title_width = 1200
 const thickest_scale_bar = 80
 
+// A diagram that's wider than this, with a margin on each side, would make the page too wide.
+pub const widest_diagram = png.longest_side - 2 * margin
+
 // `sides` is empty unless the shares were asked for.
-pub fn compose(basin: Basin, sides: [Side] = []) -> Scene {
+pub fn compose(basin: Basin, outline: Outline, sides: [Side] = []) -> Scene {
+  proved require outline.carries(basin.budget)
+
   budget = basin.budget
   title = if budget.title.is_empty() {
     Label {}
@@ -35,8 +41,7 @@ pub fn compose(basin: Basin, sides: [Side] = []) -> Scene {
     Label {}.with_text(budget.title, :title, title_width)
   }
 
-  (top, max_width) = (margin + title.height(), png.longest_side - margin)
-  var scene = diagram.draw(basin, margin, top, max_width)
+  var scene = diagram.draw(basin, outline, margin, margin + title.height())
   scene.captions.append(title.place(margin, margin / 2, :left))
   scene.width = max(scene.width, margin + title.width())
 

@@ -1,11 +1,21 @@
 import ./balance { Way }
 import ./budget { Flow }
-import ./samples { PerPixel, Sample, basin_of, scale_of }
+import ./samples { PerPixel, Sample, basin_of, outline_of, scale_of }
 import ./scale { Scale }
 import ./tolerance { Tolerance }
 
+fn page_of(given: Basin) -> Scene { compose(given, outline_of(given.budget)) }
+
+fn with_shares(given: Basin) -> Scene {
+  compose(given, outline_of(given.budget), shares.sides(given))
+}
+
+fn diagram_of(given: Basin) -> Scene {
+  diagram.draw(given, outline_of(given.budget), margin, margin)
+}
+
 test "the page has the title, a scale bar that's to scale, a key and the thin flows" {
-  drawn = compose(
+  drawn = page_of(
     basin_of("title: Dry\nunit: ML\nsource: A\ntown: B\nfarm: C\nA -> B: 900\nA -> C: 2", 3)
   )
   expect drawn.captions[6..].map(caption => caption.line.text) == [
@@ -22,11 +32,9 @@ test "the page has the title, a scale bar that's to scale, a key and the thin fl
   expect drawn.ribbons[2].bottom.start - drawn.ribbons[2].top.start == 200 * 256 / 3
 }
 
-fn with_shares(given: Basin) -> Scene { compose(given, shares.sides(given)) }
-
 test "everything is on the page" (sample: Sample, tolerance: Tolerance) {
   drawn = each(
-    compose(sample.to_basin(100)),
+    page_of(sample.to_basin(100)),
     with_shares(sample.to_basin(100)),
     with_shares(sample.to_basin(100, tolerance)),
   )
@@ -40,13 +48,19 @@ test "everything is on the page" (sample: Sample, tolerance: Tolerance) {
   }
 }
 
+test "the page is wider than its diagram by all that's kept for the margins" (sample: Sample) {
+  given = sample.to_basin(100)
+  kept = png.longest_side - widest_diagram
+  expect page_of(given).width >= diagram_of(given).width - margin + kept
+}
+
 test "a long river's thin flows are all listed, in several columns" {
   var text = "river: 0\n"
   for at in 0..20 {
     text.add("river: {at + 1}\nfarm: F{at}\n{at} -> {at + 1}: {900 - at}\n{at} -> F{at}: 1\n")
   }
 
-  listed = compose(basin_of(text, 3)).captions.filter(caption => caption.line.text.contains("->"))
+  listed = page_of(basin_of(text, 3)).captions.filter(caption => caption.line.text.contains("->"))
   expect listed.map(caption => caption.line.text) == List.filled_by(20, at => "{at} -> F{at}: 1")
   expect listed[3].top == listed[0].top and listed[3].left > listed[0].left + listed[0].line.width
 }
@@ -84,7 +98,7 @@ test "the page keeps all of the diagram, and lists just what's too thin" (
   per_pixel: PerPixel,
 ) {
   given = sample.to_basin(per_pixel)
-  (drawn, alone) = (compose(given), diagram.draw(given, margin, margin, png.longest_side))
+  (drawn, alone) = (page_of(given), diagram_of(given))
   expect drawn.ribbons[..alone.ribbons.size] == alone.ribbons and drawn.bars == alone.bars
   expect drawn.hatches[..alone.hatches.size] == alone.hatches
   expect drawn.dashes[..alone.dashes.size] == alone.dashes
@@ -123,7 +137,7 @@ test "the page keeps all of the diagram, and lists just what's too thin" (
 }
 
 test "at any scale, the scale bar is as thick as a ribbon of the volume beside it" (scale: Scale) {
-  drawn = compose(basin_of("source: A\ntown: B\nA -> B: 1", scale))
+  drawn = page_of(basin_of("source: A\ntown: B\nA -> B: 1", scale))
   heading =
     drawn.captions.find_where(caption => caption.line.text == "Scale") else panic("it's there")
   volume =
@@ -165,7 +179,7 @@ test "each bar, stub and dashed line shows, over any water that's under it" (
   per_pixel: PerPixel,
 ) {
   set_time_limit(120s)
-  drawn = compose(sample.to_basin(per_pixel))
+  drawn = page_of(sample.to_basin(per_pixel))
   for bar in drawn.bars { expect left_end(drawn, bar) == List.filled(8, bar.color) }
 
   for stub in drawn.hatches {
@@ -184,17 +198,17 @@ test "a dash shows where it curves out of the row that it starts in" {
     rest: [samples.SampleFlow { from: 4, stride: 4, volume: 0 }],
   }.to_basin(1)
 
-  expect_dashes_to_show(compose(given))
+  expect_dashes_to_show(page_of(given))
 }
 
 test "a dash is painted where it lies along a narrow flow of its own color" {
   given = basin_of("farm: A\nsource: B\nsource: C\nA -> B: 0\nA -> C: 2", 1)
-  expect_dashes_to_show(compose(given))
+  expect_dashes_to_show(page_of(given))
 }
 
 test "the key shows each kind's color beside its name" {
   kind = each(Kind.all.filter(kind => kind != :outlet))
-  drawn = compose(basin_of("{kind.name}: A\noutlet: B\nA -> B: 1", 1))
+  drawn = page_of(basin_of("{kind.name}: A\noutlet: B\nA -> B: 1", 1))
   word =
     drawn.captions.first_where(caption => caption.line.text == kind.name) else panic("it's there")
   rows = drawn.paint(word.top + 12, 1)
@@ -203,7 +217,7 @@ test "the key shows each kind's color beside its name" {
 
 test "the key has storage just if some place's has changed" {
   end = each(4, 5, 6)
-  drawn = compose(basin_of("source: A\ntown: B\nA -> B: 9\nstorage: B: 5 to {end}", 1))
+  drawn = page_of(basin_of("source: A\ntown: B\nA -> B: 9\nstorage: B: 5 to {end}", 1))
   words = drawn.captions.filter(caption => caption.line.text == "storage")
   expect words.map(word => swatch_beside(drawn, word))
     == if end == 5 { [] } else { [List.filled(8, palette.storage.fill)] }
@@ -217,7 +231,7 @@ fn swatch_beside(drawn: Scene, caption: Caption) -> List<Color> {
 }
 
 test "a page with only plain stubs has no hatching, and nothing unaccounted in its key" {
-  drawn = compose(basin_of("source: A\ntown: B\nA -> B: 100\nB -> A: 60", 1))
+  drawn = page_of(basin_of("source: A\ntown: B\nA -> B: 100\nB -> A: 60", 1))
   expect drawn.hatches.is_empty()
   expect not drawn.captions.any(caption => caption.line.text.contains("unaccounted"))
   stubs = drawn.ribbons.filter(piece => piece.right - piece.left == 48)
@@ -228,7 +242,7 @@ test "a page with only plain stubs has no hatching, and nothing unaccounted in i
 test "the ribbon to the last of a canal's 120 farms has no break in it" {
   var text = "source: Canal\noutlet: Sea\nCanal -> Sea: 2680\n"
   for at in 0..120 { text.add("farm: F{at}\nCanal -> F{at}: 11\n") }
-  drawn = compose(basin_of(text, 10))
+  drawn = page_of(basin_of(text, 10))
   last = drawn.ribbons[120]
   expect drawn.dashes.is_empty()
 
@@ -245,7 +259,7 @@ test "the report's shares are added below the page, which is otherwise the same"
   per_pixel: PerPixel,
 ) {
   given = sample.to_basin(per_pixel)
-  (drawn, plain) = (with_shares(given), compose(given))
+  (drawn, plain) = (with_shares(given), page_of(given))
   expect drawn.bars == plain.bars and drawn.dashes == plain.dashes
   expect drawn.ribbons[..plain.ribbons.size] == plain.ribbons
   expect drawn.hatches[..plain.hatches.size] == plain.hatches
@@ -293,7 +307,7 @@ fn share_swatch(drawn: Scene, title: Str) -> List<Color> {
 
 test "the page states the tolerance, and keeps a tolerated stub in its key and its list" {
   text = "source: A\nriver: B\ntown: C\nA -> B: 900\nB -> C: 898"
-  drawn = compose(basin_of(text, 3, Tolerance { percent: 2.5 }))
+  drawn = page_of(basin_of(text, 3, Tolerance { percent: 2.5 }))
   expect drawn.captions[6..].map(caption => caption.line.text) == [
     "Scale",
     "200",
@@ -315,11 +329,11 @@ test "the report's second line is below the diagram, and the red captions are wh
   tolerance: Tolerance,
 ) {
   given = sample.to_basin(1, tolerance)
-  drawn = compose(given)
+  drawn = page_of(given)
   printed = report.text(given)
   stated = drawn.captions.filter(caption => caption.line.text.starts_with("Tolerance"))
   expect stated.map(caption => caption.line.text) == ["{printed.lines()[1]}"]
-  expect stated[0].top > diagram.draw(given, margin, margin, png.longest_side).height
+  expect stated[0].top > diagram_of(given).height
 
   // At this scale no stub is thin, so these lines are all under "Unaccounted water:".
   listed = printed.lines().filter(line => line.contains(" at "))
@@ -335,7 +349,7 @@ test "the page has the report's words on what's within tolerance, under its tole
   tolerance: Tolerance,
 ) {
   given = sample.to_basin(1, tolerance)
-  captions = compose(given).captions
+  captions = page_of(given).captions
   stated = captions.first_where(caption => caption.line.text.starts_with("Tolerance"))
     else panic("it's there")
   key = captions.first_where(caption => caption.line.text == "Key") else panic("it's there")
@@ -373,7 +387,7 @@ test "a flow of about a pixel is painted dark, and only the trickle beside it is
   expect report.too_thin(given) == ["Weir -> Olives: 5 ML"]
 
   // A ribbon that's one pixel thick may straddle two rows, so this adds up their ink.
-  drawn = compose(given)
+  drawn = page_of(given)
   vines = drawn.ribbons[1]
   top = vines.top.end / 256
   rows = drawn.paint(top - 1, 4)
