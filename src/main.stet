@@ -11,9 +11,8 @@ import ./font
 import ./page
 import ./parser
 import ./png
-import ./report
+import ./report { Report }
 import ./scale { Scale }
-import ./shares { Side }
 import ./tolerance { Tolerance }
 
 // Draws a water budget as splitting and merging ribbons.
@@ -66,8 +65,8 @@ fn run(options: Options) {
   if basin.has_too_fine_a_scale() { fail Misuse.scale_too_fine }
 
   outline = fit.outline_within(basin, page.widest_diagram)
-  sides: List<Side> = if options.shares { shares.sides(basin) } else { [] }
-  scene = page.compose(basin, outline, sides)
+  report = Report.of(basin, options.shares)
+  scene = page.compose(report, outline)
   fit.check_page(scene)
   save_picture(options.picture.path(), add => {
     png.write(scene.width, scene.height, (top, rows) => scene.paint(top, rows).into_pixels(), add)
@@ -75,7 +74,7 @@ fn run(options: Options) {
 
   warn_of_missing_glyphs(basin.budget)
   warn_of_repeats(basin.budget)
-  io.write_stdout(report.text(basin, sides))
+  io.write_stdout(report.text())
 }
 
 fn save_picture(path: Path, fill: fn(fn([u8]) fails io.Error) fails io.Error) {

@@ -27,8 +27,7 @@ test "the file has the page for the whole budget, at the chosen scale" with scen
   text = "title: Dry\nriver: Pool\n{creek}Spring -> Pool: 7"
   (has_shares, tolerance) = (each(false, true), each(none, some(Tolerance { percent: 100 })))
   given = samples.basin_of(text, 40, tolerance)
-  sides: List<Side> = if has_shares { shares.sides(given) } else { [] }
-  drawn = page.compose(given, samples.outline_of(given.budget), sides)
+  drawn = page.compose(Report.of(given, has_shares), samples.outline_of(given.budget))
   var expected = List<u8>()
   png.write(
     drawn.width,

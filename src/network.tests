@@ -1,6 +1,6 @@
 import ./basin { Basin }
 import ./parser
-import ./report
+import ./report { Report }
 import ./samples { Sample, laid_out }
 
 // Each flow is two letters, which name the places that it joins.
@@ -67,7 +67,7 @@ test "a pump is cut, and not the river that's listed after it" {
   built = laid_out(given)
   expect cuts(built).map(at => given.describe(given.flows[at])) == ["Lower -> Upper: 20 ML"]
   expect built.nodes[..4].map(node => node.column) == [0, 1, 2, 3]
-  expect report.text(Basin(given, 2)) == "Scale: 1 pixel = 2 ML\n"
+  expect Report.of(Basin(given, 2)).text() == "Scale: 1 pixel = 2 ML\n"
 }
 
 test "repeated lines are added up before a loop is cut, and of equal flows the later is cut" {
@@ -93,7 +93,7 @@ test "repeated lines are added up before a loop is cut, and of equal flows the l
   given = parser.parse(input)
   expect cuts(laid_out(given)).map(at => given.describe(given.flows[at]))
     == ["Rice -> Lake: 70 ML", "Pump -> Weir: 3 ML"]
-  expect report.text(Basin(given, 4)) == """
+  expect Report.of(Basin(given, 4)).text() == """
     Scale: 1 pixel = 4 ML
     Too thin for this scale, and drawn dashed:
       Lower -> Pump: 3 ML

@@ -8,7 +8,7 @@ import ./label { Caption, Label, Line }
 import ./outline { Outline }
 import ./palette
 import ./png
-import ./report
+import ./report as reports { Report }
 import ./ribbon { Ribbon }
 import ./scale { round_volume, subpixels, thickness }
 import ./scene { Scene, hatch_color }
@@ -30,10 +30,10 @@ const thickest_scale_bar = 80
 // A diagram that's wider than this, with a margin on each side, would make the page too wide.
 pub const widest_diagram = png.longest_side - 2 * margin
 
-// `sides` is empty unless the shares were asked for.
-pub fn compose(basin: Basin, outline: Outline, sides: [Side] = []) -> Scene {
-  proved require outline.carries(basin.budget)
+pub fn compose(report: Report, outline: Outline) -> Scene {
+  proved require outline.carries(report.basin.budget)
 
+  basin = report.basin
   budget = basin.budget
   title = if budget.title.is_empty() {
     Label {}
@@ -47,18 +47,16 @@ pub fn compose(basin: Basin, outline: Outline, sides: [Side] = []) -> Scene {
 
   var panel = Panel.new(margin, scene.height + margin)
   add_scale(edit scene, edit panel, basin)
-  if basin.tolerance is some(allowed) { panel.add_note(edit scene, report.tolerance_line(allowed)) }
-  add_tolerated(edit scene, edit panel, report.tolerated(basin))
+  if basin.tolerance is some(allowed) {
+    panel.add_note(edit scene, reports.tolerance_line(allowed))
+  }
+
+  add_tolerated(edit scene, edit panel, report.tolerated)
   panel = panel.next()
   add_key(edit scene, edit panel, basin)
   panel = panel.next()
-  add_thin_list(edit scene, edit panel, report.too_thin(basin))
-
-  panel = Panel.new(margin, scene.height + margin)
-  for side in sides {
-    add_shares(edit scene, edit panel, budget, side)
-    panel = panel.next()
-  }
+  add_thin_list(edit scene, edit panel, report.too_thin)
+  if report.shares is some(sides) { add_shares(edit scene, budget, sides) }
 
   scene.width += margin
   scene.height += margin
@@ -74,7 +72,7 @@ fn add_scale(edit scene: Scene, edit panel: Panel, basin: Basin) {
 
 fn add_tolerated(edit scene: Scene, edit panel: Panel, totals: [Text]) {
   if totals.is_empty() { return }
-  panel.add_note(edit scene, report.tolerated_heading)
+  panel.add_note(edit scene, reports.tolerated_heading)
   for total in totals { panel.add_note(edit scene, total, note_indent) }
 }
 
@@ -98,10 +96,18 @@ fn add_key(edit scene: Scene, edit panel: Panel, basin: Basin) {
   }
 }
 
-fn add_shares(edit scene: Scene, edit panel: Panel, budget: Budget, side: Side) {
-  panel.add_heading(edit scene, report.side_heading(budget, side))
+fn add_shares(edit scene: Scene, budget: Budget, sides: [Side]) {
+  var panel = Panel.new(margin, scene.height + margin)
+  for side in sides {
+    add_side(edit scene, edit panel, budget, side)
+    panel = panel.next()
+  }
+}
+
+fn add_side(edit scene: Scene, edit panel: Panel, budget: Budget, side: Side) {
+  panel.add_heading(edit scene, reports.side_heading(budget, side))
   for share in side.shares {
-    text = report.share_line(budget, share)
+    text = reports.share_line(budget, share)
     if share.item.kind is some(kind) {
       panel.add_plain_row(edit scene, text, palette.of_kind(kind).fill)
     } else if share.item is :gains | :losses {
@@ -114,7 +120,7 @@ fn add_shares(edit scene: Scene, edit panel: Panel, budget: Budget, side: Side) 
 
 fn add_thin_list(edit scene: Scene, edit panel: Panel, descriptions: [Text]) {
   if descriptions.is_empty() { return }
-  panel.add_heading(edit scene, report.thin_heading)
+  panel.add_heading(edit scene, reports.thin_heading)
 
   // A long list is spread across the width that the diagram already has.
   widest = Label { lines: descriptions.map(text => Line(text, :detail)) }.width()

@@ -4,10 +4,8 @@ import ./samples { PerPixel, Sample, basin_of, outline_of, scale_of }
 import ./scale { Scale }
 import ./tolerance { Tolerance }
 
-fn page_of(given: Basin) -> Scene { compose(given, outline_of(given.budget)) }
-
-fn with_shares(given: Basin) -> Scene {
-  compose(given, outline_of(given.budget), shares.sides(given))
+fn page_of(given: Basin, with_shares: Bool = false) -> Scene {
+  compose(Report.of(given, with_shares), outline_of(given.budget))
 }
 
 fn diagram_of(given: Basin) -> Scene {
@@ -26,7 +24,7 @@ test "the page has the title, a scale bar that's to scale, a key and the thin fl
     "source",
     "town",
     "farm",
-    report.thin_heading,
+    reports.thin_heading,
     "A -> C: 2 ML",
   ]
   expect drawn.ribbons[2].bottom.start - drawn.ribbons[2].top.start == 200 * 256 / 3
@@ -35,8 +33,8 @@ test "the page has the title, a scale bar that's to scale, a key and the thin fl
 test "everything is on the page" (sample: Sample, tolerance: Tolerance) {
   drawn = each(
     page_of(sample.to_basin(100)),
-    with_shares(sample.to_basin(100)),
-    with_shares(sample.to_basin(100, tolerance)),
+    page_of(sample.to_basin(100), with_shares: true),
+    page_of(sample.to_basin(100, tolerance), with_shares: true),
   )
   for shape in drawn.ribbons + drawn.dashes + drawn.bars {
     (top, bottom) = shape.extent(shape.left, shape.right)
@@ -85,7 +83,7 @@ test "each line of words is painted, with nothing under it or over it" (
 ) {
   set_time_limit(120s)
   given = Budget { ..sample.to_budget(), title: "Dry year ".repeat(title_words % 20).trim() }
-  drawn = with_shares(Basin(given, scale_of(per_pixel), tolerance))
+  drawn = page_of(Basin(given, scale_of(per_pixel), tolerance), with_shares: true)
   for caption in drawn.captions {
     alone = pixels_of(Scene { width: drawn.width, captions: [caption] }, caption)
     expect alone.any(pixel => pixel.green < 128)
@@ -259,7 +257,7 @@ test "the report's shares are added below the page, which is otherwise the same"
   per_pixel: PerPixel,
 ) {
   given = sample.to_basin(per_pixel)
-  (drawn, plain) = (with_shares(given), page_of(given))
+  (drawn, plain) = (page_of(given, with_shares: true), page_of(given))
   expect drawn.bars == plain.bars and drawn.dashes == plain.dashes
   expect drawn.ribbons[..plain.ribbons.size] == plain.ribbons
   expect drawn.hatches[..plain.hatches.size] == plain.hatches
@@ -267,8 +265,8 @@ test "the report's shares are added below the page, which is otherwise the same"
 
   added = drawn.captions[plain.captions.size..]
   expect added.all(caption => caption.top >= plain.height)
-  expect report.text(given, shares.sides(given))
-    == report.text(given)
+  expect Report.of(given, with_shares: true).text()
+    == Report.of(given).text()
       + added
         .map(one => "{if one.line.style == :name { "" } else { "  " }}{one.line.text}\n")
         .join("")
@@ -281,7 +279,7 @@ test "each share is beside a swatch of its color, and only unaccounted ones are 
     text.add("{kind}: {kind}\nUp -> {kind}: 3\n")
   }
 
-  drawn = with_shares(basin_of(text, 1))
+  drawn = page_of(basin_of(text, 1), with_shares: true)
   fills: [(Str, Color); 8] = [
     ("sources", palette.of_kind(:source).fill),
     ("towns", palette.of_kind(:town).fill),
@@ -319,7 +317,7 @@ test "the page states the tolerance, and keeps a tolerated stub in its key and i
     "river",
     "town",
     "unaccounted",
-    report.thin_heading,
+    reports.thin_heading,
     "loss at B: 2",
   ]
 }
@@ -330,7 +328,7 @@ test "the report's second line is below the diagram, and the red captions are wh
 ) {
   given = sample.to_basin(1, tolerance)
   drawn = page_of(given)
-  printed = report.text(given)
+  printed = Report.of(given).text()
   stated = drawn.captions.filter(caption => caption.line.text.starts_with("Tolerance"))
   expect stated.map(caption => caption.line.text) == ["{printed.lines()[1]}"]
   expect stated[0].top > diagram_of(given).height
@@ -357,7 +355,7 @@ test "the page has the report's words on what's within tolerance, under its tole
     .filter(caption => caption.top > stated.top and caption.left < key.left)
     .sorted_by(caption => caption.top)
 
-  printed = report.text(given).lines().map(line => "{line}")
+  printed = Report.of(given).text().lines().map(line => "{line}")
   expect under.map(caption => caption.line.text)
     == printed
       .filter(line => ["Within", "  gains", "  losses"].any(start => line.starts_with(start)))
@@ -384,7 +382,7 @@ test "a flow of about a pixel is painted dark, and only the trickle beside it is
     Weir -> Sea: 7908
     """
   given = basin_of(text, 20)
-  expect report.too_thin(given) == ["Weir -> Olives: 5 ML"]
+  expect Report.of(given).too_thin == ["Weir -> Olives: 5 ML"]
 
   // A ribbon that's one pixel thick may straddle two rows, so this adds up their ink.
   drawn = page_of(given)

@@ -10,14 +10,37 @@ import ./tolerance { Tolerance, add_up_tolerated, is_within, stubs_to_remark }
 pub const tolerated_heading = "Within tolerance:"
 pub const thin_heading = "Too thin for this scale, and drawn dashed:"
 
-// `sides` is empty unless the shares were asked for.
-pub fn text(basin: Basin, sides: [Side] = []) -> Text {
-  "Scale: {scale_statement(basin.budget, basin.scale)}\n"
-    + (if basin.tolerance is some(allowed) { "{tolerance_line(allowed)}\n" } else { "" })
-    + section("Unaccounted water:", unaccounted(basin))
-    + section(tolerated_heading, tolerated(basin))
-    + section(thin_heading, too_thin(basin))
-    + sides.map(side => side_text(basin.budget, side)).join("")
+// It's worked out once, and is both printed and put on the page.
+pub type Report {
+  pub readonly basin: read Basin,
+  unaccounted: List<Text>,
+  pub readonly tolerated: List<Text>,
+  pub readonly too_thin: List<Text>,
+  pub readonly shares: [Side; 2]?,
+}
+
+pub fn Report.of(basin: Basin, with_shares: Bool = false) -> Report {
+  Report {
+    basin,
+    unaccounted: unaccounted(basin),
+    tolerated: tolerated(basin),
+    too_thin: too_thin(basin),
+    shares: if with_shares { shares.sides(basin) } else { none },
+  }
+}
+
+pub fn Report.text(self) -> Text {
+  Basin { budget, scale, tolerance, .. } = @basin
+  "Scale: {scale_statement(budget, scale)}\n"
+    + (if tolerance is some(allowed) { "{tolerance_line(allowed)}\n" } else { "" })
+    + section("Unaccounted water:", @unaccounted)
+    + section(tolerated_heading, @tolerated)
+    + section(thin_heading, @too_thin)
+    + (if @shares is some(sides) {
+      sides.map(side => side_text(budget, side)).join("")
+    } else {
+      ""
+    })
 }
 
 // Unlike a section, a side has its heading even if there are no lines under it.
@@ -81,7 +104,7 @@ spec fn is_alarming(stub: Stub, account: Account, tolerance: Tolerance?) -> Bool
 }
 
 // Gives the totals of the gains and losses that `unaccounted` leaves out.
-pub fn tolerated(basin: Basin) -> List<Text> {
+fn tolerated(basin: Basin) -> List<Text> {
   total = add_up_tolerated(basin.accounts, basin.tolerance)
   [("gains", total.gains), ("losses", total.losses)]
     .filter(((_, volume)) => volume > 0)
@@ -89,7 +112,7 @@ pub fn tolerated(basin: Basin) -> List<Text> {
 }
 
 // Describes each flow and stub that's too thin for the scale.
-pub fn too_thin(basin: Basin) -> List<Text> {
+fn too_thin(basin: Basin) -> List<Text> {
   claim every flow in basin.budget.flows {
     if flow.volume * 100 < basin.scale.units { result.has(basin.budget.describe(flow)) }
   }

@@ -1,6 +1,6 @@
 import ./samples { Sample, basin_of, stub_volume }
 
-fn report_of(input: Str, scale: Scale) -> Text { text(basin_of(input, scale)) }
+fn report_of(input: Str, scale: Scale) -> Text { Report.of(basin_of(input, scale)).text() }
 
 test "a budget with nothing to remark on gives only its scale" {
   expect report_of("source: A\ntown: B\nA -> B: 5", 0.5) == "Scale: 1 pixel = 0.5\n"
@@ -153,8 +153,7 @@ test "only what storage leaves over is listed as unaccounted" {
 }
 
 fn report_with_shares(input: Str, scale: Scale) -> Text {
-  given = basin_of(input, scale)
-  text(given, shares.sides(given))
+  Report.of(basin_of(input, scale), with_shares: true).text()
 }
 
 test "a dry year has every line of the shares, and its percents add up" {
@@ -330,7 +329,7 @@ test "every gain and loss counts once, as unaccounted or as within tolerance" (
   tolerance: Tolerance,
 ) {
   given = sample.to_basin(1, each(none, some(tolerance)))
-  (accounts, printed) = (given.accounts, text(given))
+  (accounts, printed) = (given.accounts, Report.of(given).text())
   listed = lines_under(printed, "Unaccounted water:") else []
   left_over = [
     ("gains", accounts.sum(account => stub_volume(account, :gain)) - total_of(listed, "gain at ")),
