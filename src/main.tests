@@ -16,6 +16,15 @@ fn refusal(exit_code: Int, message: Str) -> CommandResult {
   CommandResult { exit_code, stderr: "ribbons: {message}\n" }
 }
 
+// Runs the command on a budget, and expects just this report and these warnings.
+pub fn expect_report(text: Str, options: Str, expected: Str, warnings: Str = "") {
+  with_tool(() => {
+    write_file("b.txt", text)
+    expect run_command("b.txt b.png {options}")
+      == CommandResult { stdout: expected, stderr: warnings }
+  })
+}
+
 test "a budget becomes a picture and a report" with scenarios {
   with_tool(() => {
     expect run_command("creek out.png") == CommandResult { stdout: "Scale: 1 pixel = 3 ML\n" }
@@ -48,15 +57,14 @@ test "the file has the page for the whole budget, at the chosen scale" with scen
 }
 
 test "a chosen scale decides what's too thin" with scenarios {
-  with_tool(() => {
-    expect run_command("creek out.png --scale 1200").stdout == "Scale: 1 pixel = 1,200 ML\n"
-    expect run_command("creek out.png --scale 1200.01").stdout == """
-      Scale: 1 pixel = 1,200.01 ML
-      Too thin for this scale, and drawn dashed:
-        Spring -> Mill: 1,200 ML
+  expected = """
+    Scale: 1 pixel = 1,200.01 ML
+    Too thin for this scale, and drawn dashed:
+      Spring -> Mill: 1,200 ML
 
-      """
-  })
+    """
+  expect_report(creek, "--scale 1200", "Scale: 1 pixel = 1,200 ML\n")
+  expect_report(creek, "--scale 1200.01", expected)
 }
 
 test "the shares end the report, and count water from storage" with scenarios {
@@ -71,21 +79,18 @@ test "the shares end the report, and count water from storage" with scenarios {
     Hume Dam -> Rice: 400
     Hume Dam -> Sea: 600
     """
-  with_tool(() => {
-    write_file("dam", text)
-    expect run_command("dam out.png") == CommandResult { stdout: "Scale: 1 pixel = 3 GL\n" }
-    ended = run_command("dam out.png --shares")
-    expect ended.exit_code == 0 and ended.stdout == """
-      Scale: 1 pixel = 3 GL
-      Water in: 1,000 GL
-        sources: 700 GL (70.0%)
-        from storage: 300 GL (30.0%)
-      Water out: 1,000 GL
-        farms: 400 GL (40.0%)
-        outlets: 600 GL (60.0%)
+  expected = """
+    Scale: 1 pixel = 3 GL
+    Water in: 1,000 GL
+      sources: 700 GL (70.0%)
+      from storage: 300 GL (30.0%)
+    Water out: 1,000 GL
+      farms: 400 GL (40.0%)
+      outlets: 600 GL (60.0%)
 
-      """
-  })
+    """
+  expect_report(text, "", "Scale: 1 pixel = 3 GL\n")
+  expect_report(text, "--shares", expected)
 }
 
 test "a mistake in a storage line is refused, and no shares are printed" with scenarios {
@@ -149,13 +154,10 @@ test "a run that's refused harms no file" with scenarios {
 }
 
 test "a name that the font can't spell gets a warning" with scenarios {
-  with_tool(() => {
-    write_file("far", creek + "wetland: 洞庭湖")
-    expect run_command("far out.png") == CommandResult {
-      stdout: "Scale: 1 pixel = 3 ML\n",
-      stderr: "ribbons: the font lacks characters in \"洞庭湖\", so they're drawn as boxes\n",
-    }
-  })
+  warning = "ribbons: the font lacks characters in \"洞庭湖\", so they're drawn as boxes\n"
+  expect_report(creek + "wetland: 洞庭湖", "", "Scale: 1 pixel = 3 ML\n", warning)
+  text = "unit: GL\nsource: Hills\nwetland: 洞庭湖\nHills -> 洞庭湖: 1200\n"
+  expect_report(text, "", "Scale: 1 pixel = 3 GL\n", warning)
 }
 
 fn year(given: Int, passed_on: Int) -> Text {
@@ -243,13 +245,6 @@ const gauged_reaches = """
   Anabranch -> Plains: 172
   Plains -> Sea: 781
   """
-
-fn expect_report(text: Str, options: Str, expected: Str) {
-  with_tool(() => {
-    write_file("b.txt", text)
-    expect run_command("b.txt b.png {options}") == CommandResult { stdout: expected }
-  })
-}
 
 test "only a difference beyond the tolerance is listed by its place, and in full" with scenarios {
   expected = """
@@ -586,13 +581,8 @@ fn repeat_warnings(pairs: [(Int, Int)]) -> Text {
 }
 
 test "flows that are pasted twice are both counted, with a warning" with scenarios {
-  with_tool(() => {
-    write_file("b.txt", pasted_twice)
-    expect run_command("b.txt b.png") == CommandResult {
-      stdout: "Scale: 1 pixel = 5 ML\n",
-      stderr: repeat_warnings([(9, 6), (10, 7), (11, 8)]),
-    }
-  })
+  warnings = repeat_warnings([(9, 6), (10, 7), (11, 8)])
+  expect_report(pasted_twice, "", "Scale: 1 pixel = 5 ML\n", warnings)
 }
 
 test "a warning names the first line like it, and a flow of 0 gets none" with scenarios {
@@ -609,13 +599,7 @@ test "a warning names the first line like it, and a flow of 0 gets none" with sc
     Hills -> Rice: 0
     Hills->Rice :  60
     """
-  with_tool(() => {
-    write_file("b.txt", text)
-    expect run_command("b.txt b.png") == CommandResult {
-      stdout: "Scale: 1 pixel = 0.7 ML\n",
-      stderr: repeat_warnings([(8, 5), (11, 5)]),
-    }
-  })
+  expect_report(text, "", "Scale: 1 pixel = 0.7 ML\n", repeat_warnings([(8, 5), (11, 5)]))
 }
 
 // With so few ends and volumes, a line is often like an earlier one in some ways, or in all.
@@ -773,15 +757,5 @@ test "a volume with a comma is refused, and so is a budget with only storage" wi
       == refusal(1, "line 5: a volume is a whole number, written in digits alone")
     expect run_command("still out.png --shares") == refusal(1, "the budget has no flows to draw")
     expect read_file_bytes("out.png") is none
-  })
-}
-
-test "a name that the font can't spell can still be given water" with scenarios {
-  with_tool(() => {
-    write_file("far", "unit: GL\nsource: Hills\nwetland: 洞庭湖\nHills -> 洞庭湖: 1200\n")
-    expect run_command("far out.png") == CommandResult {
-      stdout: "Scale: 1 pixel = 3 GL\n",
-      stderr: "ribbons: the font lacks characters in \"洞庭湖\", so they're drawn as boxes\n",
-    }
   })
 }

@@ -1,6 +1,6 @@
-import ./basin { Basin }
+import server/scenarios
+import ./main { expect_report }
 import ./parser
-import ./report { Report }
 import ./samples { Sample, laid_out }
 
 // Each flow is two letters, which name the places that it joins.
@@ -51,7 +51,7 @@ fn cuts(built: Network) -> List<Size> {
   built.nodes.filter_map(node => if node.role is :departure(flow) { some(flow) } else { none })
 }
 
-test "a pump is cut, and not the river that's listed after it" {
+test "a pump is cut, and not the river that's listed after it" with scenarios {
   input = """
     unit: ML
     source: Springs
@@ -67,10 +67,11 @@ test "a pump is cut, and not the river that's listed after it" {
   built = laid_out(given)
   expect cuts(built).map(at => given.describe(given.flows[at])) == ["Lower -> Upper: 20 ML"]
   expect built.nodes[..4].map(node => node.column) == [0, 1, 2, 3]
-  expect Report.of(Basin(given, 2)).text() == "Scale: 1 pixel = 2 ML\n"
+  expect_report(input, "--scale 2", "Scale: 1 pixel = 2 ML\n")
 }
 
-test "repeated lines are added up before a loop is cut, and of equal flows the later is cut" {
+test "repeated lines are added up before a loop is cut, and of equal flows the later is cut"
+    with scenarios {
   input = """
     unit: ML
     source: Hills
@@ -93,13 +94,15 @@ test "repeated lines are added up before a loop is cut, and of equal flows the l
   given = parser.parse(input)
   expect cuts(laid_out(given)).map(at => given.describe(given.flows[at]))
     == ["Rice -> Lake: 70 ML", "Pump -> Weir: 3 ML"]
-  expect Report.of(Basin(given, 4)).text() == """
+  expected = """
     Scale: 1 pixel = 4 ML
     Too thin for this scale, and drawn dashed:
       Lower -> Pump: 3 ML
       Pump -> Weir: 3 ML
 
     """
+  warning = "ribbons: line 15 repeats line 14, and both are counted\n"
+  expect_report(input, "--scale 4", expected, warning)
 }
 
 test "a repeated flow ranks among its equals by its first line" {

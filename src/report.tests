@@ -1,13 +1,13 @@
-import ./samples { Sample, basin_of, stub_volume }
+import server/scenarios
+import ./main { expect_report }
+import ./samples { Sample, stub_volume }
 
-fn report_of(input: Str, scale: Scale) -> Text { Report.of(basin_of(input, scale)).text() }
-
-test "a budget with nothing to remark on gives only its scale" {
-  expect report_of("source: A\ntown: B\nA -> B: 5", 0.5) == "Scale: 1 pixel = 0.5\n"
+test "a budget with nothing to remark on gives only its scale" with scenarios {
+  expect_report("source: A\ntown: B\nA -> B: 5", "--scale 0.5", "Scale: 1 pixel = 0.5\n")
 }
 
-test "stubs are listed, and so are thin flows and thin stubs" {
-  input = """
+test "stubs are listed, and so are thin flows and thin stubs" with scenarios {
+  text = """
     unit: ML
     source: A
     river: B
@@ -19,7 +19,7 @@ test "stubs are listed, and so are thin flows and thin stubs" {
     C -> D: 9001
     A -> D: 999
     """
-  expect report_of(input, 1000) == """
+  expected = """
     Scale: 1 pixel = 1,000 ML
     Unaccounted water:
       loss at B: 999 ML
@@ -30,10 +30,11 @@ test "stubs are listed, and so are thin flows and thin stubs" {
       loss at B: 999 ML
 
     """
+  expect_report(text, "--scale 1000", expected)
 }
 
-test "what a town or a wetland uses isn't listed as unaccounted" {
-  input = """
+test "what a town or a wetland uses isn't listed as unaccounted" with scenarios {
+  text = """
     unit: ML
     source: Springs
     river: Weir
@@ -52,17 +53,19 @@ test "what a town or a wetland uses isn't listed as unaccounted" {
     Weir -> Lower reach: 350
     Lower reach -> Sea: 590
     """
-  expect report_of(input, 2) == """
+  expected = """
     Scale: 1 pixel = 2 ML
     Unaccounted water:
       gain at Orchards: 20 ML
       loss at Lower reach: 10 ML
 
     """
+  expect_report(text, "--scale 2", expected)
 }
 
-test "what a source supplies or an outlet keeps isn't unaccounted, but what a source keeps is" {
-  input = """
+test "what a source supplies or an outlet keeps isn't unaccounted, but what a source keeps is"
+    with scenarios {
+  text = """
     unit: ML
     source: Hills
     river: Creek
@@ -79,7 +82,7 @@ test "what a source supplies or an outlet keeps isn't unaccounted, but what a so
     Creek -> Estuary: 350
     Estuary -> Saltmarsh: 50
     """
-  expect report_of(input, 2) == """
+  expected = """
     Scale: 1 pixel = 2 ML
     Unaccounted water:
       loss at Old bore: 40 ML
@@ -87,10 +90,11 @@ test "what a source supplies or an outlet keeps isn't unaccounted, but what a so
       Creek -> Aquifer: 1 ML
 
     """
+  expect_report(text, "--scale 2", expected)
 }
 
-test "thin stubs of all sorts follow the thin flows, in the order of their places" {
-  input = """
+test "thin stubs of all sorts follow the thin flows, in the order of their places" with scenarios {
+  text = """
     unit: ML
     source: Hills
     town: Millbrook
@@ -111,7 +115,7 @@ test "thin stubs of all sorts follow the thin flows, in the order of their place
     Marsh -> Sea: 91
     Weir -> Sea: 600
     """
-  expect report_of(input, 5) == """
+  expected = """
     Scale: 1 pixel = 5 ML
     Unaccounted water:
       loss at Weir: 3 ML
@@ -123,10 +127,11 @@ test "thin stubs of all sorts follow the thin flows, in the order of their place
       supply at Aquifer: 4 ML
 
     """
+  expect_report(text, "--scale 5", expected)
 }
 
-test "only what storage leaves over is listed as unaccounted" {
-  input = """
+test "only what storage leaves over is listed as unaccounted" with scenarios {
+  text = """
     unit: ML
     source: Hills
     river: Road to Ruin Dam
@@ -142,7 +147,7 @@ test "only what storage leaves over is listed as unaccounted" {
     storage: Dry swamp: 25 to 0
     storage: Vines: 0 to 15
     """
-  expect report_of(input, 2) == """
+  expected = """
     Scale: 1 pixel = 2 ML
     Unaccounted water:
       gain at Road to Ruin Dam: 70 ML
@@ -150,14 +155,11 @@ test "only what storage leaves over is listed as unaccounted" {
       gain at Vines: 15 ML
 
     """
+  expect_report(text, "--scale 2", expected)
 }
 
-fn report_with_shares(input: Str, scale: Scale) -> Text {
-  Report.of(basin_of(input, scale), with_shares: true).text()
-}
-
-test "a dry year has every line of the shares, and its percents add up" {
-  input = """
+test "a dry year has every line of the shares, and its percents add up" with scenarios {
+  text = """
     title: A dry year
     unit: GL
     source: Hills
@@ -187,7 +189,7 @@ test "a dry year has every line of the shares, and its percents add up" {
     storage: Lakes: 600 to 650
     storage: Weir: 40 to 40
     """
-  expect report_with_shares(input, 4) == """
+  expected = """
     Scale: 1 pixel = 4 GL
     Unaccounted water:
       gain at Dam: 40 GL
@@ -207,10 +209,11 @@ test "a dry year has every line of the shares, and its percents add up" {
       unaccounted losses: 70 GL (4.6%)
 
     """
+  expect_report(text, "--scale 4 --shares", expected)
 }
 
-test "thin storage is listed before its place's other stub, and before the shares" {
-  input = """
+test "thin storage is listed before its place's other stub, and before the shares" with scenarios {
+  text = """
     unit: ML
     source: Hills
     river: Dam
@@ -227,7 +230,7 @@ test "thin storage is listed before its place's other stub, and before the share
     storage: Marsh: 7 to 11
     storage: Dam: 503 to 500
     """
-  expect report_with_shares(input, 5) == """
+  expected = """
     Scale: 1 pixel = 5 ML
     Unaccounted water:
       gain at Dam: 2 ML
@@ -248,10 +251,11 @@ test "thin storage is listed before its place's other stub, and before the share
       to storage: 9 ML (0.9%)
 
     """
+  expect_report(text, "--scale 5 --shares", expected)
 }
 
-test "huge shares are exact, and a tie goes to the earlier line" {
-  input = """
+test "huge shares are exact, and a tie goes to the earlier line" with scenarios {
+  text = """
     source: Hills
     river: Weir
     outlet: Sea
@@ -265,7 +269,7 @@ test "huge shares are exact, and a tie goes to the earlier line" {
     Rice -> Weir: 200000000000000000
     storage: Weir: 9000000000000000000 to 9000000000000000000
     """
-  expect report_with_shares(input, 5_000_000_000_000_000) == """
+  expected = """
     Scale: 1 pixel = 5,000,000,000,000,000
     Water in: 1,500,000,000,000,000,000
       sources: 1,500,000,000,000,000,000 (100.0%)
@@ -276,10 +280,11 @@ test "huge shares are exact, and a tie goes to the earlier line" {
       outlets: 500,000,000,000,000,000 (33.3%)
 
     """
+  expect_report(text, "--scale 5000000000000000 --shares", expected)
 }
 
-test "if the total is 0, the shares have no percents" {
-  input = """
+test "if the total is 0, the shares have no percents" with scenarios {
+  text = """
     unit: ML
     source: Hills
     river: Upper
@@ -289,7 +294,7 @@ test "if the total is 0, the shares have no percents" {
     Upper -> Lower: 40
     Lower -> Upper: 40
     """
-  expect report_with_shares(input, 0.1) == """
+  expected = """
     Scale: 1 pixel = 0.1 ML
     Too thin for this scale, and drawn dashed:
       Hills -> Upper: 0 ML
@@ -299,11 +304,12 @@ test "if the total is 0, the shares have no percents" {
       wetlands: 0 ML
 
     """
+  expect_report(text, "--scale 0.1 --shares", expected)
 }
 
-test "a side with no lines still has its total" {
-  expect report_with_shares("river: A\nriver: B\nA -> B: 5\nB -> A: 5", 1)
-    == "Scale: 1 pixel = 1\nWater in: 0\nWater out: 0\n"
+test "a side with no lines still has its total" with scenarios {
+  text = "river: A\nriver: B\nA -> B: 5\nB -> A: 5"
+  expect_report(text, "--scale 1 --shares", "Scale: 1 pixel = 1\nWater in: 0\nWater out: 0\n")
 }
 
 // Returns the lines under one of a report's headings, or none if it doesn't have that heading.
