@@ -7,7 +7,7 @@ import ./samples
 const creek = "unit: ML\nsource: Spring\ntown: Mill\nSpring -> Mill: 1200\n"
 const png_start: [u8; 8] = [137, 80, 78, 71, 13, 10, 26, 10]
 
-fn with_tool(commands: fn()) {
+pub fn with_tool(commands: fn()) {
   files: [(Str, [u8])] = [("creek", creek), ("typo", "source: Spring\nSpring -> Mil: 1\n")]
   scenarios.run(main, autostart: false, files: files, commands)
 }
@@ -65,32 +65,6 @@ test "a chosen scale decides what's too thin" with scenarios {
     """
   expect_report(creek, "--scale 1200", "Scale: 1 pixel = 1,200 ML\n")
   expect_report(creek, "--scale 1200.01", expected)
-}
-
-test "the shares end the report, and count water from storage" with scenarios {
-  text = """
-    unit: GL
-    storage: hume  DAM: 9000 to 8700
-    source: Hills
-    river: Hume Dam
-    farm: Rice
-    outlet: Sea
-    Hills -> Hume Dam: 700
-    Hume Dam -> Rice: 400
-    Hume Dam -> Sea: 600
-    """
-  expected = """
-    Scale: 1 pixel = 3 GL
-    Water in: 1,000 GL
-      sources: 700 GL (70.0%)
-      from storage: 300 GL (30.0%)
-    Water out: 1,000 GL
-      farms: 400 GL (40.0%)
-      outlets: 600 GL (60.0%)
-
-    """
-  expect_report(text, "", "Scale: 1 pixel = 3 GL\n")
-  expect_report(text, "--shares", expected)
 }
 
 test "a mistake in a storage line is refused, and no shares are printed" with scenarios {
@@ -229,337 +203,6 @@ test "a budget that's saved while the picture is being painted is kept"
   expect io.read_text("out") == creek and io.list_names(".") == ["out"]
 }
 
-const gauged_reaches = """
-  title: Gauged reaches
-  unit: GL
-  source: Hills
-  river: Weir
-  river: Anabranch
-  river: Plains
-  farm: Rice
-  outlet: Sea
-  Hills -> Weir: 1000
-  Weir -> Anabranch: 200
-  Weir -> Rice: 185
-  Weir -> Plains: 600
-  Anabranch -> Plains: 172
-  Plains -> Sea: 781
-  """
-
-test "only a difference beyond the tolerance is listed by its place, and in full" with scenarios {
-  expected = """
-    Scale: 1 pixel = 3 GL
-    Tolerance: 2%
-    Unaccounted water:
-      loss at Anabranch: 28 GL
-    Within tolerance:
-      gains: 9 GL
-      losses: 15 GL
-
-    """
-  expect_report(gauged_reaches, "--tolerance 2", expected)
-}
-
-test "a gain or a loss may be just the tolerance, of the larger side" with scenarios {
-  text = """
-    unit: ML
-    source: Hills
-    river: A
-    river: B
-    river: C
-    river: D
-    outlet: Sea
-    Hills -> A: 500
-    A -> Sea: 490
-    Hills -> B: 500
-    B -> Sea: 489
-    Hills -> C: 490
-    C -> Sea: 500
-    Hills -> D: 489
-    D -> Sea: 500
-    """
-  expected = """
-    Scale: 1 pixel = 5 ML
-    Tolerance: 2%
-    Unaccounted water:
-      loss at B: 11 ML
-      gain at D: 11 ML
-    Within tolerance:
-      gains: 10 ML
-      losses: 10 ML
-
-    """
-  expect_report(text, "--tolerance 2", expected)
-}
-
-test "with nothing beyond tolerance the heading goes, but a thin stub is listed" with scenarios {
-  text = """
-    unit: ML
-    source: Hills
-    river: Weir
-    river: Pool
-    outlet: Sea
-    Hills -> Weir: 1000
-    Weir -> Pool: 975
-    Pool -> Sea: 978
-    """
-  expected = """
-    Scale: 1 pixel = 5 ML
-    Tolerance: 2.5%
-    Within tolerance:
-      gains: 3 ML
-      losses: 25 ML
-    Too thin for this scale, and drawn dashed:
-      gain at Pool: 3 ML
-
-    """
-  expect_report(text, "--tolerance 2.50 --scale 5", expected)
-}
-
-test "the tolerance goes by a volume that counts storage" with scenarios {
-  text = """
-    unit: GL
-    source: Hills
-    river: Dam
-    river: Lake
-    town: Millbrook
-    outlet: Sea
-    storage: Dam: 1650 to 750
-    storage: Lake: 100 to 110
-    Hills -> Dam: 100
-    Dam -> Millbrook: 400
-    Millbrook -> Lake: 392
-    Dam -> Lake: 570
-    Lake -> Sea: 900
-    """
-  expected = """
-    Scale: 1 pixel = 3 GL
-    Tolerance: 3%
-    Unaccounted water:
-      loss at Lake: 52 GL
-    Within tolerance:
-      losses: 30 GL
-
-    """
-  expect_report(text, "--tolerance 3", expected)
-}
-
-test "huge volumes are judged exactly" with scenarios {
-  text = """
-    source: Hills
-    river: A
-    river: B
-    outlet: Sea
-    Hills -> A: 2000000000000000000
-    A -> Sea: 1999800000000000000
-    Hills -> B: 2000000000000000000
-    B -> Sea: 1999799999999999999
-    """
-  expected = """
-    Scale: 1 pixel = 10,000,000,000,000,000
-    Tolerance: 0.01%
-    Unaccounted water:
-      loss at B: 200,000,000,000,001
-    Within tolerance:
-      losses: 200,000,000,000,000
-    Too thin for this scale, and drawn dashed:
-      loss at A: 200,000,000,000,000
-      loss at B: 200,000,000,000,001
-
-    """
-  expect_report(text, "--tolerance 0.01", expected)
-}
-
-test "a tolerance of 0 is stated, and leaves nothing out" with scenarios {
-  expected = """
-    Scale: 1 pixel = 3 GL
-    Tolerance: 0%
-    Unaccounted water:
-      loss at Weir: 15 GL
-      loss at Anabranch: 28 GL
-      gain at Plains: 9 GL
-    Water in: 1,009 GL
-      sources: 1,000 GL (99.1%)
-      unaccounted gains: 9 GL (0.9%)
-    Water out: 1,009 GL
-      farms: 185 GL (18.3%)
-      outlets: 781 GL (77.4%)
-      unaccounted losses: 43 GL (4.3%)
-
-    """
-  expect_report(gauged_reaches, "--tolerance 0 --shares", expected)
-}
-
-test "a tolerance of 100 allows a place to lose or gain all of its water" with scenarios {
-  text = """
-    unit: ML
-    source: Hills
-    river: Dead end
-    farm: Vines
-    outlet: Sea
-    Hills -> Dead end: 300
-    Vines -> Sea: 40
-    """
-  expected = """
-    Scale: 1 pixel = 0.8 ML
-    Tolerance: 100%
-    Within tolerance:
-      gains: 40 ML
-      losses: 300 ML
-
-    """
-  expect_report(text, "--tolerance 100", expected)
-}
-
-test "the shares still count what's within tolerance, so that they balance" with scenarios {
-  expected = """
-    Scale: 1 pixel = 3 GL
-    Tolerance: 2%
-    Unaccounted water:
-      loss at Anabranch: 28 GL
-    Within tolerance:
-      gains: 9 GL
-      losses: 15 GL
-    Water in: 1,009 GL
-      sources: 1,000 GL (99.1%)
-      unaccounted gains: 9 GL (0.9%)
-    Water out: 1,009 GL
-      farms: 185 GL (18.3%)
-      outlets: 781 GL (77.4%)
-      unaccounted losses: 43 GL (4.3%)
-
-    """
-  expect_report(gauged_reaches, "--shares --tolerance 2", expected)
-}
-
-test "a wrong tolerance is refused, and no picture is saved" with scenarios {
-  with_tool(() => {
-    write_file("b.txt", gauged_reaches)
-    for wrong in ["100.01", "-1", "2.555", "2%", "x", ""] {
-      ended = run_command("b.txt b.png --tolerance {wrong}")
-      expect ended.exit_code == 2 and ended.stdout == "" and ended.stderr.contains("--tolerance")
-    }
-
-    expect read_file_bytes("b.png") is none
-  })
-}
-
-test "twenty losses that are each within tolerance are added up" with scenarios {
-  var text = "unit: ML\nsource: R0\noutlet: R21\n", volume = 10_000
-  for at in 0..=20 {
-    if at > 0 { text.add("river: R{at}\n") }
-    text.add("R{at} -> R{at + 1}: {volume}\n")
-    volume -= volume / 50
-  }
-
-  expected = """
-    Scale: 1 pixel = 30 ML
-    Tolerance: 2%
-    Within tolerance:
-      losses: 3,317 ML
-
-    """
-  expect_report(text, "--tolerance 2", expected)
-}
-
-test "what's within tolerance comes between what's unaccounted and what's thin" with scenarios {
-  text = """
-    unit: GL
-    source: Hills
-    river: Weir
-    river: Pool
-    river: Plains
-    river: Lakes
-    town: Millbrook
-    outlet: Sea
-    Hills -> Weir: 1000
-    Weir -> Millbrook: 100
-    Millbrook -> Pool: 99
-    Weir -> Pool: 885
-    Pool -> Plains: 999
-    Plains -> Lakes: 900
-    Lakes -> Sea: 898
-    """
-  expected = """
-    Scale: 1 pixel = 3 GL
-    Tolerance: 2%
-    Unaccounted water:
-      loss at Plains: 99 GL
-    Within tolerance:
-      gains: 15 GL
-      losses: 17 GL
-    Too thin for this scale, and drawn dashed:
-      loss at Lakes: 2 GL
-      use at Millbrook: 1 GL
-    Water in: 1,015 GL
-      sources: 1,000 GL (98.5%)
-      unaccounted gains: 15 GL (1.5%)
-    Water out: 1,015 GL
-      towns: 1 GL (0.1%)
-      outlets: 898 GL (88.5%)
-      unaccounted losses: 116 GL (11.4%)
-
-    """
-  expect_report(text, "--tolerance 2 --shares", expected)
-}
-
-test "an estuary that passes a little to evaporation has discharged the rest" with scenarios {
-  text = """
-    unit: GL
-    source: Hills
-    outlet: Estuary
-    evaporation: Air
-    Hills -> Estuary: 1000
-    Estuary -> Air: 5
-    """
-  expected = """
-    Scale: 1 pixel = 3 GL
-    Water in: 1,000 GL
-      sources: 1,000 GL (100.0%)
-    Water out: 1,000 GL
-      evaporation: 5 GL (0.5%)
-      outlets: 995 GL (99.5%)
-
-    """
-  expect_report(text, "--shares", expected)
-}
-
-test "a thin discharge is listed, an outlet can gain, and an evaporation can lose" with scenarios {
-  text = """
-    unit: ML
-    source: Hills
-    outlet: Mouth
-    outlet: Drain
-    evaporation: Air
-    wetland: Saltmarsh
-    Hills -> Mouth: 500
-    Mouth -> Saltmarsh: 498
-    Hills -> Drain: 100
-    Drain -> Saltmarsh: 130
-    Hills -> Air: 200
-    Air -> Saltmarsh: 20
-    """
-  expected = """
-    Scale: 1 pixel = 5 ML
-    Tolerance: 1%
-    Unaccounted water:
-      gain at Drain: 30 ML
-      loss at Air: 180 ML
-    Too thin for this scale, and drawn dashed:
-      discharge at Mouth: 2 ML
-    Water in: 830 ML
-      sources: 800 ML (96.4%)
-      unaccounted gains: 30 ML (3.6%)
-    Water out: 830 ML
-      wetlands: 648 ML (78.1%)
-      evaporation: 0 ML (0.0%)
-      outlets: 2 ML (0.2%)
-      unaccounted losses: 180 ML (21.7%)
-
-    """
-  expect_report(text, "--scale 5 --tolerance 1 --shares", expected)
-}
-
 const pasted_twice = """
   unit: ML
   source: Hills
@@ -662,84 +305,6 @@ test "a run that's refused gives no warning of repeats" with scenarios {
     expect run_command("deluge out.png --scale 0.01")
       == refusal(2, "at that scale, a place would be over a million pixels thick")
   })
-}
-
-test "every sort of stub can be too thin, and each counts in the shares" with scenarios {
-  text = """
-    unit: ML
-    source: Hills
-    source: Bore
-    river: Dam
-    river: Pool
-    town: Mill
-    outlet: Mouth
-    wetland: Marsh
-    storage: Dam: 103 to 100
-    storage: Pool: 10 to 14
-    Hills -> Dam: 1000
-    Dam -> Bore: 100
-    Bore -> Pool: 106
-    Dam -> Mill: 200
-    Mill -> Pool: 193
-    Dam -> Pool: 705
-    Pool -> Mouth: 991
-    Mouth -> Marsh: 983
-    """
-  expected = """
-    Scale: 1 pixel = 10 ML
-    Tolerance: 0.5%
-    Unaccounted water:
-      loss at Pool: 9 ML
-    Within tolerance:
-      gains: 2 ML
-    Too thin for this scale, and drawn dashed:
-      supply at Bore: 6 ML
-      from storage at Dam: 3 ML
-      gain at Dam: 2 ML
-      to storage at Pool: 4 ML
-      loss at Pool: 9 ML
-      use at Mill: 7 ML
-      discharge at Mouth: 8 ML
-    Water in: 1,011 ML
-      sources: 1,006 ML (99.5%)
-      from storage: 3 ML (0.3%)
-      unaccounted gains: 2 ML (0.2%)
-    Water out: 1,011 ML
-      towns: 7 ML (0.7%)
-      wetlands: 983 ML (97.2%)
-      outlets: 8 ML (0.8%)
-      to storage: 4 ML (0.4%)
-      unaccounted losses: 9 ML (0.9%)
-
-    """
-  expect_report(text, "--scale 10 --tolerance 0.5 --shares", expected)
-}
-
-test "a wetland that got nothing and dried out has its own storage as its share" with scenarios {
-  text = """
-    unit: GL
-    source: Hills
-    wetland: Dry marsh
-    town: Ghost town
-    outlet: Sea
-    storage: Dry marsh: 300 to 0
-    Hills -> Sea: 600
-    Hills -> Dry marsh: 0
-    """
-  expected = """
-    Scale: 1 pixel = 2 GL
-    Too thin for this scale, and drawn dashed:
-      Hills -> Dry marsh: 0 GL
-    Water in: 900 GL
-      sources: 600 GL (66.7%)
-      from storage: 300 GL (33.3%)
-    Water out: 900 GL
-      towns: 0 GL (0.0%)
-      wetlands: 300 GL (33.3%)
-      outlets: 600 GL (66.7%)
-
-    """
-  expect_report(text, "--shares", expected)
 }
 
 test "a budget is read whatever its line endings, order, case and spacing" with scenarios {

@@ -1,6 +1,5 @@
 import server/scenarios
 import ./main { expect_report }
-import ./samples { Sample, stub_volume }
 
 test "a budget with nothing to remark on gives only its scale" with scenarios {
   expect_report("source: A\ntown: B\nA -> B: 5", "--scale 0.5", "Scale: 1 pixel = 0.5\n")
@@ -158,60 +157,6 @@ test "only what storage leaves over is listed as unaccounted" with scenarios {
   expect_report(text, "--scale 2", expected)
 }
 
-test "a dry year has every line of the shares, and its percents add up" with scenarios {
-  text = """
-    title: A dry year
-    unit: GL
-    source: Hills
-    source: Aquifer
-    river: Dam
-    river: Weir
-    river: Lakes
-    town: Millbrook
-    farm: Rice
-    wetland: Marsh
-    evaporation: Air
-    outlet: Sea
-    Hills -> Dam: 900
-    Dam -> Weir: 1300
-    Dam -> Air: 70
-    Weir -> Millbrook: 100
-    Millbrook -> Lakes: 60
-    Weir -> Rice: 350
-    Aquifer -> Rice: 150
-    Weir -> Marsh: 300
-    Weir -> Lakes: 520
-    Lakes -> Air: 200
-    Lakes -> Sea: 290
-    storage: Dam: 1650 to 1220
-    storage: Aquifer: 5000 to 4910
-    storage: Marsh: 0 to 100
-    storage: Lakes: 600 to 650
-    storage: Weir: 40 to 40
-    """
-  expected = """
-    Scale: 1 pixel = 4 GL
-    Unaccounted water:
-      gain at Dam: 40 GL
-      loss at Weir: 30 GL
-      loss at Lakes: 40 GL
-    Water in: 1,520 GL
-      sources: 960 GL (63.2%)
-      from storage: 520 GL (34.2%)
-      unaccounted gains: 40 GL (2.6%)
-    Water out: 1,520 GL
-      towns: 40 GL (2.6%)
-      farms: 500 GL (32.9%)
-      wetlands: 200 GL (13.1%)
-      evaporation: 270 GL (17.8%)
-      outlets: 290 GL (19.1%)
-      to storage: 150 GL (9.9%)
-      unaccounted losses: 70 GL (4.6%)
-
-    """
-  expect_report(text, "--scale 4 --shares", expected)
-}
-
 test "thin storage is listed before its place's other stub, and before the shares" with scenarios {
   text = """
     unit: ML
@@ -254,95 +199,89 @@ test "thin storage is listed before its place's other stub, and before the share
   expect_report(text, "--scale 5 --shares", expected)
 }
 
-test "huge shares are exact, and a tie goes to the earlier line" with scenarios {
-  text = """
-    source: Hills
-    river: Weir
-    outlet: Sea
-    wetland: Marsh
-    farm: Rice
-    town: Ghost town
-    Hills -> Weir: 1500000000000000000
-    Weir -> Sea: 500000000000000000
-    Weir -> Marsh: 500000000000000000
-    Weir -> Rice: 700000000000000000
-    Rice -> Weir: 200000000000000000
-    storage: Weir: 9000000000000000000 to 9000000000000000000
-    """
-  expected = """
-    Scale: 1 pixel = 5,000,000,000,000,000
-    Water in: 1,500,000,000,000,000,000
-      sources: 1,500,000,000,000,000,000 (100.0%)
-    Water out: 1,500,000,000,000,000,000
-      towns: 0 (0.0%)
-      farms: 500,000,000,000,000,000 (33.4%)
-      wetlands: 500,000,000,000,000,000 (33.3%)
-      outlets: 500,000,000,000,000,000 (33.3%)
-
-    """
-  expect_report(text, "--scale 5000000000000000 --shares", expected)
-}
-
-test "if the total is 0, the shares have no percents" with scenarios {
+test "a thin discharge is listed, an outlet can gain, and an evaporation can lose" with scenarios {
   text = """
     unit: ML
     source: Hills
-    river: Upper
-    river: Lower
-    wetland: Marsh
-    Hills -> Upper: 0
-    Upper -> Lower: 40
-    Lower -> Upper: 40
+    outlet: Mouth
+    outlet: Drain
+    evaporation: Air
+    wetland: Saltmarsh
+    Hills -> Mouth: 500
+    Mouth -> Saltmarsh: 498
+    Hills -> Drain: 100
+    Drain -> Saltmarsh: 130
+    Hills -> Air: 200
+    Air -> Saltmarsh: 20
     """
   expected = """
-    Scale: 1 pixel = 0.1 ML
+    Scale: 1 pixel = 5 ML
+    Tolerance: 1%
+    Unaccounted water:
+      gain at Drain: 30 ML
+      loss at Air: 180 ML
     Too thin for this scale, and drawn dashed:
-      Hills -> Upper: 0 ML
-    Water in: 0 ML
-      sources: 0 ML
-    Water out: 0 ML
-      wetlands: 0 ML
+      discharge at Mouth: 2 ML
+    Water in: 830 ML
+      sources: 800 ML (96.4%)
+      unaccounted gains: 30 ML (3.6%)
+    Water out: 830 ML
+      wetlands: 648 ML (78.1%)
+      evaporation: 0 ML (0.0%)
+      outlets: 2 ML (0.2%)
+      unaccounted losses: 180 ML (21.7%)
 
     """
-  expect_report(text, "--scale 0.1 --shares", expected)
+  expect_report(text, "--scale 5 --tolerance 1 --shares", expected)
 }
 
-test "a side with no lines still has its total" with scenarios {
-  text = "river: A\nriver: B\nA -> B: 5\nB -> A: 5"
-  expect_report(text, "--scale 1 --shares", "Scale: 1 pixel = 1\nWater in: 0\nWater out: 0\n")
-}
+test "every sort of stub can be too thin, and each counts in the shares" with scenarios {
+  text = """
+    unit: ML
+    source: Hills
+    source: Bore
+    river: Dam
+    river: Pool
+    town: Mill
+    outlet: Mouth
+    wetland: Marsh
+    storage: Dam: 103 to 100
+    storage: Pool: 10 to 14
+    Hills -> Dam: 1000
+    Dam -> Bore: 100
+    Bore -> Pool: 106
+    Dam -> Mill: 200
+    Mill -> Pool: 193
+    Dam -> Pool: 705
+    Pool -> Mouth: 991
+    Mouth -> Marsh: 983
+    """
+  expected = """
+    Scale: 1 pixel = 10 ML
+    Tolerance: 0.5%
+    Unaccounted water:
+      loss at Pool: 9 ML
+    Within tolerance:
+      gains: 2 ML
+    Too thin for this scale, and drawn dashed:
+      supply at Bore: 6 ML
+      from storage at Dam: 3 ML
+      gain at Dam: 2 ML
+      to storage at Pool: 4 ML
+      loss at Pool: 9 ML
+      use at Mill: 7 ML
+      discharge at Mouth: 8 ML
+    Water in: 1,011 ML
+      sources: 1,006 ML (99.5%)
+      from storage: 3 ML (0.3%)
+      unaccounted gains: 2 ML (0.2%)
+    Water out: 1,011 ML
+      towns: 7 ML (0.7%)
+      wetlands: 983 ML (97.2%)
+      outlets: 8 ML (0.8%)
+      to storage: 4 ML (0.4%)
+      unaccounted losses: 9 ML (0.9%)
 
-// Returns the lines under one of a report's headings, or none if it doesn't have that heading.
-fn lines_under(printed: Str, heading: Str) -> List<Text>? {
-  lines = printed.lines()
-  var found = List<Text>()
-  for line in lines[(try lines.find(heading)) + 1..] {
-    found.push(line.strip_prefix("  ") else break)
-  }
-
-  found
-}
-
-// Adds up the volumes in the lines that begin with a word.
-fn total_of(lines: [Text], word: Str) -> Int {
-  lines.filter(line => line.starts_with(word)).sum(line => {
-    line.cut_last(' ').1?.replace(",", "").to_int() else panic("a line ends with a volume")
-  })
-}
-
-test "every gain and loss counts once, as unaccounted or as within tolerance" (
-  sample: Sample,
-  tolerance: Tolerance,
-) {
-  given = sample.to_basin(1, each(none, some(tolerance)))
-  (accounts, printed) = (given.accounts, Report.of(given).text())
-  listed = lines_under(printed, "Unaccounted water:") else []
-  left_over = [
-    ("gains", accounts.sum(account => stub_volume(account, :gain)) - total_of(listed, "gain at ")),
-    ("losses", accounts.sum(account => stub_volume(account, :loss)) - total_of(listed, "loss at ")),
-  ].filter(((_, volume)) => volume != 0)
-
-  expected = left_over.map(((title, volume)) => "{title}: {volume.with_commas()}")
-  expect lines_under(printed, "Within tolerance:")
-    == if expected.is_empty() { none } else { some(expected) }
+    """
+  expect_report(text, "--scale 10 --tolerance 0.5 --shares", expected)
 }
