@@ -1,4 +1,6 @@
+import server/scenarios { read_file_bytes, run_command, write_file }
 import ./diagram
+import ./main { png_start, refusal, with_tool }
 import ./samples { PerPixel, Sample, basin_of, outline_of }
 import ./tolerance { Tolerance }
 
@@ -24,4 +26,14 @@ test "a river with gentle bends is refused if it's one pixel too wide" {
   given = basin_of(text, 100)
   expect outline_within(given, diagram_width(given)) == outline_of(given.budget)
   expect outline_within(given, diagram_width(given) - 1) fails TooLarge {}
+}
+
+test "a picture that's too tall to open is refused, though each place would fit" with scenarios {
+  with_tool(() => {
+    write_file("twins", "source: A\nsource: B\ntown: C\ntown: D\nA -> C: 6000\nB -> D: 6000")
+    write_file("out.png", png_start)
+    expect run_command("twins out.png --scale 0.01")
+      == refusal(2, "the picture would be over a million pixels wide or tall")
+    expect read_file_bytes("out.png") is some(kept) and kept == png_start
+  })
 }

@@ -1,3 +1,6 @@
+import server/scenarios
+import ./main { creek, expect_report }
+
 test "the font has all of printable ASCII, and common accents" {
   for byte in u8(32)..127 { expect can_draw("{Char(byte)}") }
   expect can_draw("Río São Rhône Taupō Łódź m³")
@@ -56,4 +59,11 @@ test "a letter that gets no warning has each accent clear of the rest, and insid
       expect heights.all(y => top + 1.0 < y < 18.5) or heights.all(y => y <= 0.0)
     }
   }
+}
+
+test "a name that the font can't spell gets a warning" with scenarios {
+  warning = "ribbons: the font lacks characters in \"洞庭湖\", so they're drawn as boxes\n"
+  expect_report(creek + "wetland: 洞庭湖", "", "Scale: 1 pixel = 3 ML\n", warning)
+  text = "unit: GL\nsource: Hills\nwetland: 洞庭湖\nHills -> 洞庭湖: 1200\n"
+  expect_report(text, "", "Scale: 1 pixel = 3 GL\n", warning)
 }

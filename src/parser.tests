@@ -1,4 +1,6 @@
 import random
+import server/scenarios { read_file_bytes, run_command, write_file }
+import ./main { expect_report, refusal, with_tool }
 import ./samples { Sample, place_count }
 
 const two_places = "source: A\ntown: B\n"
@@ -192,4 +194,37 @@ test "any other ending between two lines is refused there" (sample: Sample, seed
       expect mistake_in(text) is some(:on_line(number, _)) and number == at
     }
   }
+}
+
+test "a budget is read whatever its line endings, order, case and spacing" with scenarios {
+  text =
+    "\u{feff}Title: Hills -> sea: 2026\r\n\r\n# A dry year\r\nunit: GL\r\nsource: Río  Alto\r\n"
+      + "\tRÍO ALTO->weir :  12\r\nWEIR -> mill: 9\r\nRiver: Weir\r\ntown: Mill"
+  expect_report(text, "", "Scale: 1 pixel = 0.03 GL\nUnaccounted water:\n  loss at Weir: 3 GL\n")
+}
+
+test "a mistake in a storage line is refused, and no shares are printed" with scenarios {
+  with_tool(() => {
+    write_file(
+      "twice",
+      "source: Hills\nriver: Dam\nstorage: Dam: 10 to 20\nHills -> Dam: 10\n"
+        + "storage: DAM: 20 to 30\n",
+    )
+    write_file("sea", "source: Hills\nstorage: Sea: 10 to 20\noutlet: Sea\nHills -> Sea: 10\n")
+    expect run_command("twice out.png --shares")
+      == refusal(1, "line 5: the storage at \"DAM\" is given twice")
+    expect run_command("sea out.png --shares") == refusal(1, "line 2: an outlet can't have storage")
+    expect read_file_bytes("out.png") is none
+  })
+}
+
+test "a volume with a comma is refused, and so is a budget with only storage" with scenarios {
+  with_tool(() => {
+    write_file("comma", "source: Hills\ntown: Mill\n\n# From the gauge\nHills -> Mill: 1,500\n")
+    write_file("still", "source: Hills\nriver: Dam\nstorage: Dam: 10 to 20\n")
+    expect run_command("comma out.png")
+      == refusal(1, "line 5: a volume is a whole number, written in digits alone")
+    expect run_command("still out.png --shares") == refusal(1, "the budget has no flows to draw")
+    expect read_file_bytes("out.png") is none
+  })
 }
