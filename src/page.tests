@@ -12,11 +12,21 @@ fn diagram_of(given: Basin) -> Scene {
   diagram.draw(given, outline_of(given.budget), margin, margin)
 }
 
+// Returns the position of the first caption that starts with some words.
+fn find_caption(drawn: Scene, start: Str) -> Size {
+  drawn.captions.find_where(caption => caption.line.text.starts_with(start))
+    else panic("the page has that caption")
+}
+
+fn caption_of(drawn: Scene, start: Str) -> Caption { drawn.captions[find_caption(drawn, start)] }
+
+fn texts_of(captions: [Caption]) -> List<Text> { captions.map(caption => caption.line.text) }
+
 test "the page has the title, a scale bar that's to scale, a key and the thin flows" {
   drawn = page_of(
     basin_of("title: Dry\nunit: ML\nsource: A\ntown: B\nfarm: C\nA -> B: 900\nA -> C: 2", 3)
   )
-  expect drawn.captions[6..].map(caption => caption.line.text) == [
+  expect texts_of(drawn.captions[6..]) == [
     "Dry",
     "Scale",
     "200 ML",
@@ -59,7 +69,7 @@ test "a long river's thin flows are all listed, in several columns" {
   }
 
   listed = page_of(basin_of(text, 3)).captions.filter(caption => caption.line.text.contains("->"))
-  expect listed.map(caption => caption.line.text) == List.filled_by(20, at => "{at} -> F{at}: 1")
+  expect texts_of(listed) == List.filled_by(20, at => "{at} -> F{at}: 1")
   expect listed[3].top == listed[0].top and listed[3].left > listed[0].left + listed[0].line.width
 }
 
@@ -127,7 +137,7 @@ test "the page keeps all of the diagram, and lists just what's too thin" (
     }
   }
 
-  lines = drawn.captions.map(caption => caption.line.text).filter(text => text.contains(": "))
+  lines = texts_of(drawn.captions).filter(text => text.contains(": "))
   expect lines == thin and drawn.dashes.size == alone.dashes.size + thin.size
   expect drawn.hatches.size == alone.hatches.size + min(alone.hatches.size, 1)
   expect drawn.captions[alone.captions.size..].count(caption => caption.line.text == "unaccounted")
@@ -136,10 +146,8 @@ test "the page keeps all of the diagram, and lists just what's too thin" (
 
 test "at any scale, the scale bar is as thick as a ribbon of the volume beside it" (scale: Scale) {
   drawn = page_of(basin_of("source: A\ntown: B\nA -> B: 1", scale))
-  heading =
-    drawn.captions.find_where(caption => caption.line.text == "Scale") else panic("it's there")
-  volume =
-    drawn.captions[heading + 1].line.text.replace(",", "").to_int() else panic("it's a number")
+  beside_bar = drawn.captions[find_caption(drawn, "Scale") + 1]
+  volume = beside_bar.line.text.replace(",", "").to_int() else panic("it's a number")
   thickness = drawn.ribbons[1].bottom.start - drawn.ribbons[1].top.start
   expect i128(thickness) == i128(volume) * 25_600 / scale.units
   expect 40 * 256 <= thickness <= 100 * 256
@@ -207,8 +215,8 @@ test "a dash is painted where it lies along a narrow flow of its own color" {
 test "the key shows each kind's color beside its name" {
   kind = each(Kind.all.filter(kind => kind != :outlet))
   drawn = page_of(basin_of("{kind.name}: A\noutlet: B\nA -> B: 1", 1))
-  word =
-    drawn.captions.first_where(caption => caption.line.text == kind.name) else panic("it's there")
+  word = caption_of(drawn, kind.name)
+  expect word.line.text == kind.name
   rows = drawn.paint(word.top + 12, 1)
   expect rows.get(word.left - 20, word.top + 12) == palette.of_kind(kind).fill
 }
@@ -298,15 +306,13 @@ test "each share is beside a swatch of its color, and only unaccounted ones are 
 }
 
 fn share_swatch(drawn: Scene, title: Str) -> List<Color> {
-  line = drawn.captions.first_where(caption => caption.line.text.starts_with("{title}: "))
-    else panic("it's there")
-  swatch_beside(drawn, line)
+  swatch_beside(drawn, caption_of(drawn, "{title}: "))
 }
 
 test "the page states the tolerance, and keeps a tolerated stub in its key and its list" {
   text = "source: A\nriver: B\ntown: C\nA -> B: 900\nB -> C: 898"
   drawn = page_of(basin_of(text, 3, Tolerance { percent: 2.5 }))
-  expect drawn.captions[6..].map(caption => caption.line.text) == [
+  expect texts_of(drawn.captions[6..]) == [
     "Scale",
     "200",
     "Tolerance: 2.5%",
@@ -330,13 +336,13 @@ test "the report's second line is below the diagram, and the red captions are wh
   drawn = page_of(given)
   printed = Report.of(given).text()
   stated = drawn.captions.filter(caption => caption.line.text.starts_with("Tolerance"))
-  expect stated.map(caption => caption.line.text) == ["{printed.lines()[1]}"]
+  expect texts_of(stated) == ["{printed.lines()[1]}"]
   expect stated[0].top > diagram_of(given).height
 
   // At this scale no stub is thin, so these lines are all under "Unaccounted water:".
   listed = printed.lines().filter(line => line.contains(" at "))
   red = drawn.captions.filter(caption => caption.line.style == :warning)
-  expect red.map(caption => caption.line.text).join(" ")
+  expect texts_of(red).join(" ")
     == listed
       .map(line => "unaccounted {line.trim().cut(' ').0} {line.cut_last(' ').1 else ""}")
       .join(" ")
@@ -347,16 +353,14 @@ test "the page has the report's words on what's within tolerance, under its tole
   tolerance: Tolerance,
 ) {
   given = sample.to_basin(1, tolerance)
-  captions = page_of(given).captions
-  stated = captions.first_where(caption => caption.line.text.starts_with("Tolerance"))
-    else panic("it's there")
-  key = captions.first_where(caption => caption.line.text == "Key") else panic("it's there")
-  under = captions
+  drawn = page_of(given)
+  (stated, key) = (caption_of(drawn, "Tolerance"), caption_of(drawn, "Key"))
+  under = drawn.captions
     .filter(caption => caption.top > stated.top and caption.left < key.left)
     .sorted_by(caption => caption.top)
 
   printed = Report.of(given).text().lines().map(line => "{line}")
-  expect under.map(caption => caption.line.text)
+  expect texts_of(under)
     == printed
       .filter(line => ["Within", "  gains", "  losses"].any(start => line.starts_with(start)))
       .map(line => "{line.trim()}")
