@@ -71,7 +71,7 @@ fn shade(area: Int, sum: Int, background: u8) -> u8 {
   // A covered pixel has its ribbons' mean color, or a darker one where they cross.
   claim if area == whole_pixel { result == (sum + area / 2) / area }
   claim if area > whole_pixel and sum >= 0 { result * area <= sum }
-  claim if area > 0 { result == shaded(area, sum, background) }
+  claim if area > 0 { result == painted_level(area, sum, background) }
 
   if area <= whole_pixel {
     return u8((sum + (whole_pixel - area) * background + whole_pixel / 2) / whole_pixel)
@@ -82,11 +82,20 @@ fn shade(area: Int, sum: Int, background: u8) -> u8 {
   u8(sum * (full_light - overlap) / (area * full_light))
 }
 
-// The level of one of a pixel's colors, once runs with this area and sum are painted on it.
-pub spec fn shaded(area: Int, sum: Int, background: Int) -> Int {
+// The level of one of a pixel's colors, once runs with this area and sum are painted on it. It has
+// its own numbers, so that it would catch a slip in the constants above.
+pub spec fn painted_level(area: Int, sum: Int, background: Int) -> Int {
+  whole = 4 * 256  // A pixel is 4 slices wide and 256 subpixels tall.
   if area <= 0 { return background }
-  if area <= 1024 { return (sum + (1024 - area) * background + 512) / 1024 }
-  sum * (8192 - min(area, 2048)) / (area * 7168)
+
+  // The background fills what's left, and the mean is rounded to the nearest level.
+  if area <= whole {
+    return (sum + (whole - area) * background + whole / 2) / whole
+  }
+
+  // Where runs cross, their mean is darkened, by a seventh once they cover the pixel twice.
+  overlap = min(area - whole, whole)
+  sum * (7 * whole - overlap) / (area * 7 * whole)
 }
 
 // Each row holds how its ink differs from the row above, so a run costs the same at any length.
@@ -191,9 +200,9 @@ pub fn Column.flush(edit self, edit band: Band, x: Int) {
 
 // Says whether painting a row's ink turns one color into another.
 pub spec fn Column.paints(self, y: Int, before: Color, after: Color) -> Bool {
-  after.red == shaded(@ink(y, :area), @ink(y, :red), before.red)
-    and after.green == shaded(@ink(y, :area), @ink(y, :green), before.green)
-    and after.blue == shaded(@ink(y, :area), @ink(y, :blue), before.blue)
+  after.red == painted_level(@ink(y, :area), @ink(y, :red), before.red)
+    and after.green == painted_level(@ink(y, :area), @ink(y, :green), before.green)
+    and after.blue == painted_level(@ink(y, :area), @ink(y, :blue), before.blue)
 }
 
 // How many subpixels of a row's height a run covers.

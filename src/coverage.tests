@@ -16,6 +16,9 @@ fn painted(runs: [Run]) -> List<Color> {
   List.filled_by(3, row => rows.get(1, row + 1))
 }
 
+// A pixel is 4 slices wide and 256 subpixels tall.
+const dots_per_pixel = 4 * 256
+
 // Lists a color for each subpixel of each slice that's covered, and takes their mean.
 fn plain_pixel(runs: [Run], y: Int) -> Color {
   var dots = List<Color>()
@@ -25,7 +28,7 @@ fn plain_pixel(runs: [Run], y: Int) -> Color {
     }
   }
 
-  dots.grow_to(1024, rgb(0xffffff))
+  dots.grow_to(dots_per_pixel, rgb(0xffffff))
   Color {
     red: plain_mean(dots.map(dot => Int(dot.red))),
     green: plain_mean(dots.map(dot => Int(dot.green))),
@@ -33,9 +36,14 @@ fn plain_pixel(runs: [Run], y: Int) -> Color {
   }
 }
 
+// Extra dots darken the mean, by a seventh once there's a whole pixel more of them.
 fn plain_mean(levels: [Int]) -> u8 {
-  if levels.size == 1024 { return u8((levels.sum() + 512) / 1024) }
-  u8(levels.sum() * (8192 - min(levels.size, 2048)) / (levels.size * 7168))
+  extra = min(levels.size - dots_per_pixel, dots_per_pixel)
+  if extra == 0 {
+    return u8((levels.sum() + dots_per_pixel / 2) / dots_per_pixel)
+  }
+
+  u8(levels.sum() * (7 * dots_per_pixel - extra) / (levels.size * 7 * dots_per_pixel))
 }
 
 test "runs are painted as a plain version paints them" (runs: Runs) {

@@ -28,25 +28,25 @@ fn beside(bar: Ribbon, runs: [(Int, Int)]) -> List<(Int, Int)> {
   runs.filter(((top, _)) => bar.top.start <= top <= bar.bottom.start).sorted()
 }
 
-// The volumes at one side of a place. `stored` and `stub` each have one or none.
-data Side { flows: List<Int>, stored: List<Int>, stub: List<Int>, is_plain: Bool }
+// The volumes at one face of a place's bar. `stored` and `stub` each have one or none.
+data WaterAtFace { flows: List<Int>, stored: List<Int>, stub: List<Int>, is_plain: Bool }
 
-fn Side.volumes(self) -> List<Int> { @flows + @stored + @stub }
+fn WaterAtFace.volumes(self) -> List<Int> { @flows + @stored + @stub }
 
-fn Side.known(self) -> Int { @flows.sum() + @stored.sum() }
+fn WaterAtFace.known(self) -> Int { @flows.sum() + @stored.sum() }
 
 fn if_any(volume: Int) -> List<Int> {
   if volume > 0 { [volume] } else { [] }
 }
 
-fn Side.hatched(self) -> List<Int> {
+fn WaterAtFace.hatched(self) -> List<Int> {
   if @is_plain { [] } else { @stub }
 }
 
 // Every piece of a flow is longer than this, since it has a bend.
 fn is_stub(piece: Ribbon) -> Bool { piece.right - piece.left == stub_length }
 
-fn expected_sides(given: Budget, place: Int) -> (Side, Side) {
+fn expected_sides(given: Budget, place: Int) -> (WaterAtFace, WaterAtFace) {
   inflows = given.flows.filter(flow => flow.to == place).map(flow => Int(flow.volume))
   outflows = given.flows.filter(flow => flow.from == place).map(flow => Int(flow.volume))
   Place { kind, fall, rise, .. } = given.places[place]
@@ -54,13 +54,13 @@ fn expected_sides(given: Budget, place: Int) -> (Side, Side) {
   is_end = if kind == :source { gets == 0 } else { kind != :river and gives == 0 }
   surplus = if is_end { 0 } else { gets - gives }
   (
-    Side {
+    WaterAtFace {
       flows: inflows,
       stored: if_any(fall),
       stub: if_any(-surplus),
       is_plain: kind == :source,
     },
-    Side {
+    WaterAtFace {
       flows: outflows,
       stored: if_any(rise),
       stub: if_any(surplus),
@@ -95,7 +95,9 @@ test "each flow and stub is drawn to scale, hatched if unaccounted, and dashed i
   }
 }
 
-fn Side.thin(self, per_pixel: Int) -> List<Int> { @volumes().filter(volume => volume < per_pixel) }
+fn WaterAtFace.thin(self, per_pixel: Int) -> List<Int> {
+  @volumes().filter(volume => volume < per_pixel)
+}
 
 test "each side of a junction is one unbroken stack, as tall as the other" (
   sample: Sample,
@@ -255,7 +257,7 @@ fn stub_signs(drawn: Scene, bar: Ribbon) -> List<Sign> {
   copy found[1..]
 }
 
-fn Side.captions(self, plain: Str, unaccounted: Str) -> List<Text> {
+fn WaterAtFace.captions(self, plain: Str, unaccounted: Str) -> List<Text> {
   words = if @is_plain { "{plain}" } else { "unaccounted {unaccounted}" }
   @stub.map(volume => "{words} {volume.with_commas()}")
 }
@@ -277,7 +279,7 @@ test "only unaccounted water is red, and a plain stub has storage's color or its
 
       volume = side.stub.first() else continue
       own = palette.of_kind(place.kind)
-      fills.push(if side.is_plain { own.shaded().fill } else { palette.stub_color })
+      fills.push(if side.is_plain { own.for_plain_stub().fill } else { palette.stub_color })
       if volume < per_pixel {
         dashes.push(if side.is_plain { own.dark } else { hatch_color })
       }
@@ -300,7 +302,7 @@ test "on each side, storage lies below the flows and above any other stub" (samp
   }
 }
 
-fn Side.storage_run(self, runs: [(Int, Int)]) -> List<(Int, Int)> {
+fn WaterAtFace.storage_run(self, runs: [(Int, Int)]) -> List<(Int, Int)> {
   @stored.map(_ => (runs[0].0 + 256 * @flows.sum(), runs[0].0 + 256 * @known()))
 }
 

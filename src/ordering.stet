@@ -12,7 +12,7 @@ const seed = 1
 const sweeps_per_start = 8
 const swap_passes = 4
 
-type Side = upstream | downstream
+type Direction = upstream | downstream
 
 pub fn reduce_crossings(edit network: Network) {
   proved require network.is_wired()
@@ -82,8 +82,8 @@ fn Order.of(network: Network) -> Order {
   order
 }
 
-fn Order.neighbors(self, node: Size, side: Side) -> [Size] {
-  match side {
+fn Order.neighbors(self, node: Size, direction: Direction) -> [Size] {
+  match direction {
     :upstream => @feeders[node]
     :downstream => @receivers[node]
   }
@@ -100,11 +100,11 @@ fn Order.shuffle(edit self, edit rng: random.Rng) {
   }
 }
 
-// Sorts each column by its neighbors on one side, beginning at that side of the picture.
-fn Order.sweep(edit self, side: Side) {
+// Sorts each column by its neighbors in one direction, beginning at that end of the picture.
+fn Order.sweep(edit self, direction: Direction) {
   count = @columns.size
   for step in 1..count {
-    @sort_column(if side == :upstream { step } else { count - 1 - step }, side)
+    @sort_column(if direction == :upstream { step } else { count - 1 - step }, direction)
   }
 
   for _ in 0..swap_passes {
@@ -114,11 +114,11 @@ fn Order.sweep(edit self, side: Side) {
   }
 }
 
-// Sorts by the mean rank of each node's neighbors. A node with none on that side stays where it is.
-fn Order.sort_column(edit self, column: Size, side: Side) {
+// Sorts by the mean rank of each node's neighbors. A node with none that way stays where it is.
+fn Order.sort_column(edit self, column: Size, direction: Direction) {
   var slots = List<Int>(), movers = List<(F64, Size)>()
   for rank, node in @columns[column] {
-    others = @neighbors(node, side)
+    others = @neighbors(node, direction)
     if others.is_empty() { continue }
     slots.push(rank)
     movers.push((F64(others.sum(other => @ranks[other])) / F64(others.size), node))
@@ -144,10 +144,10 @@ fn Order.swap_adjacent(edit self, column: Size) -> Int {
   swaps
 }
 
-fn Order.swap_saving(self, upper: Size, lower: Size, side: Side) -> Int {
+fn Order.swap_saving(self, upper: Size, lower: Size, direction: Direction) -> Int {
   var saving = 0
-  for first in @neighbors(upper, side) {
-    for second in @neighbors(lower, side) { saving += (@ranks[first] - @ranks[second]).sign() }
+  for first in @neighbors(upper, direction) {
+    for second in @neighbors(lower, direction) { saving += (@ranks[first] - @ranks[second]).sign() }
   }
 
   saving

@@ -241,8 +241,9 @@ test "a page with only plain stubs has no hatching, and nothing unaccounted in i
   expect drawn.hatches.is_empty()
   expect not drawn.captions.any(caption => caption.line.text.contains("unaccounted"))
   stubs = drawn.ribbons.filter(piece => piece.right - piece.left == 48)
-  expect stubs.map(stub => left_end(drawn, stub))
-    == [Kind.source, Kind.town].map(kind => List.filled(8, palette.of_kind(kind).shaded().fill))
+  expect stubs.map(stub => left_end(drawn, stub)) == [Kind.source, Kind.town].map(
+    kind => List.filled(8, palette.of_kind(kind).for_plain_stub().fill)
+  )
 }
 
 test "the ribbon to the last of a canal's 120 farms has no break in it" {

@@ -27,14 +27,14 @@ pub fn of_kind(kind: Kind) -> Paint {
 
 // Returns the paint for a place's used, discharged or supplied water, which is darker than its
 // ribbons and lighter than its bar.
-pub fn Paint.shaded(self) -> Paint { Paint { fill: @fill.under(@dark, 144), dark: @dark } }
+pub fn Paint.for_plain_stub(self) -> Paint { Paint { fill: @fill.under(@dark, 144), dark: @dark } }
 
 // `own` is the paint of the stub's place.
 pub fn of_stub(way: Way, own: Paint) -> Paint {
   match way {
     :from_storage | :to_storage => storage
     :gain | :loss => Paint { fill: stub_color, dark: hatch_color }
-    :supplied | :used | :discharged => own.shaded()
+    :supplied | :used | :discharged => own.for_plain_stub()
   }
 }
 

@@ -48,7 +48,7 @@ fn flow_colors() -> List<Color> {
 
 test "a used or supplied stub keeps its hue, and stands out from any flow and from its bar" {
   own = of_kind(each(Kind.source, Kind.town, Kind.farm, Kind.wetland))
-  stub = own.shaded().fill
+  stub = own.for_plain_stub().fill
   expect (hue(stub) - hue(own.fill)).abs() < 6.0
   for other in flow_colors() + [own.dark] { expect stands_out(stub, other) }
 }
@@ -56,7 +56,7 @@ test "a used or supplied stub keeps its hue, and stands out from any flow and fr
 // The river's ribbons and its bars are themselves further apart in hue than any other kind's.
 test "a discharged stub's hue is between its ribbons' and its bar's, and it stands out as well" {
   own = of_kind(:outlet)
-  stub = own.shaded().fill
+  stub = own.for_plain_stub().fill
   expect hue(own.fill) < hue(stub) < hue(own.dark)
   for other in flow_colors() + [own.dark] { expect stands_out(stub, other) }
 }
@@ -66,7 +66,7 @@ test "storage stands out from any flow, bar or other stub" {
   others = flow_colors()
     + [stub_color]
     + paints.map(own => own.dark)
-    + paints.map(own => own.shaded().fill)
+    + paints.map(own => own.for_plain_stub().fill)
   for other in others { expect stands_out(storage.fill, other) }
 }
 

@@ -2,7 +2,7 @@
 part proofs/ribbon
 
 import ./band { Band, Color }
-import ./coverage { Column, Measure, covered, shaded, slices, weight }
+import ./coverage { Column, Measure, covered, painted_level, slices, weight }
 import ./scale { subpixels }
 
 // How far an edge has moved from its starting height, out of `complete`.
@@ -138,9 +138,9 @@ pub spec fn total_ink(ribbons: [Ribbon], x: Int, y: Int, measure: Measure) -> In
 // Says whether painting all of the ribbons on a pixel turns one color into another.
 pub spec fn paints(ribbons: [Ribbon], x: Int, y: Int, before: Color, after: Color) -> Bool {
   area = total_ink(ribbons, x, y, :area)
-  after.red == shaded(area, total_ink(ribbons, x, y, :red), before.red)
-    and after.green == shaded(area, total_ink(ribbons, x, y, :green), before.green)
-    and after.blue == shaded(area, total_ink(ribbons, x, y, :blue), before.blue)
+  after.red == painted_level(area, total_ink(ribbons, x, y, :red), before.red)
+    and after.green == painted_level(area, total_ink(ribbons, x, y, :green), before.green)
+    and after.blue == painted_level(area, total_ink(ribbons, x, y, :blue), before.blue)
 }
 
 // Returns the highest and lowest heights that it can have between two columns.

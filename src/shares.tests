@@ -33,7 +33,7 @@ test "a place with only storage has a share, and a fall doesn't cancel a rise" {
   ]
 }
 
-// A slow model, from the ticket's words. It has every line that should appear.
+// A slow model of the table under "Shares" in README.md. It has every line that should appear.
 fn model_volumes(sample: Budget) -> Map<Text, Int> {
   var found = Map<Text, Int>()
   for at, Place { kind, fall, rise, .. } in sample.places {

@@ -3,10 +3,10 @@ import ./balance { Account, Stub }
 import ./budget { Volume }
 
 pub type Hundredths = Decimal(2)
-pub type Percent = Hundredths where 0 <= it <= 100
+pub type AllowedPercent = Hundredths where 0 <= it <= 100
 
 // A percent of the volume in a place's label.
-pub data Tolerance { percent: Percent }
+pub data Tolerance { percent: AllowedPercent }
 
 pub Tolerance is Shown {
   fn text(self) -> Text { @percent.text().without_trailing_zeros() }
@@ -19,7 +19,7 @@ pub Tolerance is FromText {
   fn read(text: Str) -> Tolerance? {
     if not text.bytes.all(byte => byte.is_digit() or byte == '.') { return none }
     if text.cut('.').1 is some(places) and places.size > 2 { return none }
-    Tolerance { percent: try Percent.of(try Hundredths.read(text)) }
+    Tolerance { percent: try AllowedPercent.of(try Hundredths.read(text)) }
   }
 }
 

@@ -29,12 +29,12 @@ test "anything but a number from 0 to 100, with at most two places, is refused" 
 
 test "every tolerance is read back from what it shows" {
   for hundredths in 0..=10_000 {
-    tolerance = Tolerance { percent: Percent.units(hundredths) }
+    tolerance = Tolerance { percent: AllowedPercent.units(hundredths) }
     expect Tolerance.read("{tolerance}") == tolerance
   }
 }
 
-fn may_lose(receives: Volume, loss: Volume, percent: Percent) -> Bool {
+fn may_lose(receives: Volume, loss: Volume, percent: AllowedPercent) -> Bool {
   stub = Stub { way: :loss, volume: loss }
   account = Account { inflow: receives, outflow: receives - loss, difference: stub }
   is_tolerated(stub, account, Tolerance { percent })
