@@ -64,6 +64,7 @@ fn run(options: Options) {
   basin = Basin(budget, options.scale, options.tolerance)
   if basin.has_too_fine_a_scale() { fail Misuse.scale_too_fine }
 
+  // This comes first, so that a river that's too long is refused before any other work.
   outline = fit.outline_within(basin, page.widest_diagram)
   report = Report.of(basin, options.shares)
   scene = page.compose(report, outline)

@@ -5,6 +5,9 @@ import system { FakeDisk }
 import server/scenarios { CommandResult, read_file, read_file_bytes, run_command, write_file }
 import ./samples
 
+const readme: Str = embed "../README.md"
+const mill_creek: Str = embed "../examples/mill-creek.txt"
+
 pub const creek = "unit: ML\nsource: Spring\ntown: Mill\nSpring -> Mill: 1200\n"
 pub const png_start: [u8; 8] = [137, 80, 78, 71, 13, 10, 26, 10]
 
@@ -35,6 +38,15 @@ test "a budget becomes a picture and a report" with scenarios {
     expect run_command("creek out.png") == CommandResult { stdout: "Scale: 1 pixel = 3 ML\n" }
     expect read_file_bytes("out.png") is some(picture) and picture[1..4] == "PNG".bytes
   })
+}
+
+test "README.md begins with a budget, and the report that it gives" with scenarios {
+  report = "Scale: 1 pixel = 2 ML\nUnaccounted water:\n  loss at Weir: 30 ML\n"
+  expect_report(mill_creek, "", report)
+  for shown in [mill_creek, report] {
+    indented = shown.lines().map(line => if line.is_empty() { "" } else { "    {line}" })
+    expect readme.contains(indented.join("\n"))
+  }
 }
 
 test "the file has the page for the whole budget, at the chosen scale" with scenarios {
