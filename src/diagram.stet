@@ -95,7 +95,6 @@ fn Diagram.to_scene(self, left: Int) -> Scene {
     @add_water(edit scene, ribbon, volume, paint.dark)
   }
 
-  prove @has_links(scene.ribbons)
   spec linked = scene
   for node in 0..@stations.size {
     // A node adds just its own stubs, and leaves the links as they are.

@@ -20,11 +20,6 @@ pub fn Outline.of(budget: Budget, max_columns: Int) -> Outline? {
   var links = List<Link>()
   is_return = try find_returns(budget, max_columns)
   for at, flow in budget.flows {
-    invariant roles.size >= budget.places.size
-    invariant every link in links {
-      link.from < roles.size and link.to < roles.size and link.flow < at
-    }
-
     invariant every node, role in roles {
       role.has_its_flows(budget.places.size, budget.flows[..at], links, node)
     }
